@@ -1,0 +1,16 @@
+# Notes
+
+## Open questions about the spec
+- **Does a job run before its offset?** Taken as no: the offset is its first start, counted from a
+  time zero that all jobs share, and it may be longer than the period.
+- **Which groups is a new job in?** The spec doesn't say, so the command line does. If it names
+  none, the new job is kept clear of every job, which is the safest reading.
+
+## Rules that must always hold
+1. When a collision is reported, every job that it names is really running then.
+2. A reported collision is the earliest one, however far away it is.
+3. A group that's reported clear never has all its jobs running at once.
+4. A job that ends just as another starts doesn't collide with it.
+5. A suggested offset stays clear forever, with the existing jobs left where they are.
+6. No safe offset is left out of the list.
+7. When no offset is safe, the jobs that are named rule them all out by themselves.
