@@ -1,0 +1,48 @@
+// The search that suits jobs with short rests: whenever one is idle, jump to its next start.
+import big { Integer }
+import ./modular { max_modulus, mod }
+import ./timing { Timing, is_clear_between }
+
+// Moves forward over time that has no overlap. It stops at the first overlap, or earlier once it
+// has gone through the jobs `rounds` times or as far as an Int can count.
+pub fn skip_clear_time(jobs: [Timing], from: Integer, rounds: Int) -> Integer {
+  claim result.value() >= from.value()
+  claim is_clear_between(jobs, from.value(), result.value())
+
+  phases = jobs.map(job => job.phase_at(from))
+  var elapsed = 0
+  for _ in 0..rounds {
+    invariant elapsed >= 0 and is_clear_between(jobs, from.value(), from.value() + elapsed)
+
+    before = elapsed
+    for at, job in jobs {
+      invariant elapsed >= 0 and is_clear_between(jobs, from.value(), from.value() + elapsed)
+
+      if elapsed > max_modulus { break }
+      phase = (phases[at] + elapsed) % job.period
+      if phase >= job.duration {
+        proof idle_until_next_start(job, from.value(), elapsed, phase)
+        elapsed += job.period - phase
+      }
+    }
+
+    if elapsed == before { break }
+  }
+
+  from.add_int(elapsed)
+}
+
+proof fn idle_until_next_start(job: Timing, from: Int, elapsed: Int, phase: Int) {
+  require elapsed >= 0, phase >= job.duration
+  require phase == (mod(from - job.offset, job.period) + elapsed) % job.period
+
+  spec now = from + elapsed
+  claim every time in now..now + job.period - phase { not job.covers(time) }
+
+  modular.div_and_mod(from - job.offset, job.period)
+  spec laps = (mod(from - job.offset, job.period) + elapsed) / job.period
+  modular.add_multiple(phase, modular.div(from - job.offset, job.period) + laps, job.period)
+  prove every time in now..now + job.period - phase { not job.covers(time) } by {
+    timing.phase_advances(job, now, time - now)
+  }
+}
