@@ -26,6 +26,23 @@ pub fn remainder(n: Integer, modulus: Modulus) -> Int {
   division.remainder.to_int() else panic("a remainder is below its modulus")
 }
 
+// A divisor of `modulus` that's a sum of multiples of both numbers, as their greatest common one
+// is.
+pub spec fn is_gcd(divisor: Int, n: Int, modulus: Int) -> Bool {
+  (x, y) = bezout(n, modulus)
+  1 <= divisor <= modulus and mod(modulus, divisor) == 0 and divisor == x * n + y * modulus
+}
+
+pub fn gcd(n: Integer, modulus: Modulus) -> Modulus {
+  claim is_gcd(result, n.value(), modulus)
+  claim 1 <= modulus / result <= modulus and mod(n.value() * (modulus / result), modulus) == 0
+
+  shared = remainder(n, modulus).gcd(modulus)
+  proof gcd_of_remainder(n.value(), modulus, shared)
+  proof cycle_closes(n.value(), modulus, shared)
+  shared
+}
+
 // Where a walk around a circle of `modulus` places stands after `count` strides from `start`.
 pub spec fn position(start: Int, stride: Int, modulus: Int, count: Int) -> Int {
   mod(start + count * stride, modulus)

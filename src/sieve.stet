@@ -4,7 +4,7 @@
 // each of them into one progression for every second of its run that the progression can reach, as
 // in the Chinese remainder theorem. A progression that starts past the limit is dropped.
 import big { Integer }
-import ./modular { Modulus, div, first_hit, mod, position, remainder }
+import ./modular { Modulus, div, first_hit, gcd, mod, position, remainder }
 import ./timing { Timing, all_cover, is_clear_between }
 
 part proofs/sieve
@@ -26,10 +26,7 @@ fn Level.new(step: Integer, job: Timing) -> Level {
   proved require step.value() >= 1
   claim result.step == step and result.fits(job)
 
-  stride = remainder(step, job.period)
-  shared = stride.gcd(job.period)
-  proof cycle_closes(step.value(), job.period, shared)
-  Level { step, stride, cycle: job.period / shared }
+  Level { step, stride: remainder(step, job.period), cycle: job.period / gcd(step, job.period) }
 }
 
 // Returns the first term from `from` on at which the job is running, or `cycle` if there's none.
@@ -74,7 +71,7 @@ pub fn Sieve.new(jobs: [Timing]) -> Sieve {
 // Rates how many progressions a job makes for how far apart it spreads them. Taking the lowest
 // first keeps the search small, and any other order would give the same answers.
 fn branching(job: Timing, step: Integer) -> F64 {
-  cycle = job.period / remainder(step, job.period).gcd(job.period)
+  cycle = job.period / gcd(step, job.period)
   if cycle == 1 { return -F64.infinity() }
   (F64(job.duration) / F64(job.period)).ln() / F64(cycle).ln()
 }

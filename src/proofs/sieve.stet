@@ -33,19 +33,6 @@ spec fn are_terms_done(jobs: [Timing], level: Level, base: Int, done: Int, limit
   }
 }
 
-proof fn cycle_closes(step: Int, period: Int, shared: Int) {
-  require period >= 1, shared >= 1, period % shared == 0, mod(step, period) % shared == 0
-
-  spec cycle = period / shared
-  claim 1 <= cycle <= period and mod(step * cycle, period) == 0
-
-  modular.div_and_mod(step, period)
-  spec times = mod(step, period) / shared
-  multiply_both_sides(step, div(step, period) * period + times * shared, cycle)
-  multiply_both_sides(cycle * shared, period, times)
-  modular.mod_is(step * cycle, period, div(step, period) * cycle + times, 0)
-}
-
 proof fn walk_resumes(phase: Int, stride: Int, period: Int, from: Int, start: Int) {
   require phase >= 0, stride >= 0, period >= 1, from >= 0, start == (from * stride + phase) % period
   claim every term in from..from + period {
