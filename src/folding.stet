@@ -14,11 +14,13 @@ pub spec fn all_repeat_after(jobs: [Timing], cycle: Int) -> Bool {
 
 // Returns the least common multiple of the jobs' periods and `other_period`.
 pub fn common_cycle(jobs: [Timing], other_period: Modulus) -> Integer {
+  claim result.value() >= 1
   claim all_repeat_after(jobs, result.value()) and mod(result.value(), other_period) == 0
 
   var cycle = Integer.from_int(other_period)
   proof modular.mod_is(other_period, other_period, 1, 0)
   for at, job in jobs {
+    invariant cycle.value() >= 1
     invariant all_repeat_after(jobs[..at], cycle.value()) and mod(cycle.value(), other_period) == 0
 
     factor = job.period / modular.gcd(cycle, job.period)

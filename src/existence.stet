@@ -1,0 +1,65 @@
+// Decides whether jobs ever overlap, without asking when they first do.
+import big { Integer }
+import ./folding
+import ./modular { div, gcd, mod }
+import ./sieve { Search, Sieve }
+import ./timing { Period, Second, Timing, all_cover, is_clear_between }
+
+part proofs/existence
+
+pub spec fn never_overlap(jobs: [Timing]) -> Bool {
+  every second: Second { not all_cover(jobs, second.time) }
+}
+
+// Returns some second at which the jobs overlap. It's far quicker on jobs that have been folded.
+pub fn any_overlap(jobs: [Timing]) -> Integer? {
+  claim if result is some(time) { all_cover(jobs, time.value()) } else { never_overlap(jobs) }
+
+  if are_plainly_apart(jobs) { none } else { search_one_cycle(jobs) }
+}
+
+// A quick test that settles most clear groups: wrap every job around one job's period, and see
+// whether they miss each other even there. It catches any two jobs that never meet, however many
+// others are in the group.
+pub fn are_plainly_apart(jobs: [Timing]) -> Bool {
+  claim if result { never_overlap(jobs) }
+
+  for at, job in jobs {
+    if jobs[..at].any(earlier => earlier.period == job.period) { continue }
+    if search_one_cycle(wrap_around(jobs, job.period)) is none { return true }
+  }
+
+  false
+}
+
+fn wrap_around(jobs: [Timing], period: Period) -> List<Timing> {
+  claim every second: Second {
+    if all_cover(jobs, second.time) { all_cover(result, second.time) }
+  }
+
+  circle = Integer.from_int(period)
+  jobs.map(job => wrap_job(job, circle))
+}
+
+fn wrap_job(job: Timing, circle: Integer) -> Timing {
+  claim every second: Second {
+    if job.covers(second.time) { result.covers(second.time) }
+  } by {
+    modular.mod_by_divisor(second.time - job.offset, job.period, result.period)
+  }
+
+  Timing { ..job, period: gcd(circle, job.period) }
+}
+
+fn search_one_cycle(jobs: [Timing]) -> Integer? {
+  claim if result is some(time) { all_cover(jobs, time.value()) } else { never_overlap(jobs) }
+
+  cycle = folding.common_cycle(jobs, 1)
+  solver = Sieve(jobs)
+  spec length = cycle.value()
+  var search = Search { goal: :any_overlap, limit: cycle }
+  proof order_is_ignored(solver.jobs, jobs)
+  if solver.run(Integer.from_int(0), edit search) { return search.limit }
+  proof one_cycle_is_enough(solver.jobs, length)
+  none
+}

@@ -1,0 +1,26 @@
+import ./model { SmallGroup, job }
+
+test "there's an overlap exactly when the model finds one" (group: SmallGroup) {
+  jobs = model.timings(group)
+  expect (any_overlap(jobs) is none) == (model.first_overlap(jobs) is none)
+}
+
+test "three jobs can meet in pairs and never all at once" {
+  thirds = [job(60, 0, 30), job(60, 20, 30), job(60, 40, 30)]
+  expect any_overlap(thirds) is none
+  expect any_overlap([thirds[each(0..3)], thirds[each(0..3)]]) is not none
+}
+
+test "two jobs that never meet are found among many that do" {
+  var jobs: List<Timing> = [job(3600, 0, 1800), job(3600, 1800, 1800)]
+  for prime in [1009, 1013, 1019, 1021, 1031, 1033, 1039, 1049] {
+    jobs.extend([job(prime, 0, 50), job(prime, 1, 50)])
+  }
+
+  expect any_overlap(jobs) is none
+}
+
+test "some clear groups take the whole search" {
+  jobs = [job(15, 1, 3), job(21, 16, 4), job(35, 32, 2)]
+  expect not are_plainly_apart(jobs) and any_overlap(jobs) is none
+}

@@ -1,0 +1,18 @@
+part of existence
+
+proof fn one_cycle_is_enough(jobs: [Timing], cycle: Int) {
+  require cycle > 0, folding.all_repeat_after(jobs, cycle), is_clear_between(jobs, 0, cycle)
+  claim never_overlap(jobs)
+
+  prove every second: Second { not all_cover(jobs, second.time) } by {
+    modular.div_and_mod(second.time, cycle)
+    folding.overlap_repeats(jobs, cycle, second.time, -div(second.time, cycle))
+    prove all_cover(jobs, mod(second.time, cycle))
+  }
+}
+
+proof fn order_is_ignored(ordered: [Timing], jobs: [Timing]) {
+  require is_permutation(ordered, jobs)
+  claim every job in ordered { jobs.has(job) }
+  claim every job in jobs { ordered.has(job) }
+}
