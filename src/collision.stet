@@ -1,0 +1,129 @@
+// Finds the first second at which all of a group's jobs are running.
+import big { Integer }
+import ./existence { never_overlap }
+import ./folding
+import ./modular
+import ./sieve { Search, Sieve }
+import ./sweep
+import ./timing { Second, Timing, all_cover, all_running, is_clear_between, overlap_at }
+
+part proofs/collision
+
+pub type Verdict = clear_forever | clear_until(Int) | collides(Integer)
+
+pub spec fn never_collide(jobs: [Timing]) -> Bool {
+  every second: Second { not all_running(jobs, second.time) }
+}
+
+pub spec fn no_collision_before(jobs: [Timing], end: Int) -> Bool {
+  every time in 0..end { not all_running(jobs, time) }
+}
+
+// Whether a group ever overlaps can be a much harder question than whether it does within a
+// thousand years, so that one is asked first.
+const near_future = 1000 * 365 * 86_400
+
+// With a horizon, the search may stop there. As it goes on, it tells `on_progress` how much time is
+// known to be clear.
+pub fn first_collision(jobs: [Timing], horizon: Int?, on_progress: fn(Integer)) -> Verdict {
+  claim match result {
+    :collides(time) => all_running(jobs, time.value()) and no_collision_before(jobs, time.value())
+    :clear_until(end) => horizon == end and no_collision_before(jobs, end)
+    :clear_forever => never_collide(jobs)
+  }
+
+  claim if result is :collides(time) and horizon is some(end) { time.value() < end }
+
+  core = folding.fold(jobs, 1)
+  proof clear_core_is_enough(core, jobs)
+  if existence.are_plainly_apart(core) { return :clear_forever }
+
+  end = Integer.from_int(horizon else near_future)
+  near = skip_to_collision(jobs, end, on_progress)
+  if near.compare(end) < 0 { return :collides(near) }
+  if horizon is some(given) { return :clear_until(given) }
+
+  if existence.any_overlap(core) is none { return :clear_forever }
+  :collides(skip_to_collision(jobs, none, on_progress))
+}
+
+// The sweep can look at about this many jobs while the sieve tries one progression.
+const sweep_steps_per_progression = 40
+
+// Returns the first collision, or else a time that's at or past `end`. Either the sweep or the
+// sieve can be the quicker by any factor, so they take turns of about the same length.
+fn skip_to_collision(jobs: [Timing], end: Integer?, on_progress: fn(Integer)) -> Integer {
+  claim no_collision_before(jobs, result.value())
+  claim all_running(jobs, result.value()) or (end is some(last) and result.value() >= last.value())
+
+  sieves = sieves_for_starts(jobs)
+  start = last_start(jobs)
+  var from = Integer.from_int(start), reach = Integer.from_int(1), rounds = 1
+  loop {
+    invariant from.value() >= start and reach.value() >= 1
+    invariant is_clear_between(jobs, start, from.value())
+
+    from = sweep.skip_clear_time(jobs, from, rounds)
+    if overlap_at(jobs, from) or (end is some(last) and from.compare(last) >= 0) {
+      proof overlaps_are_collisions(jobs, start, from.value())
+      return from
+    }
+
+    on_progress(from)
+    var search = Search { goal: :earliest, limit: from.add(reach) }
+    if end is some(last) and last.compare(search.limit) < 0 { search.limit = last }
+    lower_to_first_start(proof_only(jobs), sieves, from, edit search)
+    rounds = search.tried * sweep_steps_per_progression / jobs.size
+    from = search.limit
+    reach = reach.mul_int(4)
+  }
+}
+
+fn last_start(jobs: [Timing]) -> Int {
+  claim every job in jobs { job.offset <= result }
+  claim result == 0 or any job in jobs { job.offset == result }
+
+  jobs.max_by(job => job.offset)?.offset else 0
+}
+
+// An overlap begins as one of the jobs starts. So there's a sieve for each job, in which only the
+// first second of that job's runs counts.
+fn sieves_for_starts(jobs: [Timing]) -> List<Sieve> {
+  claim are_sieves_for_starts(result, jobs)
+
+  var sieves = List<Sieve>()
+  for at in 0..jobs.size {
+    invariant sieves.size == at
+    invariant every index, solver in sieves { is_permutation(solver.jobs, starting(jobs, index)) }
+
+    var narrowed = copy jobs
+    narrowed[at].duration = 1
+    prove narrowed == starting(jobs, at)
+    sieves.push(Sieve(narrowed))
+  }
+
+  sieves
+}
+
+fn lower_to_first_start(
+  jobs: ProofOnly<List<Timing>>,
+  sieves: [Sieve],
+  from: Integer,
+  edit search: Search,
+) {
+  proved require are_sieves_for_starts(sieves, jobs), not all_cover(jobs, from.value())
+  proved require search.goal is :earliest, from.value() <= search.limit.value()
+  claim from.value() <= search.limit.value()
+  claim is_clear_between(jobs, from.value(), search.limit.value())
+
+  for at, solver in sieves {
+    invariant search.goal is :earliest and from.value() <= search.limit.value()
+    invariant every index in 0..at {
+      is_clear_between(sieves[index].jobs, from.value(), search.limit.value())
+    }
+
+    _ = solver.run(from, edit search)
+  }
+
+  proof no_start_no_overlap(jobs, sieves, from.value(), search.limit.value())
+}

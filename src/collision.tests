@@ -1,0 +1,44 @@
+import ./model { SmallGroup, job }
+
+fn verdict(jobs: [Timing], horizon: Int? = none) -> Verdict {
+  first_collision(jobs, horizon, _ => {})
+}
+
+fn at(time: Int) -> Verdict { :collides(Integer.from_int(time)) }
+
+test "the first collision is the model's" (group: SmallGroup) {
+  jobs = model.timings(group)
+  expect verdict(jobs) == (model.first_overlap(jobs).map(time => at(time)) else :clear_forever)
+}
+
+test "a job that ends just as another starts doesn't collide with it" {
+  expect verdict([job(60, 0, 30), job(60, 30, 30)]) == :clear_forever
+  expect verdict([job(60, 0, 31), job(60, 30, 30)]) == at(30)
+  expect verdict([job(60, 0, 30), job(60, 30, 31)]) == at(60)
+}
+
+test "a job doesn't run before its offset" {
+  expect verdict([job(10, 0, 1), job(10, 995, 8)]) == at(1000)
+  expect verdict([job(5, 77, 9), job(1, 0, 1)]) == at(77)
+}
+
+test "two jobs that drift a second a day meet after two centuries" {
+  expect verdict([job(86_400, 0, 1), job(86_401, 1, 1)]) == at(86_400 * 86_400)
+}
+
+test "a collision may be too far away for 128 bits" {
+  periods = [999_999_999_999_999_989, 1_000_000_000_000_000_000, 999_999_999_999_999_999]
+  var product = Integer.from_int(1)
+  for period in periods { product = product.mul_int(period) }
+  expect verdict(periods.map(period => job(period, period - 1, 1))) == :collides(product.sub_int(1))
+}
+
+test "a group that only the whole search can clear" {
+  expect verdict([job(15, 1, 3), job(21, 16, 4), job(35, 32, 2)]) == :clear_forever
+}
+
+test "a horizon leaves out its own second" {
+  jobs = [job(3, 2, 1), job(5, 3, 1), job(7, 2, 1)]
+  expect verdict(jobs, 23) == :clear_until(23)
+  expect verdict(jobs, 24) == at(23)
+}
