@@ -1,0 +1,98 @@
+// The schedule file, whose lines may come in any order:
+//
+//   job backup every 1d from 2h for 45m  # a comment
+//   group disk: backup compact
+import ./seconds
+import ./timing { Timing }
+
+pub data Job { name: Text, timing: Timing }
+
+// Jobs that must never all run at once.
+pub data Group { jobs: List<Job> }
+
+pub fn Group.timings(self) -> List<Timing> { @jobs.map(job => job.timing) }
+pub fn Group.names(self) -> Text { @jobs.map(job => job.name).join(" + ") }
+
+pub data Schedule { jobs: Map<Text, Timing> = Map(), groups: Map<Text, Group> = Map() }
+
+pub data Mistake { message: Text }
+
+pub fn parse(text: Str) -> Schedule fails Mistake {
+  var schedule = Schedule {}
+  lines = text.trim_prefix("\u{feff}").lines()
+
+  // Groups are read in a second pass, so that they can name jobs from further down.
+  for wants_groups in [false, true] {
+    for index, line in lines {
+      content = line.cut('#').0
+      keyword = content.words().first() else continue
+      if (keyword == "group") != wants_groups { continue }
+      schedule.add_line(keyword, content) catch mistake {
+        fail Mistake { message: "line {index + 1}: {mistake.message}" }
+      }
+    }
+  }
+
+  schedule
+}
+
+fn Schedule.add_line(edit self, keyword: Str, line: Str) {
+  if line.char_list().any(c => c != '\t' and c.is_unsafe_to_print()) {
+    fail Mistake { message: "there's a control character" }
+  }
+
+  match keyword {
+    "job" => @add_job(line)
+    "group" => @add_group(line)
+    else => fail Mistake { message: "expected 'job' or 'group', but found '{keyword}'" }
+  }
+}
+
+fn Schedule.add_job(edit self, line: Str) {
+  [_, name, "every", period, "from", offset, "for", duration] = line.words().list()
+    else fail Mistake { message: "expected 'job NAME every PERIOD from OFFSET for DURATION'" }
+
+  // The command line puts commas between names.
+  if name.has(',') {
+    fail Mistake { message: "the name '{name}' has a comma in it" }
+  }
+
+  if @jobs.has(name) {
+    fail Mistake { message: "there's already a job named '{name}'" }
+  }
+
+  @jobs[name] = Timing {
+    period: seconds.parse_positive(period) catch e { fail bad_time("the period", period, e) },
+    offset: seconds.parse(offset) catch e { fail bad_time("the offset", offset, e) },
+    duration: seconds.parse_positive(duration) catch e {
+      fail bad_time("the duration", duration, e)
+    },
+  }
+}
+
+pub fn bad_time(role: Str, text: Str, problem: seconds.Problem) -> Mistake {
+  Mistake { message: "{role} '{text}' {problem.message}" }
+}
+
+fn Schedule.add_group(edit self, line: Str) {
+  usage = Mistake { message: "expected 'group NAME: JOB JOB ...'" }
+  (head, some(members)) = line.cut(':') else fail usage
+  [_, name] = head.words().list() else fail usage
+  if @groups.has(name) {
+    fail Mistake { message: "there's already a group named '{name}'" }
+  }
+
+  @groups[name] = @group_of(members.words().list())
+}
+
+pub fn Schedule.group_of(self, names: [Str]) -> Group {
+  if names.is_empty() { fail Mistake { message: "the group has no jobs" } }
+  var jobs = List<Job>()
+  for at, name in names {
+    timing = @jobs.get(name) else fail Mistake { message: "there's no job named '{name}'" }
+    if names[..at].has(name) { fail Mistake { message: "'{name}' is named twice" } }
+    jobs.push(Job { name, timing })
+  }
+
+  Group { jobs }
+}
