@@ -9,7 +9,10 @@ import ./timing { Second, Timing, all_cover, all_running, is_clear_between, over
 
 part proofs/collision
 
-pub type Verdict = clear_forever | clear_until(Int) | collides(Integer)
+pub type Verdict =
+  | clear_forever
+  | clear_until(Int)
+  | collides(time: Integer, length: Int?)  // There's no length if the jobs never stop.
 
 pub spec fn never_collide(jobs: [Timing]) -> Bool {
   every second: Second { not all_running(jobs, second.time) }
@@ -27,12 +30,13 @@ const near_future = 1000 * 365 * 86_400
 // known to be clear.
 pub fn first_collision(jobs: [Timing], horizon: Int?, on_progress: fn(Integer)) -> Verdict {
   claim match result {
-    :collides(time) => all_running(jobs, time.value()) and no_collision_before(jobs, time.value())
+    :collides(time, _) =>
+      all_running(jobs, time.value()) and no_collision_before(jobs, time.value())
     :clear_until(end) => horizon == end and no_collision_before(jobs, end)
     :clear_forever => never_collide(jobs)
   }
 
-  claim if result is :collides(time) and horizon is some(end) { time.value() < end }
+  claim if result is :collides(time, _) and horizon is some(end) { time.value() < end }
 
   core = folding.fold(jobs, 1)
   proof clear_core_is_enough(core, jobs)
@@ -40,11 +44,18 @@ pub fn first_collision(jobs: [Timing], horizon: Int?, on_progress: fn(Integer)) 
 
   end = Integer.from_int(horizon else near_future)
   near = skip_to_collision(jobs, end, on_progress)
-  if near.compare(end) < 0 { return :collides(near) }
+  if near.compare(end) < 0 { return collision_at(jobs, near) }
   if horizon is some(given) { return :clear_until(given) }
 
   if existence.any_overlap(core) is none { return :clear_forever }
-  :collides(skip_to_collision(jobs, none, on_progress))
+  collision_at(jobs, skip_to_collision(jobs, none, on_progress))
+}
+
+fn collision_at(jobs: [Timing], time: Integer) -> Verdict {
+  proved require all_running(jobs, time.value())
+
+  proof timing.all_running_is_covering(jobs, time.value())
+  :collides(time, timing.overlap_length(jobs, time))
 }
 
 // The sweep can look at about this many jobs while the sieve tries one progression.

@@ -4,11 +4,12 @@ fn verdict(jobs: [Timing], horizon: Int? = none) -> Verdict {
   first_collision(jobs, horizon, _ => {})
 }
 
-fn at(time: Int) -> Verdict { :collides(Integer.from_int(time)) }
+fn at(time: Int, length: Int? = 1) -> Verdict { :collides(Integer.from_int(time), length) }
 
 test "the first collision is the model's" (group: SmallGroup) {
   jobs = model.timings(group)
-  expect verdict(jobs) == (model.first_overlap(jobs).map(time => at(time)) else :clear_forever)
+  expected = model.first_overlap(jobs).map(time => at(time, model.overlap_length(jobs, time)))
+  expect verdict(jobs) == (expected else :clear_forever)
 }
 
 test "a job that ends just as another starts doesn't collide with it" {
@@ -19,7 +20,7 @@ test "a job that ends just as another starts doesn't collide with it" {
 
 test "a job doesn't run before its offset" {
   expect verdict([job(10, 0, 1), job(10, 995, 8)]) == at(1000)
-  expect verdict([job(5, 77, 9), job(1, 0, 1)]) == at(77)
+  expect verdict([job(5, 77, 9), job(1, 0, 1)]) == at(77, none)
 }
 
 test "two jobs that drift a second a day meet after two centuries" {
@@ -30,7 +31,8 @@ test "a collision may be too far away for 128 bits" {
   periods = [999_999_999_999_999_989, 1_000_000_000_000_000_000, 999_999_999_999_999_999]
   var product = Integer.from_int(1)
   for period in periods { product = product.mul_int(period) }
-  expect verdict(periods.map(period => job(period, period - 1, 1))) == :collides(product.sub_int(1))
+  expect verdict(periods.map(period => job(period, period - 1, 1)))
+    == :collides(product.sub_int(1), 1)
 }
 
 test "a group that only the whole search can clear" {

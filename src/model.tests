@@ -34,3 +34,12 @@ pub fn first_overlap(jobs: [Timing]) -> Int? {
 
   none
 }
+
+// A job that runs for a whole period never stops.
+pub fn overlap_length(jobs: [Timing], start: Int) -> Int? {
+  for length in 0..=jobs.sum(one => one.period) {
+    if not are_all_running(jobs, start + length) { return length }
+  }
+
+  none
+}

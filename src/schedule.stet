@@ -5,13 +5,8 @@
 import ./seconds
 import ./timing { Timing }
 
-pub data Job { name: Text, timing: Timing }
-
-// Jobs that must never all run at once.
-pub data Group { jobs: List<Job> }
-
-pub fn Group.timings(self) -> List<Timing> { @jobs.map(job => job.timing) }
-pub fn Group.names(self) -> Text { @jobs.map(job => job.name).join(" + ") }
+// Jobs that must never all run at once. `names` lists them for a reader, as in "backup + sync".
+pub data Group { names: Text, jobs: List<Timing> }
 
 pub data Schedule { jobs: Map<Text, Timing> = Map(), groups: Map<Text, Group> = Map() }
 
@@ -87,12 +82,12 @@ fn Schedule.add_group(edit self, line: Str) {
 
 pub fn Schedule.group_of(self, names: [Str]) -> Group {
   if names.is_empty() { fail Mistake { message: "the group has no jobs" } }
-  var jobs = List<Job>()
+  var jobs = List<Timing>()
   for at, name in names {
     timing = @jobs.get(name) else fail Mistake { message: "there's no job named '{name}'" }
     if names[..at].has(name) { fail Mistake { message: "'{name}' is named twice" } }
-    jobs.push(Job { name, timing })
+    jobs.push(timing)
   }
 
-  Group { jobs }
+  Group { names: names.join(" + "), jobs }
 }
