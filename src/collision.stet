@@ -5,7 +5,7 @@ import ./folding
 import ./modular
 import ./sieve { Search, Sieve }
 import ./sweep
-import ./timing { Second, Timing, all_cover, all_running, is_clear_between, overlap_at }
+import ./timing { Second, Timing, all_cover, all_running, is_clear_between, overlap_at, starting }
 
 part proofs/collision
 
@@ -67,7 +67,7 @@ fn skip_to_collision(jobs: [Timing], end: Integer?, on_progress: fn(Integer)) ->
   claim no_collision_before(jobs, result.value())
   claim all_running(jobs, result.value()) or (end is some(last) and result.value() >= last.value())
 
-  sieves = sieves_for_starts(jobs)
+  sieves = List.filled_by(jobs.size, at => Sieve.for_starts(jobs, at))
   start = last_start(jobs)
   var from = Integer.from_int(start), reach = Integer.from_int(1), rounds = 1
   loop {
@@ -97,25 +97,6 @@ fn last_start(jobs: [Timing]) -> Int {
   jobs.max_by(job => job.offset)?.offset else 0
 }
 
-// An overlap begins as one of the jobs starts. So there's a sieve for each job, in which only the
-// first second of that job's runs counts.
-fn sieves_for_starts(jobs: [Timing]) -> List<Sieve> {
-  claim are_sieves_for_starts(result, jobs)
-
-  var sieves = List<Sieve>()
-  for at in 0..jobs.size {
-    invariant sieves.size == at
-    invariant every index, solver in sieves { is_permutation(solver.jobs, starting(jobs, index)) }
-
-    var narrowed = copy jobs
-    narrowed[at].duration = 1
-    prove narrowed == starting(jobs, at)
-    sieves.push(Sieve(narrowed))
-  }
-
-  sieves
-}
-
 fn lower_to_first_start(
   jobs: ProofOnly<List<Timing>>,
   sieves: [Sieve],
@@ -130,11 +111,11 @@ fn lower_to_first_start(
   for at, solver in sieves {
     invariant search.goal is :earliest and from.value() <= search.limit.value()
     invariant every index in 0..at {
-      is_clear_between(sieves[index].jobs, from.value(), search.limit.value())
+      is_clear_between(starting(jobs, index), from.value(), search.limit.value())
     }
 
     _ = solver.run(from, edit search)
   }
 
-  proof no_start_no_overlap(jobs, sieves, from.value(), search.limit.value())
+  proof timing.no_start_no_overlap(jobs, from.value(), search.limit.value())
 }

@@ -54,12 +54,23 @@ fn wrap_job(job: Timing, circle: Integer) -> Timing {
 fn search_one_cycle(jobs: [Timing]) -> Integer? {
   claim if result is some(time) { all_cover(jobs, time.value()) } else { never_overlap(jobs) }
 
+  zero = Integer.from_int(0)
+  if timing.overlap_at(jobs, zero) { return zero }
+
   cycle = folding.common_cycle(jobs, 1)
-  solver = Sieve(jobs)
-  spec length = cycle.value()
-  var search = Search { goal: :any_overlap, limit: cycle }
-  proof order_is_ignored(solver.jobs, jobs)
-  if solver.run(Integer.from_int(0), edit search) { return search.limit }
-  proof one_cycle_is_enough(solver.jobs, length)
+  for at in 0..jobs.size {
+    invariant every index in 0..at {
+      is_clear_between(timing.starting(jobs, index), 0, cycle.value())
+    }
+
+    var search = Search { goal: :any_overlap, limit: cycle }
+    if Sieve.for_starts(jobs, at).run(zero, edit search) {
+      proof timing.start_is_overlap(jobs, at, search.limit.value())
+      return search.limit
+    }
+  }
+
+  proof timing.no_start_no_overlap(jobs, 0, cycle.value())
+  proof one_cycle_is_enough(jobs, cycle.value())
   none
 }

@@ -24,3 +24,8 @@ test "some clear groups take the whole search" {
   jobs = [job(15, 1, 3), job(21, 16, 4), job(35, 32, 2)]
   expect not are_plainly_apart(jobs) and any_overlap(jobs) is none
 }
+
+test "long runs aren't tried a second at a time" {
+  half = modular.max_modulus / 2
+  expect any_overlap([job(2 * half, 0, half), job(2 * half, half, half)]) is none
+}

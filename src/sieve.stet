@@ -46,11 +46,11 @@ pub type Sieve {
   pub readonly jobs: List<Timing>,
   levels: List<Level>,
   // The time after which all the jobs repeat together.
-  pub readonly cycle: Integer,
+  cycle: Integer,
 }
   claim is_chain(@jobs, @levels, @cycle.value())
 
-pub fn Sieve.new(jobs: [Timing]) -> Sieve {
+fn Sieve.new(jobs: [Timing]) -> Sieve {
   claim is_permutation(result.jobs, jobs)
 
   var ordered = copy jobs, levels = List<Level>(), step = Integer.from_int(1)
@@ -66,6 +66,17 @@ pub fn Sieve.new(jobs: [Timing]) -> Sieve {
   }
 
   Sieve { jobs: ordered, levels, cycle: step }
+}
+
+// An overlap begins as one of the jobs starts. So callers try each job's starts in turn, which
+// saves going through a long run second by second.
+pub fn Sieve.for_starts(jobs: [Timing], at: Int) -> Sieve {
+  claim is_permutation(result.jobs, timing.starting(jobs, at))
+
+  var narrowed = copy jobs
+  narrowed[at].duration = 1
+  prove narrowed == timing.starting(jobs, at)
+  Sieve(narrowed)
 }
 
 // Rates how many progressions a job makes for how far apart it spreads them. Taking the lowest

@@ -41,6 +41,11 @@ pub spec fn is_clear_between(jobs: [Timing], from: Int, to: Int) -> Bool {
   every time in from..to { not all_cover(jobs, time) }
 }
 
+// The same jobs, where only the first second of one job's runs counts.
+pub spec fn starting(jobs: [Timing], at: Int) -> [Timing] {
+  if 0 <= at < jobs.size { jobs.with_item_at(at, Timing { ..jobs[at], duration: 1 }) } else { jobs }
+}
+
 // Returns how far the job is into its period.
 pub fn Timing.phase_at(self, time: Integer) -> Int {
   claim result == mod(time.value() - @offset, @period)

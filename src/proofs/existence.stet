@@ -10,9 +10,3 @@ proof fn one_cycle_is_enough(jobs: [Timing], cycle: Int) {
     prove all_cover(jobs, mod(second.time, cycle))
   }
 }
-
-proof fn order_is_ignored(ordered: [Timing], jobs: [Timing]) {
-  require is_permutation(ordered, jobs)
-  claim every job in ordered { jobs.has(job) }
-  claim every job in jobs { ordered.has(job) }
-}

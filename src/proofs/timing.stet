@@ -61,3 +61,26 @@ proof fn overlap_continues(jobs: [Timing], time: Int, length: Int) {
     if job.duration < job.period { phase_advances(job, time, later - time) }
   }
 }
+
+pub proof fn no_start_no_overlap(jobs: [Timing], from: Int, to: Int) {
+  require not all_cover(jobs, from)
+  require every at in 0..jobs.size { is_clear_between(starting(jobs, at), from, to) }
+  decreases max(to - from, 0)
+  claim is_clear_between(jobs, from, to)
+
+  spec last = to - 1
+  if last <= from { return }
+  no_start_no_overlap(jobs, from, last)
+  prove not all_cover(jobs, last - 1)
+  if all_cover(jobs, last) and jobs.find_where(job => not job.covers(last - 1)) is some(at) {
+    if mod(last - jobs[at].offset, jobs[at].period) > 0 { phase_advances(jobs[at], last, -1) }
+    prove all_cover(starting(jobs, at), last)
+  }
+}
+
+pub proof fn start_is_overlap(jobs: [Timing], at: Int, time: Int) {
+  require all_cover(starting(jobs, at), time)
+  claim all_cover(jobs, time)
+
+  prove every index, job in jobs { starting(jobs, at)[index].covers(time) and job.covers(time) }
+}
