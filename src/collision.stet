@@ -39,7 +39,7 @@ pub fn first_collision(jobs: [Timing], horizon: Int?, on_progress: fn(Integer)) 
   claim if result is :collides(time, _) and horizon is some(end) { time.value() < end }
 
   core = folding.fold(jobs, 1)
-  proof clear_core_is_enough(core, jobs)
+  proof colliding_is_overlapping(jobs)
   if existence.are_plainly_apart(core) { return :clear_forever }
 
   end = Integer.from_int(horizon else near_future)

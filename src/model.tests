@@ -43,3 +43,7 @@ pub fn overlap_length(jobs: [Timing], start: Int) -> Int? {
 
   none
 }
+
+pub fn is_safe(jobs: [Timing], period: Int, offset: Int, duration: Int) -> Bool {
+  first_overlap(jobs + [job(period, offset, duration)]) is none
+}

@@ -17,13 +17,39 @@ proof fn overlaps_are_collisions(jobs: [Timing], start: Int, end: Int) {
   }
 }
 
-proof fn clear_core_is_enough(core: [Timing], jobs: [Timing]) {
-  require folding.is_fold_of(core, jobs, 1)
-  claim if never_overlap(core) { never_collide(jobs) }
+spec fn product_of_periods(jobs: [Timing]) -> Int {
+  if jobs.size == 0 { 1 } else { product_of_periods(jobs[1..]) * jobs[0].period }
+}
 
+proof fn product_is_a_cycle(jobs: [Timing]) {
+  claim product_of_periods(jobs) >= 1 and folding.all_repeat_after(jobs, product_of_periods(jobs))
+
+  if jobs.size == 0 { return }
+  product_is_a_cycle(jobs[1..])
+  folding.multiple_of_cycle(jobs[1..], product_of_periods(jobs[1..]), jobs[0].period)
+  modular.add_multiple(0, product_of_periods(jobs[1..]), jobs[0].period)
+}
+
+// An overlap comes round again after every job has started.
+pub proof fn colliding_is_overlapping(jobs: [Timing]) {
+  claim never_collide(jobs) == never_overlap(jobs)
+
+  spec cycle = product_of_periods(jobs)
+  product_is_a_cycle(jobs)
   prove every second: Second {
     if all_running(jobs, second.time) { all_cover(jobs, second.time) }
   } by {
     timing.all_running_is_covering(jobs, second.time)
+  }
+
+  prove every second: Second {
+    if all_cover(jobs, second.time) { not never_collide(jobs) }
+  } by {
+    spec times = max(modular.max_modulus - second.time, 0)
+    spec later = Second { time: second.time + times * cycle }
+    mul_monotonic(1, cycle, times)
+    folding.overlap_repeats(jobs, cycle, second.time, times)
+    timing.all_running_is_covering(jobs, later.time)
+    prove all_running(jobs, later.time)
   }
 }

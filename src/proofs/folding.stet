@@ -7,7 +7,7 @@ proof fn multiple_of_multiple(n: Int, modulus: Int, times: Int) {
   modular.add_multiple_of_multiple(0, n, times, modulus)
 }
 
-proof fn multiple_of_cycle(jobs: [Timing], cycle: Int, times: Int) {
+pub proof fn multiple_of_cycle(jobs: [Timing], cycle: Int, times: Int) {
   require all_repeat_after(jobs, cycle)
   claim every job in jobs { mod(cycle * times, job.period) == 0 } by {
     multiple_of_multiple(cycle, job.period, times)
