@@ -1,0 +1,163 @@
+// Finds the offsets that keep a new job clear of several groups, or the groups that leave it none.
+import ./folding
+import ./modular { mod }
+import ./pattern { NewJob, Pattern, Stretch }
+import ./schedule { Group }
+import ./timing { Offset, Period, Timing }
+
+part proofs/placement
+
+pub spec fn is_safe(new: NewJob, groups: [Group], offset: Offset) -> Bool {
+  every group in groups { new.is_safe(group, offset) }
+}
+
+pub type SafeOffsets {
+  pub readonly new: NewJob,
+  pub readonly groups: List<Group>,
+  // The safe offsets repeat after this long.
+  pub readonly cycle: Period,
+  patterns: List<Pattern>,
+}
+  claim every offset: Offset {
+    is_safe(@new, @groups, offset) == all_allow(@patterns, offset)
+  }
+  claim every offset: Offset {
+    is_safe(@new, @groups, offset) == is_safe(@new, @groups, mod(offset, @cycle))
+  }
+
+pub type Placement = possible(SafeOffsets) | ruled_out_by(List<Group>)
+
+pub fn place(new: NewJob, groups: [Group]) -> Placement {
+  claim if result is :possible(offsets) {
+    offsets.new == new
+      and offsets.groups == groups
+      and any offset: Offset { is_safe(new, groups, offset) }
+  }
+
+  claim if result is :ruled_out_by(culprits) {
+    (every culprit in culprits { groups.has(culprit) })
+      and every offset: Offset { not is_safe(new, culprits, offset) }
+  }
+
+  patterns = groups.map(group => Pattern.of(group, new))
+  proof patterns_stand_for_groups(patterns, new, groups)
+  if find_culprits(patterns) is some(found) {
+    culprits = found.map(one => one.group)
+    proof patterns_stand_for_groups(found, new, culprits)
+    return :ruled_out_by(culprits)
+  }
+
+  :possible(SafeOffsets { new, groups, cycle: common_cycle(patterns), patterns })
+}
+
+// Returns the first run of safe offsets from `from` on, or none if the cycle has no more.
+pub fn SafeOffsets.next(self, from: Offset) -> Stretch? {
+  claim every offset in from..(result?.start else @cycle) { not is_safe(@new, @groups, offset) }
+  claim if result is some(run) {
+    from <= run.start < run.end <= @cycle
+      and every offset in run.start..run.end { is_safe(@new, @groups, offset) }
+  }
+
+  start = skip(@patterns, from, @cycle, over_safe: false)
+  if start >= @cycle { return none }
+  Stretch { start, end: skip(@patterns, start, @cycle, over_safe: true), is_safe: true }
+}
+
+// Moves from `from` toward `end` over safe offsets, or else over those that are ruled out.
+fn skip(patterns: [Pattern], from: Offset, end: Offset, over_safe: Bool) -> Offset {
+  claim from <= result <= max(from, end)
+  claim every offset in from..result { all_allow(patterns, offset) == over_safe }
+  claim result >= end or all_allow(patterns, result) != over_safe
+
+  var at = from
+  while at < end {
+    invariant from <= at <= max(from, end)
+    invariant every offset in from..at { all_allow(patterns, offset) == over_safe }
+
+    stretch = stretch_at(patterns, at, end)
+    if stretch.is_safe != over_safe { break }
+    at = stretch.end
+  }
+
+  at
+}
+
+fn stretch_at(patterns: [Pattern], start: Offset, end: Offset) -> Stretch {
+  proved require start < end
+  claim start < result.end <= end
+  claim every offset in start..result.end { all_allow(patterns, offset) == result.is_safe }
+
+  var safe_until = end, ruled_out_until = start
+  for at, one in patterns {
+    invariant start < safe_until <= end and start <= ruled_out_until <= end
+    invariant every offset in start..ruled_out_until { not all_allow(patterns, offset) }
+    invariant ruled_out_until > start
+      or every offset in start..safe_until { all_allow(patterns[..at], offset) }
+
+    stretch = one.stretch_at(start, end)
+    if stretch.is_safe {
+      safe_until = min(safe_until, stretch.end)
+    } else {
+      ruled_out_until = max(ruled_out_until, stretch.end)
+    }
+  }
+
+  if ruled_out_until > start {
+    return Stretch { start, end: ruled_out_until, is_safe: false }
+  }
+
+  Stretch { start, end: safe_until, is_safe: true }
+}
+
+fn common_cycle(patterns: [Pattern]) -> Period {
+  claim every offset: Offset {
+    all_allow(patterns, offset) == all_allow(patterns, mod(offset, result))
+  }
+
+  cycles = patterns.map(one => Timing { period: one.cycle, offset: 0, duration: 1 })
+  cycle =
+    folding.common_cycle(cycles, 1).to_int() else panic("each cycle divides the new job's period")
+  proof patterns_repeat(patterns, cycle)
+  cycle
+}
+
+fn leave_no_offset(patterns: [Pattern]) -> Bool {
+  claim result == allow_none(patterns)
+
+  cycle = common_cycle(patterns)
+  skip(patterns, 0, cycle, over_safe: false) == cycle
+}
+
+// Returns patterns that leave no offset between them, or none if some offset is safe.
+fn find_culprits(patterns: [Pattern]) -> List<Pattern>? {
+  claim if result is some(culprits) {
+    allow_none(culprits) and every culprit in culprits { patterns.has(culprit) }
+  } else {
+    not allow_none(patterns)
+  }
+
+  // If the short cycles leave nothing, that's best seen before they're repeated along a long one.
+  sorted = patterns.sorted_by(one => one.cycle)
+  for count in 1..sorted.size {
+    if leave_no_offset(sorted[..count]) { return without_bystanders(sorted[..count]) }
+  }
+
+  if leave_no_offset(sorted) { without_bystanders(sorted) } else { none }
+}
+
+// Drops each pattern that the others can rule everything out without.
+fn without_bystanders(patterns: [Pattern]) -> List<Pattern> {
+  proved require allow_none(patterns)
+  claim allow_none(result) and every culprit in result { patterns.has(culprit) }
+
+  var culprits = copy patterns
+  for at in reverse 0..patterns.size {
+    invariant allow_none(culprits) and every culprit in culprits { patterns.has(culprit) }
+
+    var others = copy culprits
+    _ = others.remove(at)
+    if leave_no_offset(others) { culprits = others }
+  }
+
+  culprits
+}

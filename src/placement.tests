@@ -1,0 +1,86 @@
+import random
+import ./model { SmallGroup, SmallJob, job }
+
+fn group(names: Str, jobs: [Timing]) -> Group { Group { names, jobs } }
+
+fn runs(offsets: SafeOffsets) -> List<(Int, Int)> {
+  var found = List<(Int, Int)>(), from = 0
+  while offsets.next(from) is some(run) {
+    found.push((run.start, run.end))
+    from = run.end
+  }
+
+  found
+}
+
+fn culprit_names(new: NewJob, groups: [Group]) -> List<Text> {
+  :ruled_out_by(culprits) = place(new, groups) else return []
+  culprits.map(culprit => culprit.names)
+}
+
+fn model_offsets(new: NewJob, groups: [Group]) -> List<Int> {
+  List.filled_by(new.period, offset => offset).filter(offset => {
+    groups.all(one => model.is_safe(one.jobs, new.period, offset, new.duration))
+  })
+}
+
+fn expect_model(new: NewJob, groups: [Group]) {
+  match place(new, groups) {
+    :possible(offsets) => {
+      found = runs(offsets)
+      listed = List.filled_by(new.period, offset => offset).filter(offset => {
+        found.any(((start, end)) => start <= offset % offsets.cycle < end)
+      })
+
+      expect not listed.is_empty() and listed == model_offsets(new, groups)
+      expect new.period % offsets.cycle == 0
+      for at in 1..found.size { expect found[at - 1].1 < found[at].0 }
+    }
+    :ruled_out_by(culprits) => {
+      expect model_offsets(new, culprits).is_empty()
+      for at in 0..culprits.size {
+        expect not model_offsets(new, culprits[..at] + culprits[at + 1..]).is_empty()
+      }
+    }
+  }
+}
+
+type FewGroups = List<SmallGroup> where it.size <= 4
+
+test "placing agrees with the model" (small: SmallJob, groups: FewGroups) {
+  new = NewJob { period: small.period, duration: small.duration }
+  expect_model(new, groups.map(one => group("", model.timings(one))))
+}
+
+// Unrelated periods nearly always rule everything out, so these share their factors.
+test "placing agrees with the model when periods are related" (seed: u64) {
+  var rng = random.new(seed), groups = List<Group>()
+  periods = [4, 6, 8, 12, 18, 24, 36, 60]
+  for _ in 0..=rng.below(5) {
+    jobs = List.filled_by(
+      1 + rng.below(3),
+      _ => job(periods[rng.below(8)], rng.below(40), 1 + rng.below(5)),
+    )
+    groups.push(group("", jobs))
+  }
+
+  expect_model(NewJob { period: periods[rng.below(8)], duration: 1 + rng.below(3) }, groups)
+}
+
+test "a gap of just the right length is used" {
+  groups = [group("a", [job(60, 0, 20)]), group("b", [job(60, 30, 30)])]
+  :possible(offsets) =
+    place(NewJob { period: 60, duration: 10 }, groups) else panic("there's a gap")
+  expect runs(offsets) == [(20, 21)]
+  expect culprit_names(NewJob { period: 60, duration: 11 }, groups) == ["a", "b"]
+}
+
+test "a bystander isn't named, and its long cycle isn't walked" {
+  longest = modular.max_modulus
+  groups = [
+    group("rare", [job(longest, 7, 1)]),
+    group("even", [job(2, 0, 1)]),
+    group("odd", [job(2, 1, 1)]),
+  ]
+  expect culprit_names(NewJob { period: longest, duration: 1 }, groups) == ["even", "odd"]
+}

@@ -1,0 +1,41 @@
+part of placement
+
+spec fn all_allow(patterns: [Pattern], offset: Int) -> Bool {
+  every one in patterns { not one.new.meets(one.group.jobs, offset) }
+}
+
+spec fn allow_none(patterns: [Pattern]) -> Bool {
+  every offset: Offset { not all_allow(patterns, offset) }
+}
+
+proof fn patterns_stand_for_groups(patterns: [Pattern], new: NewJob, groups: [Group]) {
+  require patterns.size == groups.size
+  require every at, one in patterns { one.group == groups[at] and one.new == new }
+  claim every offset: Offset { is_safe(new, groups, offset) == all_allow(patterns, offset) } by {
+    prove every at, group in groups {
+      new.is_safe(group, offset) != patterns[at].new.meets(patterns[at].group.jobs, offset)
+    } by {
+      pattern.safe_is_not_meeting(group, new, offset)
+    }
+  }
+}
+
+proof fn patterns_repeat(patterns: [Pattern], cycle: Int) {
+  require cycle >= 1, every one in patterns { mod(cycle, one.cycle) == 0 }
+  claim every offset: Offset {
+    all_allow(patterns, offset) == all_allow(patterns, mod(offset, cycle))
+  } by {
+    modular.div_and_mod(offset, cycle)
+    mul_nonnegative(modular.div(offset, cycle), cycle)
+    prove every one in patterns {
+      mod(offset, one.cycle) == mod(mod(offset, cycle), one.cycle)
+    } by {
+      modular.add_multiple_of_multiple(
+        mod(offset, cycle),
+        cycle,
+        modular.div(offset, cycle),
+        one.cycle,
+      )
+    }
+  }
+}
