@@ -3,6 +3,8 @@ import cli
 import io
 import system
 import ./collision { Verdict }
+import ./pattern { NewJob }
+import ./placement { SafeOffsets }
 import ./report
 import ./schedule { Group, Mistake, Schedule, bad_time }
 import ./seconds
@@ -16,13 +18,29 @@ data Options { command: Command }
 
 type Command =
   | check(file: cli.FileOrDash, Check)  // find when each group's jobs first all run at once
+  | place(file: cli.FileOrDash, Place)  // list the offsets that keep a new job clear forever
 
 data Check {
   within: Text?,  // look only this far past time zero, as in 100y
 }
 
+// With no --avoid or --join, the new job is kept clear of every job in the schedule.
+data Place {
+  period: Text,       // how often the new job starts
+  duration: Text,     // how long it runs
+  avoid: List<Text>,  // never run with this job, or for A,B while both of them are running
+  join: List<Text>,   // become one more member of this group
+}
+
 Options is cli.Cli { command as "COMMAND" }
 Check is cli.Cli { within as "--within TIME" }
+
+Place is cli.Cli {
+  period as "--every TIME",
+  duration as "--for TIME",
+  avoid as "--avoid JOBS",
+  join as "--join GROUP"
+}
 
 table Outcome | exit_code: u8 {
   clear       | 0
@@ -44,6 +62,7 @@ fn main() -> u8 {
 fn run(command: Command) -> Outcome {
   match command {
     :check(file, options) => check_groups(load(file), options)
+    :place(file, options) => place_job(load(file), options)
   }
 }
 
@@ -52,11 +71,12 @@ fn load(file: cli.FileOrDash) -> Schedule {
   schedule.parse(bytes.utf8() else fail Mistake { message: "the schedule isn't UTF-8" })
 }
 
-fn check_groups(existing: Schedule, options: Check) -> Outcome {
-  horizon = options.within.map(text => seconds.parse_positive(text) catch e {
-    fail bad_time("--within", text, e)
-  })
+fn time_option(name: Str, text: Str) -> Int {
+  seconds.parse_positive(text) catch e { fail bad_time(name, text, e) }
+}
 
+fn check_groups(existing: Schedule, options: Check) -> Outcome {
+  horizon = options.within.map(text => time_option("--within", text))
   if existing.groups.is_empty() {
     fail Mistake { message: "the schedule has no groups to check" }
   }
@@ -82,4 +102,50 @@ fn search(name: Str, group: Group, horizon: Int?) -> Verdict {
       has_explained = true
     }
   })
+}
+
+fn place_job(existing: Schedule, options: Place) -> Outcome {
+  new = NewJob {
+    period: time_option("--every", options.period),
+    duration: time_option("--for", options.duration),
+  }
+
+  match placement.place(new, groups_to_avoid(existing, options)) {
+    :possible(offsets) => {
+      print_offsets(offsets)
+      :clear
+    }
+    :ruled_out_by(culprits) => {
+      Console.print(report.ruled_out(culprits))
+      :conflict
+    }
+  }
+}
+
+fn groups_to_avoid(existing: Schedule, options: Place) -> List<Group> {
+  if options.avoid.is_empty() and options.join.is_empty() {
+    if existing.jobs.is_empty() {
+      fail Mistake { message: "the schedule has no jobs to avoid" }
+    }
+
+    return existing.jobs.map((name, _) => existing.group_of([name]))
+  }
+
+  avoided = options.avoid.map(names => existing.group_of(names.split(',').list()))
+  avoided + options.join.map(name => existing.group_named(name))
+}
+
+// The list may be very long, so it's printed as it's found.
+fn print_offsets(offsets: SafeOffsets) {
+  if offsets.cycle == 1 {
+    Console.print("Every offset is safe.")
+    return
+  }
+
+  Console.print(report.offsets_heading(offsets.cycle))
+  var from = 0
+  while offsets.next(from) is some(stretch) {
+    Console.print(report.offsets(stretch))
+    from = stretch.end
+  }
 }

@@ -54,3 +54,55 @@ test "check refuses what it can't read" with scenarios {
       == refused("--within '0' has to be at least one second")
   })
 }
+
+test "place lists the safe offsets" with scenarios {
+  with_tool(() => {
+    expect run_command("place ops.txt --every 1h --for 10m --avoid backup --avoid sync")
+      == printed(0, [
+        "Safe offsets in seconds, repeating every 3600 (1h):",
+        "  2790 to 3000 (46m30s to 50m)",
+      ])
+    expect run_command("place ops.txt --every 1d --for 810 --avoid sync")
+      == printed(0, ["Safe offsets in seconds, repeating every 900 (15m):", "  90 (1m30s)"])
+  })
+}
+
+test "a group only rules out the times when all its jobs run" with scenarios {
+  with_tool(() => {
+    group = each("--join database", "--avoid backup,sync,report")
+    expect run_command("place ops.txt --every 1h --for 10m {group}") == printed(0, [
+      "Safe offsets in seconds, repeating every 3600 (1h):",
+      "  90 to 300 (1m30s to 5m)",
+      "  990 to 3000 (16m30s to 50m)",
+    ])
+    expect run_command("place ops.txt --every 1h --for 10m --join disk")
+      == printed(0, ["Every offset is safe."])
+  })
+}
+
+test "place names the jobs that rule out every offset" with scenarios {
+  with_tool(() => {
+    heading = "No offset is safe. They're all ruled out by:"
+    expect run_command("place ops.txt --every 1h --for 10m") == printed(1, [heading, "  compact"])
+    expect run_command("place ops.txt --every 1h1s --for 1 --join disk --join keys")
+      == printed(1, [heading, "  rotate + renew"])
+    expect run_command(
+      "place - --every 4 --for 1",
+      input: "job a every 2 from 0 for 1\njob b every 2 from 1 for 1",
+    ) == printed(1, [heading, "  a", "  b"])
+  })
+}
+
+test "place refuses a bad request" with scenarios {
+  with_tool(() => {
+    expect run_command("place ops.txt --every 1h --for 1 --avoid sync,x")
+      == refused("there's no job named 'x'")
+    expect run_command("place ops.txt --every 1h --for 1 --join x")
+      == refused("there's no group named 'x'")
+    expect run_command("place ops.txt --every 0 --for 1")
+      == refused("--every '0' has to be at least one second")
+    expect run_command("place - --every 1h --for 1", input: "")
+      == refused("the schedule has no jobs to avoid")
+    expect run_command("place ops.txt --every 1h").exit_code == 2
+  })
+}

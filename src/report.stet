@@ -1,6 +1,7 @@
 // The wording of the answers.
 import big { Integer }
 import ./collision { Verdict }
+import ./pattern { Stretch }
 import ./schedule { Group }
 import ./seconds
 
@@ -18,4 +19,20 @@ pub fn verdict(group: Group, found: Verdict) -> Text {
 pub fn still_searching(name: Str, clear_until: Integer) -> Text {
   "still searching {name}, which is clear for the first {seconds.format_big(clear_until)}"
     + " (--within sets where to stop)"
+}
+
+pub fn offsets_heading(cycle: Int) -> Text {
+  "Safe offsets in seconds, repeating every {cycle} ({seconds.format(cycle)}):"
+}
+
+// Both ends of a printed range are safe.
+pub fn offsets(stretch: Stretch) -> Text {
+  (first, last) = (stretch.start, stretch.end - 1)
+  if first == last { return "  {first} ({seconds.format(first)})" }
+  "  {first} to {last} ({seconds.format(first)} to {seconds.format(last)})"
+}
+
+pub fn ruled_out(culprits: [Group]) -> Text {
+  lines = culprits.map(group => "  {group.names}").join("\n")
+  "No offset is safe. They're all ruled out by:\n{lines}"
 }

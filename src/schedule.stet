@@ -91,3 +91,7 @@ pub fn Schedule.group_of(self, names: [Str]) -> Group {
 
   Group { names: names.join(" + "), jobs }
 }
+
+pub fn Schedule.group_named(self, name: Str) -> Group {
+  @groups.get(name) else fail Mistake { message: "there's no group named '{name}'" }
+}

@@ -30,6 +30,11 @@ expect_text out 'touching: clear forever'
 expect_text out 'drifting: a + c collide at second 1800 (30m), for 1s'
 expect_exit 0 "$PROGRAM" check - --within 30m < jobs
 
+expect_exit 0 "$PROGRAM" place jobs --every 1h --for 10 --avoid a
+expect_text out '30 to 50'
+expect_exit 1 "$PROGRAM" place jobs --every 1h --for 10
+expect_text out 'No offset is safe'
+
 expect_exit 2 "$PROGRAM" check missing
 expect_text err 'no such file or folder'
 
