@@ -1,8 +1,9 @@
 // Decides whether jobs ever overlap, without asking when they first do.
 import big { Integer }
 import ./folding
-import ./modular { div, gcd, mod }
+import ./modular { div, gcd, max_modulus, mod }
 import ./sieve { Search, Sieve }
+import ./sweep
 import ./timing { Period, Second, Timing, all_cover, is_clear_between }
 
 part proofs/existence
@@ -55,9 +56,17 @@ fn search_one_cycle(jobs: [Timing]) -> Integer? {
   claim if result is some(time) { all_cover(jobs, time.value()) } else { never_overlap(jobs) }
 
   zero = Integer.from_int(0)
-  if timing.overlap_at(jobs, zero) { return zero }
-
   cycle = folding.common_cycle(jobs, 1)
+
+  // A short sweep often settles it, and costs about as much as setting the sieves up would.
+  reach = min(cycle.to_int() else max_modulus, max_modulus)
+  swept = sweep.skip_clear_time(jobs, zero, 8 * jobs.size * jobs.size, reach)
+  if timing.overlap_at(jobs, swept) { return swept }
+  if swept.compare(cycle) >= 0 {
+    proof one_cycle_is_enough(jobs, cycle.value())
+    return none
+  }
+
   for at in 0..jobs.size {
     invariant every index in 0..at {
       is_clear_between(timing.starting(jobs, index), 0, cycle.value())

@@ -1,11 +1,16 @@
 // The search that suits jobs with short rests: whenever one is idle, jump to its next start.
 import big { Integer }
-import ./modular { max_modulus, mod }
+import ./modular { Modulus, max_modulus, mod }
 import ./timing { Timing, is_clear_between }
 
 // Moves forward over time that has no overlap. It stops at the first overlap, or earlier once it
-// has gone through the jobs `rounds` times or as far as an Int can count.
-pub fn skip_clear_time(jobs: [Timing], from: Integer, rounds: Int) -> Integer {
+// has gone through the jobs `rounds` times or passed `reach` seconds.
+pub fn skip_clear_time(
+  jobs: [Timing],
+  from: Integer,
+  rounds: Int,
+  reach: Modulus = max_modulus,
+) -> Integer {
   claim result.value() >= from.value()
   claim is_clear_between(jobs, from.value(), result.value())
 
@@ -18,7 +23,7 @@ pub fn skip_clear_time(jobs: [Timing], from: Integer, rounds: Int) -> Integer {
     for at, job in jobs {
       invariant elapsed >= 0 and is_clear_between(jobs, from.value(), from.value() + elapsed)
 
-      if elapsed > max_modulus { break }
+      if elapsed > reach { break }
       phase = (phases[at] + elapsed) % job.period
       if phase >= job.duration {
         proof idle_until_next_start(job, from.value(), elapsed, phase)

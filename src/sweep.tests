@@ -7,9 +7,10 @@ test "a sweep stops at the model's first overlap" (group: SmallGroup) {
   expect skip_clear_time(jobs, last_start, 100_000) == Integer.from_int(expected)
 }
 
-test "a sweep stops when its rounds or its Int run out" {
+test "a sweep stops when its rounds or its reach run out" {
   zero = Integer.from_int(0)
   expect skip_clear_time([job(10, 0, 1), job(10, 5, 1)], zero, 3) == Integer.from_int(25)
+  expect skip_clear_time([job(10, 0, 1), job(10, 5, 1)], zero, 3, 12) == Integer.from_int(15)
   expect skip_clear_time([job(max_modulus, 0, 1), job(max_modulus, 5, 1)], zero, 100)
     == Integer.from_int(max_modulus + 5)
 }
