@@ -119,3 +119,24 @@ fn lower_to_first_start(
 
   proof timing.no_start_no_overlap(jobs, from.value(), search.limit.value())
 }
+
+// A check on the words that the claims use: two jobs that hand over to each other, with no gap
+// either way, never collide.
+pub proof fn handing_over_is_no_collision(first: Timing, next: Timing) {
+  require next.period == first.period, first.duration + next.duration == first.period
+  require next.offset == first.offset + first.duration
+  claim never_collide([first, next])
+
+  colliding_is_overlapping([first, next])
+  prove every second: Second {
+    if first.covers(second.time) { not next.covers(second.time) }
+  } by {
+    spec elapsed = second.time - next.offset
+    modular.div_and_mod(elapsed, first.period)
+    modular.add_multiple(
+      modular.mod(elapsed, first.period) + first.duration,
+      modular.div(elapsed, first.period),
+      first.period,
+    )
+  }
+}

@@ -44,3 +44,12 @@ test "a horizon leaves out its own second" {
   expect verdict(jobs, 23) == :clear_until(23)
   expect verdict(jobs, 24) == at(23)
 }
+
+test "progress moves forward, and never past the collision" {
+  var reported = List<Int>()
+  _ = first_collision([job(86_400, 0, 1), job(86_401, 1, 1)], none, time => {
+    reported.push(time.to_int() else panic("it's past the collision"))
+  })
+
+  expect reported.is_sorted() and reported.last() is some(last) and last < 86_400 * 86_400
+}
