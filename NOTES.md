@@ -14,3 +14,16 @@
 5. A suggested offset stays clear forever, with the existing jobs left where they are.
 6. No safe offset is left out of the list.
 7. When no offset is safe, the jobs that are named rule them all out by themselves.
+
+## Other rules
+- A job whose duration is at least its period never stops once it starts. It doesn't collide with
+  itself.
+- A duration of 0 is refused, since it would quietly make all of the job's groups clear.
+- `check` refuses a schedule with no groups, and `place` one with no jobs, in place of calling it
+  clear.
+- A group may name jobs from further down the file, but not the same job twice. A group of one job
+  collides when that job first starts.
+- A name is one word with no `#`. A job's has no comma, and a group's no colon. Case matters.
+- `place` doesn't report collisions among the existing jobs.
+- When several sets of jobs each rule out every offset, `place` names one of them. It has none to
+  spare, but may not be the smallest.
