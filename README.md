@@ -53,7 +53,7 @@ the schedule or the command.
 Dozens of jobs with periods in round minutes, hours or days take about a second or less. But the
 general problem is NP-hard, and the program never guesses or gives up. A group of eight or more jobs
 with unrelated periods, whose first overlap is millions of years away, may take longer than you can
-wait. After three seconds `check` says how much time it has found clear, and `--within` stops it
+wait. In such a search `check` soon says how much time it has found clear, and `--within` stops it
 where you stop caring. `place` takes time and memory in proportion to the number of separate
 overlaps that a group has within the new job's period.
 

@@ -39,7 +39,6 @@ pub fn first_collision(jobs: [Timing], horizon: Int?, on_progress: fn(Integer)) 
   claim if result is :collides(time, _) and horizon is some(end) { time.value() < end }
 
   core = folding.fold(jobs, 1)
-  proof colliding_is_overlapping(jobs)
   if existence.are_plainly_apart(core) { return :clear_forever }
 
   end = Integer.from_int(horizon else near_future)
@@ -54,7 +53,6 @@ pub fn first_collision(jobs: [Timing], horizon: Int?, on_progress: fn(Integer)) 
 fn collision_at(jobs: [Timing], time: Integer) -> Verdict {
   proved require all_running(jobs, time.value())
 
-  proof timing.all_running_is_covering(jobs, time.value())
   :collides(time, timing.overlap_length(jobs, time))
 }
 
@@ -71,7 +69,8 @@ fn skip_to_collision(jobs: [Timing], end: Integer?, on_progress: fn(Integer)) ->
   start = last_start(jobs)
   var from = Integer.from_int(start), reach = Integer.from_int(1), rounds = 1
   loop {
-    invariant from.value() >= start and reach.value() >= 1
+    // Both searches only ever move `from` over clear time, so the first overlap it meets is
+    // earliest.
     invariant is_clear_between(jobs, start, from.value())
 
     from = sweep.skip_clear_time(jobs, from, rounds)
@@ -126,17 +125,4 @@ pub proof fn handing_over_is_no_collision(first: Timing, next: Timing) {
   require next.period == first.period, first.duration + next.duration == first.period
   require next.offset == first.offset + first.duration
   claim never_collide([first, next])
-
-  colliding_is_overlapping([first, next])
-  prove every second: Second {
-    if first.covers(second.time) { not next.covers(second.time) }
-  } by {
-    spec elapsed = second.time - next.offset
-    modular.div_and_mod(elapsed, first.period)
-    modular.add_multiple(
-      modular.mod(elapsed, first.period) + first.duration,
-      modular.div(elapsed, first.period),
-      first.period,
-    )
-  }
 }

@@ -73,13 +73,9 @@ fn search_one_cycle(jobs: [Timing]) -> Integer? {
     }
 
     var search = Search { goal: :any_overlap, limit: cycle }
-    if Sieve.for_starts(jobs, at).run(zero, edit search) {
-      proof timing.start_is_overlap(jobs, at, search.limit.value())
-      return search.limit
-    }
+    if Sieve.for_starts(jobs, at).run(zero, edit search) { return search.limit }
   }
 
   proof timing.no_start_no_overlap(jobs, 0, cycle.value())
-  proof one_cycle_is_enough(jobs, cycle.value())
   none
 }

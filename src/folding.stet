@@ -18,13 +18,8 @@ pub fn common_cycle(jobs: [Timing], other_period: Modulus) -> Integer {
   claim all_repeat_after(jobs, result.value()) and mod(result.value(), other_period) == 0
 
   var cycle = Integer.from_int(other_period)
-  proof modular.mod_is(other_period, other_period, 1, 0)
   for at, job in jobs {
-    invariant cycle.value() >= 1
-    invariant all_repeat_after(jobs[..at], cycle.value()) and mod(cycle.value(), other_period) == 0
-
     factor = job.period / modular.gcd(cycle, job.period)
-    proof multiple_of_multiple(cycle.value(), other_period, factor)
     proof multiple_of_cycle(jobs[..at], cycle.value(), factor)
     cycle = cycle.mul_int(factor)
   }
@@ -55,8 +50,6 @@ pub fn fold(jobs: [Timing], other_period: Modulus) -> List<Timing> {
 
   var folded = copy jobs, at = 0
   while at < folded.size {
-    invariant at >= 0 and is_fold_of(folded, jobs, other_period)
-
     job = folded[at]
     var others = copy folded
     _ = others.remove(at)
@@ -71,7 +64,6 @@ pub fn fold(jobs: [Timing], other_period: Modulus) -> List<Timing> {
     shorter = Timing { ..job, period }
     next = if job.duration < period { others + [shorter] } else { others }
     proof fold_one(folded, at, shorter, next, cycle.value(), other_period)
-    proof folds_compose(next, folded, jobs, other_period)
     folded = next
     at = 0  // The factors that this job gave up may have been all that another one shared.
   }

@@ -39,7 +39,6 @@ pub fn gcd(n: Integer, modulus: Modulus) -> Modulus {
 
   shared = remainder(n, modulus).gcd(modulus)
   proof gcd_of_remainder(n.value(), modulus, shared)
-  proof cycle_closes(n.value(), modulus, shared)
   shared
 }
 

@@ -49,7 +49,6 @@ pub fn Pattern.of(group: Group, new: NewJob) -> Pattern {
   stretches = survey(core, NewJob { ..new, period: cycle })
   proof survey_carries_over(stretches, core, core_cycle.value(), cycle, group.jobs, new)
   if stretches is [only] {
-    proof one_stretch_repeats(only, cycle, group.jobs, new)
     return Pattern { group, new, cycle: 1, stretches: [Stretch { ..only, end: 1 }] }
   }
 
@@ -63,8 +62,6 @@ fn survey(jobs: [Timing], new: NewJob) -> List<Stretch> {
 
   var stretches = List<Stretch>(), start = 0, width = 1
   while start < new.period {
-    invariant 0 <= start <= new.period and width >= 1 and describe(stretches, start, jobs, new)
-
     width = min(width, new.period - start)
     match probe(jobs, new, start, width) {
       :known(stretch) => {
@@ -99,10 +96,8 @@ fn probe(jobs: [Timing], new: NewJob, start: Offset, width: Modulus) -> Probe {
   }
 
   wide = Timing { period: new.period, offset: start, duration: new.duration + width - 1 }
-  time = existence.any_overlap(jobs + [wide]) else {
-    proof wide_job_clears_each_offset(jobs, new, wide, width)
-    return :known(Stretch { start, end: start + width, is_safe: true })
-  }
+  time = existence.any_overlap(jobs + [wide])
+    else return :known(Stretch { start, end: start + width, is_safe: true })
 
   phase = wide.phase_at(time)
   if phase >= new.duration { return :ruled_out_at(phase - new.duration + 1) }

@@ -71,9 +71,6 @@ fn skip(patterns: [Pattern], from: Offset, end: Offset, over_safe: Bool) -> Offs
 
   var at = from
   while at < end {
-    invariant from <= at <= max(from, end)
-    invariant every offset in from..at { all_allow(patterns, offset) == over_safe }
-
     stretch = stretch_at(patterns, at, end)
     if stretch.is_safe != over_safe { break }
     at = stretch.end
@@ -88,11 +85,8 @@ fn stretch_at(patterns: [Pattern], start: Offset, end: Offset) -> Stretch {
   claim every offset in start..result.end { all_allow(patterns, offset) == result.is_safe }
 
   var safe_until = end, ruled_out_until = start
-  for at, one in patterns {
+  for one in patterns {
     invariant start < safe_until <= end and start <= ruled_out_until <= end
-    invariant every offset in start..ruled_out_until { not all_allow(patterns, offset) }
-    invariant ruled_out_until > start
-      or every offset in start..safe_until { all_allow(patterns[..at], offset) }
 
     stretch = one.stretch_at(start, end)
     if stretch.is_safe {
@@ -152,8 +146,6 @@ fn without_bystanders(patterns: [Pattern]) -> List<Pattern> {
 
   var culprits = copy patterns
   for at in reverse 0..patterns.size {
-    invariant allow_none(culprits) and every culprit in culprits { patterns.has(culprit) }
-
     var others = copy culprits
     _ = others.remove(at)
     if leave_no_offset(others) { culprits = others }

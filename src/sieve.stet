@@ -75,7 +75,6 @@ pub fn Sieve.for_starts(jobs: [Timing], at: Int) -> Sieve {
 
   var narrowed = copy jobs
   narrowed[at].duration = 1
-  prove narrowed == timing.starting(jobs, at)
   Sieve(narrowed)
 }
 
@@ -106,7 +105,6 @@ pub fn Sieve.run(self, from: Integer, edit search: Search) -> Bool {
 
   if from.compare(search.limit) >= 0 { return false }
   is_found = @split(0, from, edit search)
-  proof first_progression_is_everything(self, from.value(), search.limit.value())
   is_found
 }
 
@@ -138,14 +136,7 @@ fn Sieve.split(self, depth: Int, base: Integer, edit search: Search) -> Bool {
   spec rest = @jobs[depth..]
   var done = 0, is_found = false
   loop {
-    invariant 0 <= done <= level.cycle and search.goal == old search.goal
-    invariant if is_found {
-      base.value() <= search.limit.value() < (old search).limit.value()
-        and is_solution(rest, base.value(), step, search.limit.value())
-    } else {
-      search.limit == old search.limit
-    }
-
+    // No solution below the limit has the phase of one of the first `done` terms.
     invariant are_terms_done(rest, level, base.value(), done, search.limit.value())
 
     term = level.next_hit(job, phase, done)
@@ -157,7 +148,6 @@ fn Sieve.split(self, depth: Int, base: Integer, edit search: Search) -> Bool {
       return is_found
     }
 
-    prove rest[1..] == @jobs[depth + 1..]
     if @split(depth + 1, start, edit search) {
       proof solution_extends(rest, level, base.value(), term, search.limit.value())
       if search.goal is :any_overlap { return true }

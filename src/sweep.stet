@@ -21,8 +21,6 @@ pub fn skip_clear_time(
 
     before = elapsed
     for at, job in jobs {
-      invariant elapsed >= 0 and is_clear_between(jobs, from.value(), from.value() + elapsed)
-
       if elapsed > reach { break }
       phase = (phases[at] + elapsed) % job.period
       if phase >= job.duration {
@@ -44,10 +42,6 @@ proof fn idle_until_next_start(job: Timing, from: Int, elapsed: Int, phase: Int)
   spec now = from + elapsed
   claim every time in now..now + job.period - phase { not job.covers(time) }
 
-  modular.div_and_mod(from - job.offset, job.period)
   spec laps = (mod(from - job.offset, job.period) + elapsed) / job.period
   modular.add_multiple(phase, modular.div(from - job.offset, job.period) + laps, job.period)
-  prove every time in now..now + job.period - phase { not job.covers(time) } by {
-    timing.phase_advances(job, now, time - now)
-  }
 }

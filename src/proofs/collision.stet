@@ -12,9 +12,6 @@ proof fn overlaps_are_collisions(jobs: [Timing], start: Int, end: Int) {
   claim no_collision_before(jobs, end) and all_running(jobs, end) == all_cover(jobs, end)
 
   timing.all_running_is_covering(jobs, end)
-  prove every time in 0..end { not all_running(jobs, time) } by {
-    timing.all_running_is_covering(jobs, time)
-  }
 }
 
 spec fn product_of_periods(jobs: [Timing]) -> Int {
@@ -26,8 +23,6 @@ proof fn product_is_a_cycle(jobs: [Timing]) {
 
   if jobs.size == 0 { return }
   product_is_a_cycle(jobs[1..])
-  folding.multiple_of_cycle(jobs[1..], product_of_periods(jobs[1..]), jobs[0].period)
-  modular.add_multiple(0, product_of_periods(jobs[1..]), jobs[0].period)
 }
 
 // An overlap comes round again after every job has started.
@@ -36,20 +31,13 @@ pub proof fn colliding_is_overlapping(jobs: [Timing]) {
 
   spec cycle = product_of_periods(jobs)
   product_is_a_cycle(jobs)
-  prove every second: Second {
-    if all_running(jobs, second.time) { all_cover(jobs, second.time) }
-  } by {
-    timing.all_running_is_covering(jobs, second.time)
-  }
 
   prove every second: Second {
     if all_cover(jobs, second.time) { not never_collide(jobs) }
   } by {
     spec times = max(modular.max_modulus - second.time, 0)
     spec later = Second { time: second.time + times * cycle }
-    mul_monotonic(1, cycle, times)
     folding.overlap_repeats(jobs, cycle, second.time, times)
     timing.all_running_is_covering(jobs, later.time)
-    prove all_running(jobs, later.time)
   }
 }

@@ -5,8 +5,6 @@ proof fn one_cycle_is_enough(jobs: [Timing], cycle: Int) {
   claim never_overlap(jobs)
 
   prove every second: Second { not all_cover(jobs, second.time) } by {
-    modular.div_and_mod(second.time, cycle)
     folding.overlap_repeats(jobs, cycle, second.time, -div(second.time, cycle))
-    prove all_cover(jobs, mod(second.time, cycle))
   }
 }

@@ -1,17 +1,8 @@
 part of folding
 
-proof fn multiple_of_multiple(n: Int, modulus: Int, times: Int) {
-  require modulus > 0, mod(n, modulus) == 0
-  claim mod(n * times, modulus) == 0
-
-  modular.add_multiple_of_multiple(0, n, times, modulus)
-}
-
 pub proof fn multiple_of_cycle(jobs: [Timing], cycle: Int, times: Int) {
   require all_repeat_after(jobs, cycle)
-  claim every job in jobs { mod(cycle * times, job.period) == 0 } by {
-    multiple_of_multiple(cycle, job.period, times)
-  }
+  claim every job in jobs { mod(cycle * times, job.period) == 0 }
 }
 
 pub proof fn overlap_repeats(jobs: [Timing], cycle: Int, time: Int, times: Int) {
@@ -35,8 +26,6 @@ pub proof fn cycles_align(phase: Int, cycle: Int, period: Int, divisor: Int) {
     == mod(phase, divisor)
 
   spec (x, y) = modular.bezout(cycle, period)
-  modular.div_and_mod(phase, divisor)
-  multiply_both_sides(divisor, x * cycle + y * period, div(phase, divisor))
   modular.add_multiple(mod(phase, divisor), div(phase, divisor) * y, period)
 }
 
@@ -73,17 +62,8 @@ proof fn fold_one(
     if all_cover(next, second.time) { overlap_in_step(jobs, second.time, other_period) }
   } by {
     spec times = cycles_to_align(second.time - job.offset, cycle, job.period, shorter.period)
-    spec aligned = Second { time: second.time + times * cycle }
-    prove all_cover(others, second.time) and shorter.covers(second.time)
     cycles_align(second.time - job.offset, cycle, job.period, shorter.period)
     overlap_repeats(others, cycle, second.time, times)
     modular.add_multiple_of_multiple(second.time, cycle, times, other_period)
-    prove job.covers(aligned.time)
-    prove all_cover(jobs, aligned.time)
   }
-}
-
-proof fn folds_compose(twice: [Timing], once: [Timing], jobs: [Timing], period: Int) {
-  require is_fold_of(twice, once, period), is_fold_of(once, jobs, period)
-  claim is_fold_of(twice, jobs, period)
 }

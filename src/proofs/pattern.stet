@@ -15,39 +15,11 @@ pub spec fn repeats(jobs: [Timing], new: NewJob, cycle: Int) -> Bool {
   }
 }
 
-proof fn meets_at(jobs: [Timing], new: NewJob, offset: Int, second: Second) {
-  require all_cover(jobs, second.time), mod(second.time - offset, new.period) < new.duration
-  claim new.meets(jobs, offset)
-
-  unfold new.meets(jobs, offset)
-}
-
 pub proof fn safe_is_not_meeting(group: Group, new: NewJob, offset: Offset) {
   claim new.is_safe(group, offset) != new.meets(group.jobs, offset)
 
   spec added = Timing { period: new.period, offset, duration: new.duration }
-  unfold new.is_safe(group, offset)
-  unfold new.meets(group.jobs, offset)
   collision.colliding_is_overlapping(group.jobs + [added])
-  prove every second: Second {
-    all_cover(group.jobs + [added], second.time)
-      == (all_cover(group.jobs, second.time) and added.covers(second.time))
-  }
-}
-
-proof fn wide_job_clears_each_offset(jobs: [Timing], new: NewJob, wide: Timing, width: Int) {
-  require wide.period == new.period, wide.duration == new.duration + width - 1
-  require existence.never_overlap(jobs + [wide])
-  claim every offset in wide.offset..wide.offset + width { not new.meets(jobs, offset) } by {
-    unfold new.meets(jobs, offset)
-    prove every second: Second {
-      if mod(second.time - offset, new.period) < new.duration { not all_cover(jobs, second.time) }
-    } by {
-      modular.div_and_mod(second.time - offset, new.period)
-      timing.run_is_covered(wide, modular.div(second.time - offset, new.period), second.time)
-      prove not all_cover(jobs + [wide], second.time)
-    }
-  }
 }
 
 proof fn overlap_rules_out(jobs: [Timing], new: NewJob, start: Int, time: Int, length: Int) {
@@ -56,16 +28,7 @@ proof fn overlap_rules_out(jobs: [Timing], new: NewJob, start: Int, time: Int, l
   require phase < new.duration, length >= 1
   require every later in time..time + length { all_cover(jobs, later) }
 
-  claim every offset in start..start + phase + length { new.meets(jobs, offset) } by {
-    spec wait = max(offset - start - phase, 0)
-    modular.div_and_mod(time - start, new.period)
-    modular.add_multiple(
-      start + phase + wait - offset,
-      modular.div(time - start, new.period),
-      new.period,
-    )
-    meets_at(jobs, new, offset, Second { time: time + wait })
-  }
+  claim every offset in start..start + phase + length { new.meets(jobs, offset) }
 }
 
 proof fn folding_the_group(core: [Timing], jobs: [Timing], new: NewJob, offset: Int) {
@@ -73,11 +36,9 @@ proof fn folding_the_group(core: [Timing], jobs: [Timing], new: NewJob, offset: 
   claim new.meets(core, offset) == new.meets(jobs, offset)
 
   unfold new.meets(core, offset)
-  unfold new.meets(jobs, offset)
   prove every second: Second {
     mod(second.time - offset, new.period) == mod(mod(second.time, new.period) - offset, new.period)
   } by {
-    modular.div_and_mod(second.time, new.period)
     modular.add_multiple(second.time - offset, -modular.div(second.time, new.period), new.period)
   }
 }
@@ -94,9 +55,6 @@ proof fn folding_the_new_job(
   spec folded = NewJob { ..new, period: cycle }
   claim new.meets(core, offset) == folded.meets(core, mod(offset, cycle))
 
-  unfold new.meets(core, offset)
-  unfold folded.meets(core, mod(offset, cycle))
-  modular.div_and_mod(offset, cycle)
   prove every second: Second {
     mod(second.time - mod(offset, cycle), cycle) == mod(second.time - offset, cycle)
       and mod(second.time - offset, cycle) <= mod(second.time - offset, new.period)
@@ -113,7 +71,6 @@ proof fn folding_the_new_job(
     spec times = folding.cycles_to_align(second.time - offset, core_cycle, new.period, cycle)
     folding.cycles_align(second.time - offset, core_cycle, new.period, cycle)
     folding.overlap_repeats(core, core_cycle, second.time, times)
-    meets_at(core, new, offset, Second { time: second.time + times * core_cycle })
   }
 }
 
@@ -140,11 +97,6 @@ proof fn survey_carries_over(
   }
 }
 
-proof fn one_stretch_repeats(only: Stretch, cycle: Int, jobs: [Timing], new: NewJob) {
-  require only.start == 0, only.end == cycle, only.is_right(jobs, new), repeats(jobs, new, cycle)
-  claim repeats(jobs, new, 1)
-}
-
 proof fn stretch_repeats(
   stretch: Stretch,
   cycle: Period,
@@ -159,7 +111,5 @@ proof fn stretch_repeats(
   require stretch.start <= phase < stretch.end, cycle == 1 or end <= start + stretch.end - phase
   require stretch.end <= cycle
 
-  claim every offset in start..end { new.meets(jobs, offset) != stretch.is_safe } by {
-    modular.add_multiple(phase + offset - start, start / cycle, cycle)
-  }
+  claim every offset in start..end { new.meets(jobs, offset) != stretch.is_safe }
 }

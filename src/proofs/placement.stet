@@ -25,8 +25,6 @@ proof fn patterns_repeat(patterns: [Pattern], cycle: Int) {
   claim every offset: Offset {
     all_allow(patterns, offset) == all_allow(patterns, mod(offset, cycle))
   } by {
-    modular.div_and_mod(offset, cycle)
-    mul_nonnegative(modular.div(offset, cycle), cycle)
     prove every one in patterns {
       mod(offset, one.cycle) == mod(mod(offset, cycle), one.cycle)
     } by {

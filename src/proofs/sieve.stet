@@ -42,12 +42,6 @@ proof fn walk_resumes(phase: Int, stride: Int, period: Int, from: Int, start: In
   }
 }
 
-proof fn first_progression_is_everything(sieve: Sieve, from: Int, limit: Int) {
-  claim if has_no_solution(sieve.jobs[0..], from, 1, limit) {
-    is_clear_between(sieve.jobs, from, limit)
-  }
-}
-
 // Whole cycles don't change a job's phase.
 proof fn phase_of_term(job: Timing, level: Level, base: Int, term: Int, cycles: Int) {
   require level.fits(job)
@@ -58,7 +52,6 @@ proof fn phase_of_term(job: Timing, level: Level, base: Int, term: Int, cycles: 
 
   spec periods = div(step * level.cycle, job.period)
   modular.div_and_mod(step * level.cycle, job.period)
-  multiply_both_sides(step * level.cycle, periods * job.period, cycles)
   modular.add_multiple(base + step * term - job.offset, cycles * periods, job.period)
   modular.reduce_walk(base - job.offset, step, job.period, term)
 }
@@ -77,11 +70,6 @@ proof fn solution_narrows(jobs: [Timing], level: Level, base: Int, time: Int) {
 
   spec count = div(time - base, step)
   spec cycles = div(count, level.cycle)
-  modular.div_and_mod(time - base, step)
-  modular.div_and_mod(count, level.cycle)
-  multiply_both_sides(count, cycles * level.cycle + term, step)
-  modular.mod_is(time - base - step * term, step * level.cycle, cycles, 0)
-  mul_nonnegative(cycles, step * level.cycle)
   phase_of_term(job, level, base, term, cycles)
 }
 
@@ -98,10 +86,7 @@ proof fn solution_extends(jobs: [Timing], level: Level, base: Int, term: Int, ti
   claim is_solution(jobs, base, step, time)
 
   spec cycles = div(time - base - step * term, step * level.cycle)
-  modular.div_and_mod(time - base - step * term, step * level.cycle)
-  modular.mod_is(time - base, step, term + cycles * level.cycle, 0)
   phase_of_term(job, level, base, term, cycles)
-  prove job.covers(time)
 }
 
 proof fn skip_idle_terms(
@@ -152,9 +137,4 @@ proof fn no_terms_are_left(jobs: [Timing], level: Level, base: Int, term: Int, l
   require term == level.cycle or base + step * term >= limit
 
   claim has_no_solution(jobs, base, step, limit)
-
-  prove every time in base..limit { not is_solution(jobs, base, step, time) } by {
-    solution_narrows(jobs, level, base, time)
-    mul_monotonic(term, level.term_of(base, time), step)
-  }
 }

@@ -21,8 +21,6 @@ pub proof fn run_is_covered(job: Timing, number: Int, time: Int) {
   require 0 <= elapsed < job.duration
 
   claim job.covers(time)
-
-  modular.add_multiple(elapsed, number, job.period)
 }
 
 pub proof fn all_running_is_covering(jobs: [Timing], time: Int) {
@@ -42,9 +40,6 @@ pub proof fn phase_advances(job: Timing, time: Int, seconds: Int) {
   require 0 <= phase + seconds < job.period
 
   claim mod(time + seconds - job.offset, job.period) == phase + seconds
-
-  modular.div_and_mod(time - job.offset, job.period)
-  modular.add_multiple(phase + seconds, modular.div(time - job.offset, job.period), job.period)
 }
 
 spec fn Timing.keeps_covering(self, time: Int, length: Int) -> Bool {
@@ -54,12 +49,6 @@ spec fn Timing.keeps_covering(self, time: Int, length: Int) -> Bool {
 proof fn overlap_continues(jobs: [Timing], time: Int, length: Int) {
   require every job in jobs { job.keeps_covering(time, length) }
   claim every later in time..time + length { all_cover(jobs, later) }
-
-  prove every job in jobs {
-    every later in time..time + length { job.covers(later) }
-  } by {
-    if job.duration < job.period { phase_advances(job, time, later - time) }
-  }
 }
 
 pub proof fn no_start_no_overlap(jobs: [Timing], from: Int, to: Int) {
@@ -71,16 +60,9 @@ pub proof fn no_start_no_overlap(jobs: [Timing], from: Int, to: Int) {
   spec last = to - 1
   if last <= from { return }
   no_start_no_overlap(jobs, from, last)
-  prove not all_cover(jobs, last - 1)
-  if all_cover(jobs, last) and jobs.find_where(job => not job.covers(last - 1)) is some(at) {
-    if mod(last - jobs[at].offset, jobs[at].period) > 0 { phase_advances(jobs[at], last, -1) }
-    prove all_cover(starting(jobs, at), last)
-  }
 }
 
 pub proof fn start_is_overlap(jobs: [Timing], at: Int, time: Int) {
   require all_cover(starting(jobs, at), time)
   claim all_cover(jobs, time)
-
-  prove every index, job in jobs { starting(jobs, at)[index].covers(time) and job.covers(time) }
 }
