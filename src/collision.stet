@@ -5,7 +5,9 @@ import ./folding
 import ./modular
 import ./sieve { Search, Sieve }
 import ./sweep
-import ./timing { Second, Timing, all_cover, all_running, is_clear_between, overlap_at, starting }
+import ./timing {
+  Run, Second, Timing, all_cover, all_running, is_clear_between, overlap_at, starting,
+}
 
 part proofs/collision
 
@@ -119,8 +121,60 @@ fn lower_to_first_start(
   proof timing.no_start_no_overlap(jobs, from.value(), search.limit.value())
 }
 
-// A check on the words that the claims use: two jobs that hand over to each other, with no gap
-// either way, never collide.
+// The rest is a check on the words that the claims use: a job that ends just as another starts
+// doesn't collide with it.
+
+// No group collides at the second at which one of its jobs stops, whatever else starts then. That
+// holds even if the jobs drift into each other later.
+pub proof fn no_collision_as_a_job_ends(jobs: [Timing], job: Timing, run: Run) {
+  require jobs.has(job), job.duration < job.period
+  claim not all_running(jobs, job.offset + run.number * job.period + job.duration)
+
+  spec end = job.offset + run.number * job.period + job.duration
+  timing.running_is_covering(job, end)
+  modular.mod_is(end - job.offset, job.period, run.number, job.duration)
+}
+
+// One of the two runs ends before the other starts, or just as it does.
+pub spec fn are_runs_apart(first: Timing, first_run: Run, next: Timing, next_run: Run) -> Bool {
+  first_start = first.offset + first_run.number * first.period
+  next_start = next.offset + next_run.number * next.period
+  first_start + first.duration <= next_start or next_start + next.duration <= first_start
+}
+
+pub spec fn take_turns(first: Timing, next: Timing) -> Bool {
+  every first_run: Run {
+    every next_run: Run {
+      if first_run.number >= 0 and next_run.number >= 0 {
+        are_runs_apart(first, first_run, next, next_run)
+      }
+    }
+  }
+}
+
+// Two jobs that at most touch keep any group clear, whatever their periods are.
+pub proof fn taking_turns_is_no_collision(jobs: [Timing], first: Timing, next: Timing) {
+  require jobs.has(first), jobs.has(next), take_turns(first, next)
+  claim never_collide(jobs)
+}
+
+// Anything more than touching is a collision.
+pub proof fn clear_pairs_take_turns(first: Timing, next: Timing) {
+  require never_collide([first, next])
+  claim take_turns(first, next)
+
+  prove every first_run: Run {
+    every next_run: Run {
+      if first_run.number >= 0 and next_run.number >= 0 {
+        are_runs_apart(first, first_run, next, next_run)
+      }
+    }
+  } by {
+    shared_second_is_a_collision(first, first_run, next, next_run)
+  }
+}
+
+// Two jobs can even fill their period between them, with no gap either way.
 pub proof fn handing_over_is_no_collision(first: Timing, next: Timing) {
   require next.period == first.period, first.duration + next.duration == first.period
   require next.offset == first.offset + first.duration

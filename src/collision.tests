@@ -18,6 +18,17 @@ test "a job that ends just as another starts doesn't collide with it" {
   expect verdict([job(60, 0, 30), job(60, 30, 31)]) == at(60)
 }
 
+test "jobs with different periods may touch, in a larger group too" {
+  expect verdict([job(60, 0, 10), job(90, 10, 20)]) == :clear_forever
+  expect verdict([job(60, 0, 10), job(7, 0, 6), job(90, 10, 20)]) == :clear_forever
+  expect verdict([job(60, 0, 11), job(90, 10, 20)]) == at(10)
+  expect verdict([job(60, 0, 10), job(90, 10, 21)]) == at(120)
+}
+
+test "jobs that touch and then drift collide only once they share a second" {
+  expect verdict([job(60, 0, 10), job(59, 10, 5)]) == at(69)
+}
+
 test "a job doesn't run before its offset" {
   expect verdict([job(10, 0, 1), job(10, 995, 8)]) == at(1000)
   expect verdict([job(5, 77, 9), job(1, 0, 1)]) == at(77, none)

@@ -41,3 +41,15 @@ pub proof fn colliding_is_overlapping(jobs: [Timing]) {
     timing.all_running_is_covering(jobs, later.time)
   }
 }
+
+// Runs that aren't apart are both under way as the later one starts.
+proof fn shared_second_is_a_collision(first: Timing, first_run: Run, next: Timing, next_run: Run) {
+  require first_run.number >= 0, next_run.number >= 0
+  claim are_runs_apart(first, first_run, next, next_run) or not never_collide([first, next])
+
+  if are_runs_apart(first, first_run, next, next_run) { return }
+  spec first_start = first.offset + first_run.number * first.period
+  spec shared = Second { time: max(first_start, next.offset + next_run.number * next.period) }
+  prove first.is_in_run(first_run, shared.time) and next.is_in_run(next_run, shared.time)
+  prove all_running([first, next], shared.time)
+}
