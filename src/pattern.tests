@@ -1,7 +1,7 @@
 import ./model { SmallGroup, SmallJob, job }
 
 fn pattern_of(jobs: [Timing], period: Int, duration: Int) -> Pattern {
-  Pattern.of(Group { names: "", jobs }, NewJob { period, duration })
+  Pattern.of(Group { names: [], jobs }, NewJob { period, duration })
 }
 
 test "an offset is safe exactly when the model says so" (group: SmallGroup, new: SmallJob) {

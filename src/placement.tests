@@ -1,7 +1,7 @@
 import random
 import ./model { SmallGroup, SmallJob, job }
 
-fn group(names: Str, jobs: [Timing]) -> Group { Group { names, jobs } }
+fn group(label: Str, jobs: [Timing]) -> Group { Group { names: [label], jobs } }
 
 fn runs(offsets: SafeOffsets) -> List<(Int, Int)> {
   var found = List<(Int, Int)>(), from = 0
@@ -15,7 +15,7 @@ fn runs(offsets: SafeOffsets) -> List<(Int, Int)> {
 
 fn culprit_names(new: NewJob, groups: [Group]) -> List<Text> {
   :ruled_out_by(culprits) = place(new, groups) else return []
-  culprits.map(culprit => culprit.names)
+  culprits.flat_map(culprit => culprit.names)
 }
 
 fn model_offsets(new: NewJob, groups: [Group]) -> List<Int> {

@@ -5,13 +5,15 @@ import ./pattern { Stretch }
 import ./schedule { Group }
 import ./seconds
 
+fn job_names(group: Group) -> Text { group.names.join(" + ") }
+
 pub fn verdict(group: Group, found: Verdict) -> Text {
   match found {
     :clear_forever => "clear forever"
     :clear_until(end) => "clear for the first {seconds.format(end)}"
     :collides(time, length) => {
       lasting = if length is some(count) { "for {seconds.format(count)}" } else { "and never stop" }
-      "{group.names} collide at second {time} ({seconds.format_big(time)}), {lasting}"
+      "{job_names(group)} collide at second {time} ({seconds.format_big(time)}), {lasting}"
     }
   }
 }
@@ -33,6 +35,6 @@ pub fn offsets(stretch: Stretch) -> Text {
 }
 
 pub fn ruled_out(culprits: [Group]) -> Text {
-  lines = culprits.map(group => "  {group.names}").join("\n")
+  lines = culprits.map(group => "  {job_names(group)}").join("\n")
   "No offset is safe. They're all ruled out by:\n{lines}"
 }

@@ -5,10 +5,19 @@
 import ./seconds
 import ./timing { Timing }
 
-// Jobs that must never all run at once. `names` lists them for a reader, as in "backup + sync".
-pub data Group { names: Text, jobs: List<Timing> }
+// Jobs that must never all run at once.
+pub data Group { names: List<Text>, jobs: List<Timing> }
 
-pub data Schedule { jobs: Map<Text, Timing> = Map(), groups: Map<Text, Group> = Map() }
+// Each of the group's timings is the one that `jobs` has for the name in the same position.
+pub spec fn Group.is_drawn_from(self, jobs: Map<Text, Timing>) -> Bool {
+  @names.size == @jobs.size and every at, name in @names { jobs.get(name) == @jobs[at] }
+}
+
+pub type Schedule {
+  pub readonly jobs: Map<Text, Timing> = Map(),
+  pub readonly groups: Map<Text, Group> = Map(),
+}
+  claim every _, group in @groups { group.is_drawn_from(@jobs) }
 
 pub data Mistake { message: Text }
 
@@ -81,17 +90,28 @@ fn Schedule.add_group(edit self, line: Str) {
 }
 
 pub fn Schedule.group_of(self, names: [Str]) -> Group {
+  claim if succeeds { result.names == names and result.is_drawn_from(@jobs) }
+  claim succeeds
+    == (names.size > 0
+      and every at, name in names { @jobs.has(name) and not names[..at].has(name) })
+
   if names.is_empty() { fail Mistake { message: "the group has no jobs" } }
-  var jobs = List<Timing>()
+  var group = Group { names: [], jobs: [] }
   for at, name in names {
+    invariant group.names == names[..at] and group.is_drawn_from(@jobs)
+
     timing = @jobs.get(name) else fail Mistake { message: "there's no job named '{name}'" }
     if names[..at].has(name) { fail Mistake { message: "'{name}' is named twice" } }
-    jobs.push(timing)
+    group.names.push(name)
+    group.jobs.push(timing)
   }
 
-  Group { names: names.join(" + "), jobs }
+  group
 }
 
 pub fn Schedule.group_named(self, name: Str) -> Group {
+  claim succeeds == @groups.has(name)
+  claim if succeeds { @groups.get(name) == result and result.is_drawn_from(@jobs) }
+
   @groups.get(name) else fail Mistake { message: "there's no group named '{name}'" }
 }

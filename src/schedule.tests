@@ -13,7 +13,7 @@ fn mistake(line: Str) -> Text {
 test "jobs, groups, comments and blank lines, in any order" {
   schedule = parse(sample)
   expect schedule.jobs.keys() == ["a", "b"]
-  expect schedule.groups.get("disk")?.names == "b + a"
+  expect schedule.groups.get("disk")?.names == ["b", "a"]
   expect schedule.groups.get("disk")?.jobs == [job(60, 0, 5), job(86_400, 7200, 2700)]
 }
 
