@@ -122,7 +122,24 @@ fn place_job(existing: Schedule, options: Place) -> Outcome {
   }
 }
 
+// There's one group for each --avoid and each --join, or with neither, one for each job.
+spec fn Place.asks_for(self, existing: Schedule, groups: [Group]) -> Bool {
+  if @avoid.is_empty() and @join.is_empty() {
+    groups.size == existing.jobs.size
+      and every at, name in existing.jobs.keys() { groups[at].names == [name] }
+  } else {
+    groups.size == @avoid.size + @join.size
+      and (every at, names in @avoid { groups[at].names == names.parts(',') })
+      and every at, name in @join { existing.groups.get(name) == groups[@avoid.size + at] }
+  }
+}
+
 fn groups_to_avoid(existing: Schedule, options: Place) -> List<Group> {
+  claim if succeeds { result.size > 0 and options.asks_for(existing, result) }
+  claim if succeeds {
+    every group in result { group.is_drawn_from(existing.jobs) }
+  }
+
   if options.avoid.is_empty() and options.join.is_empty() {
     if existing.jobs.is_empty() {
       fail Mistake { message: "the schedule has no jobs to avoid" }

@@ -80,6 +80,38 @@ test "a group only rules out the times when all its jobs run" with scenarios {
   })
 }
 
+test "--avoid and --join add up, in any order" with scenarios {
+  with_tool(() => {
+    options = each(
+      "--avoid compact --join database --join keys",
+      "--join keys --avoid compact --join database",
+      "--join database --join keys --avoid compact --avoid compact",
+    )
+    expect run_command("place ops.txt --every 1d --for 10m {options}") == printed(0, [
+      "Safe offsets in seconds, repeating every 86400 (1d):",
+      "  1 to 6600 (1s to 1h50m)",
+      "  7290 to 7500 (2h1m30s to 2h5m)",
+      "  8190 to 10200 (2h16m30s to 2h50m)",
+      "  14400 to 31800 (4h to 8h50m)",
+      "  36000 to 53400 (10h to 14h50m)",
+      "  57600 to 75000 (16h to 20h50m)",
+      "  79200 to 85800 (22h to 23h50m)",
+    ])
+  })
+}
+
+test "an --avoid and a --join may only rule everything out together" with scenarios {
+  with_tool(() => {
+    request = "place ops.txt --every 2h --for 59m"
+    expect run_command("{request} {each("--avoid compact", "--join database")}").exit_code == 0
+    expect run_command("{request} --avoid compact --join disk --join database") == printed(1, [
+      "No offset is safe. They're all ruled out by:",
+      "  compact",
+      "  backup + sync + report",
+    ])
+  })
+}
+
 test "place names the jobs that rule out every offset" with scenarios {
   with_tool(() => {
     heading = "No offset is safe. They're all ruled out by:"
