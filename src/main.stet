@@ -5,9 +5,11 @@ import system
 import ./collision { Verdict }
 import ./pattern { NewJob }
 import ./placement { SafeOffsets }
+import ./reading
 import ./report
 import ./schedule { Group, Mistake, Schedule, bad_time }
 import ./seconds
+import ./timing { Offset }
 
 // Finds when repeating jobs collide. A schedule file has lines like these:
 //
@@ -46,6 +48,8 @@ table Outcome | exit_code: u8 {
   clear       | 0
   conflict    | 1
 }
+
+spec fn printed_lines() -> [Text] { Console.print.calls.map(call => call.args.t) }
 
 fn main() -> u8 {
   options = cli.read<Options>("collide") catch e { return cli.report(e) }
@@ -154,6 +158,8 @@ fn groups_to_avoid(existing: Schedule, options: Place) -> List<Group> {
 
 // The list may be very long, so it's printed as it's found.
 fn print_offsets(offsets: SafeOffsets) {
+  claim reading.offers_safe_offsets(printed_lines(), offsets.new, offsets.groups)
+
   if offsets.cycle == 1 {
     Console.print("Every offset is safe.")
     return
@@ -162,6 +168,13 @@ fn print_offsets(offsets: SafeOffsets) {
   Console.print(report.offsets_heading(offsets.cycle))
   var from = 0
   while offsets.next(from) is some(stretch) {
+    invariant printed_lines().size > 0 and reading.states_cycle(printed_lines()[0], offsets.cycle)
+    invariant 0 <= from <= offsets.cycle
+    invariant every offset: Offset {
+      reading.lists(printed_lines()[1..], offset)
+        == (offset < from and placement.is_safe(offsets.new, offsets.groups, offset))
+    }
+
     Console.print(report.offsets(stretch))
     from = stretch.end
   }

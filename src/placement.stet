@@ -24,6 +24,7 @@ pub type SafeOffsets {
   claim every offset: Offset {
     is_safe(@new, @groups, offset) == is_safe(@new, @groups, mod(offset, @cycle))
   }
+  claim any offset: Offset { is_safe(@new, @groups, offset) }
 
 pub type Placement = possible(SafeOffsets) | ruled_out_by(List<Group>)
 

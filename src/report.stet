@@ -2,6 +2,7 @@
 import big { Integer }
 import ./collision { Verdict }
 import ./pattern { Stretch }
+import ./reading
 import ./schedule { Group }
 import ./seconds
 
@@ -24,11 +25,18 @@ pub fn still_searching(name: Str, clear_until: Integer) -> Text {
 }
 
 pub fn offsets_heading(cycle: Int) -> Text {
+  claim reading.states_cycle(result, cycle)
+
   "Safe offsets in seconds, repeating every {cycle} ({seconds.format(cycle)}):"
 }
 
 // Both ends of a printed range are safe.
 pub fn offsets(stretch: Stretch) -> Text {
+  proved require stretch.start < stretch.end
+  claim reading.listed_range(result) == (stretch.start, stretch.end - 1) by {
+    reading.range_reads_back(result, stretch.start, stretch.end - 1)
+  }
+
   (first, last) = (stretch.start, stretch.end - 1)
   if first == last { return "  {first} ({seconds.format(first)})" }
   "  {first} to {last} ({seconds.format(first)} to {seconds.format(last)})"

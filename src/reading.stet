@@ -1,0 +1,50 @@
+// What the printed answers say to someone who reads them. Only claims use this, and it shares
+// nothing with the code that writes them.
+import ./modular { mod }
+import ./pattern { NewJob }
+import ./placement { is_safe }
+import ./schedule { Group }
+import ./timing { Offset, Period }
+
+part proofs/reading
+
+const digits = ascii_set("0123456789")
+
+pub spec fn number_end(line: [u8], at: Int) -> Int {
+  if 0 <= at <= line.size { line.skip(at, digits) } else { at }
+}
+
+pub spec fn number_at(line: [u8], at: Int) -> Int {
+  if 0 <= at <= line.size { value_of_digits(line[at..number_end(line, at)], 10) } else { 0 }
+}
+
+// The first and last offsets of a line such as "  90 to 300 (1m30s to 5m)" or "  90 (1m30s)".
+pub spec fn listed_range(line: [u8]) -> (Int, Int) {
+  opaque
+
+  (first, end) = (number_at(line, 2), number_end(line, 2))
+  (first, if appears_at(line, " to ", end) { number_at(line, end + 4) } else { first })
+}
+
+pub spec fn lists(lines: [Text], offset: Int) -> Bool {
+  any line in lines { listed_range(line).0 <= offset <= listed_range(line).1 }
+}
+
+pub spec fn states_cycle(line: [u8], cycle: Int) -> Bool {
+  opaque
+  "Safe offsets in seconds, repeating every {cycle} (".bytes.is_prefix_of(line)
+}
+
+// The lines offer every safe offset, and no other.
+pub spec fn offers_safe_offsets(lines: [Text], new: NewJob, groups: [Group]) -> Bool {
+  if lines == ["Every offset is safe."] {
+    return every offset: Offset { is_safe(new, groups, offset) }
+  }
+
+  lines.size > 1 and any cycle: Period {
+    states_cycle(lines[0], cycle) and every offset: Offset {
+      is_safe(new, groups, offset) == is_safe(new, groups, mod(offset, cycle))
+        and lists(lines[1..], offset) == (offset < cycle and is_safe(new, groups, offset))
+    }
+  }
+}
