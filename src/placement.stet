@@ -11,6 +11,15 @@ pub spec fn is_safe(new: NewJob, groups: [Group], offset: Offset) -> Bool {
   every group in groups { new.is_safe(group, offset) }
 }
 
+// The culprits are some of the groups, they rule out every offset, and it takes all of them.
+pub spec fn are_culprits(new: NewJob, groups: [Group], culprits: [Group]) -> Bool {
+  (every culprit in culprits { groups.has(culprit) })
+    and (every offset: Offset { not is_safe(new, culprits, offset) })
+    and every at in 0..culprits.size {
+      any offset: Offset { is_safe(new, culprits.without(at), offset) }
+    }
+}
+
 pub type SafeOffsets {
   pub readonly new: NewJob,
   pub readonly groups: List<Group>,
@@ -35,16 +44,19 @@ pub fn place(new: NewJob, groups: [Group]) -> Placement {
       and any offset: Offset { is_safe(new, groups, offset) }
   }
 
-  claim if result is :ruled_out_by(culprits) {
-    (every culprit in culprits { groups.has(culprit) })
-      and every offset: Offset { not is_safe(new, culprits, offset) }
-  }
+  claim if result is :ruled_out_by(culprits) { are_culprits(new, groups, culprits) }
 
   patterns = groups.map(group => Pattern.of(group, new))
   proof patterns_stand_for_groups(patterns, new, groups)
   if find_culprits(patterns) is some(found) {
     culprits = found.map(one => one.group)
     proof patterns_stand_for_groups(found, new, culprits)
+    prove every at in 0..culprits.size {
+      any offset: Offset { is_safe(new, culprits.without(at), offset) }
+    } by {
+      patterns_stand_for_groups(found.without(at), new, culprits.without(at))
+    }
+
     return :ruled_out_by(culprits)
   }
 
@@ -126,7 +138,9 @@ fn leave_no_offset(patterns: [Pattern]) -> Bool {
 // Returns patterns that leave no offset between them, or none if some offset is safe.
 fn find_culprits(patterns: [Pattern]) -> List<Pattern>? {
   claim if result is some(culprits) {
-    allow_none(culprits) and every culprit in culprits { patterns.has(culprit) }
+    allow_none(culprits)
+      and are_needed_from(culprits, 0)
+      and every culprit in culprits { patterns.has(culprit) }
   } else {
     not allow_none(patterns)
   }
@@ -144,9 +158,13 @@ fn find_culprits(patterns: [Pattern]) -> List<Pattern>? {
 fn without_bystanders(patterns: [Pattern]) -> List<Pattern> {
   proved require allow_none(patterns)
   claim allow_none(result) and every culprit in result { patterns.has(culprit) }
+  claim are_needed_from(result, 0)
 
   var culprits = copy patterns
   for at in reverse 0..patterns.size {
+    invariant at <= culprits.size and are_needed_from(culprits, at)
+
+    proof later_ones_stay_needed(culprits, at)
     var others = copy culprits
     _ = others.remove(at)
     if leave_no_offset(others) { culprits = others }

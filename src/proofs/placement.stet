@@ -8,6 +8,22 @@ spec fn allow_none(patterns: [Pattern]) -> Bool {
   every offset: Offset { not all_allow(patterns, offset) }
 }
 
+spec fn are_needed_from(patterns: [Pattern], first: Int) -> Bool {
+  every at in max(first, 0)..patterns.size { not allow_none(patterns.without(at)) }
+}
+
+// Dropping a pattern only frees offsets, so it can't make another one spare.
+proof fn later_ones_stay_needed(patterns: [Pattern], dropped: Int) {
+  require 0 <= dropped < patterns.size, are_needed_from(patterns, dropped + 1)
+  claim are_needed_from(patterns.without(dropped), dropped)
+
+  spec others = patterns.without(dropped)
+  prove every at in dropped..others.size { not allow_none(others.without(at)) } by {
+    prove not allow_none(patterns.without(at + 1))
+    prove others.without(at) == patterns.without(at + 1).without(dropped)
+  }
+}
+
 proof fn patterns_stand_for_groups(patterns: [Pattern], new: NewJob, groups: [Group]) {
   require patterns.size == groups.size
   require every at, one in patterns { one.group == groups[at] and one.new == new }
