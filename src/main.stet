@@ -108,13 +108,48 @@ fn search(name: Str, group: Group, horizon: Int?) -> Verdict {
   })
 }
 
+// What's printed is about the job and the groups that the command line asked for.
 fn place_job(existing: Schedule, options: Place) -> Outcome {
+  claim if succeeds {
+    has_answered_place(existing, options, result)
+  } else {
+    Console.print never called
+  }
+
   new = NewJob {
     period: time_option("--every", options.period),
     duration: time_option("--for", options.duration),
   }
 
-  match placement.place(new, groups_to_avoid(existing, options)) {
+  print_placement(new, groups_to_avoid(existing, options))
+}
+
+spec fn has_answered_place(existing: Schedule, options: Place, outcome: Outcome) -> Bool {
+  any new: NewJob {
+    seconds.parse(options.period) returns period
+      and period == new.period
+      and seconds.parse(options.duration) returns duration
+      and duration == new.duration
+      and any groups: List<Group> {
+        options.asks_for(existing, groups)
+          and (every group in groups { group.is_drawn_from(existing.jobs) })
+          and is_placement(printed_lines(), outcome, new, groups)
+      }
+  }
+}
+
+spec fn is_placement(lines: [Text], outcome: Outcome, new: NewJob, groups: [Group]) -> Bool {
+  match outcome {
+    :clear => reading.offers_safe_offsets(lines, new, groups)
+      and any offset: Offset { placement.is_safe(new, groups, offset) }
+    :conflict => reading.names_culprits(lines, new, groups)
+  }
+}
+
+fn print_placement(new: NewJob, groups: [Group]) -> Outcome {
+  claim is_placement(printed_lines(), result, new, groups)
+
+  match placement.place(new, groups) {
     :possible(offsets) => {
       print_offsets(offsets)
       :clear

@@ -48,3 +48,17 @@ pub spec fn offers_safe_offsets(lines: [Text], new: NewJob, groups: [Group]) -> 
     }
   }
 }
+
+// The answer names each culprit's jobs, on a line of their own.
+pub spec fn blames(answer: [u8], culprits: [Group]) -> Bool {
+  opaque
+  answer
+    == "No offset is safe. They're all ruled out by:".bytes
+      + culprits.flat_map(culprit => "\n  ".bytes + culprit.names.join(" + "))
+}
+
+pub spec fn names_culprits(lines: [Text], new: NewJob, groups: [Group]) -> Bool {
+  lines.size == 1 and any culprits: List<Group> {
+    blames(lines[0], culprits) and placement.are_culprits(new, groups, culprits)
+  }
+}

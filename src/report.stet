@@ -43,6 +43,9 @@ pub fn offsets(stretch: Stretch) -> Text {
 }
 
 pub fn ruled_out(culprits: [Group]) -> Text {
-  lines = culprits.map(group => "  {job_names(group)}").join("\n")
-  "No offset is safe. They're all ruled out by:\n{lines}"
+  claim reading.blames(result, culprits)
+
+  var answer = "No offset is safe. They're all ruled out by:"
+  for culprit in culprits { answer.add("\n  {job_names(culprit)}") }
+  answer
 }
