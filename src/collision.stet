@@ -24,6 +24,19 @@ pub spec fn no_collision_before(jobs: [Timing], end: Int) -> Bool {
   every time in 0..end { not all_running(jobs, time) }
 }
 
+pub spec fn is_clear(jobs: [Timing], horizon: Int?) -> Bool {
+  if horizon is some(end) { no_collision_before(jobs, end) } else { never_collide(jobs) }
+}
+
+pub spec fn Verdict.is_right(self, jobs: [Timing], horizon: Int?) -> Bool {
+  match self {
+    :collides(time, _) =>
+      all_running(jobs, time.value()) and no_collision_before(jobs, time.value())
+    :clear_until(end) => horizon == end and no_collision_before(jobs, end)
+    :clear_forever => never_collide(jobs)
+  }
+}
+
 // Whether a group ever overlaps can be a much harder question than whether it does within a
 // thousand years, so that one is asked first.
 const near_future = 1000 * 365 * 86_400
@@ -31,14 +44,9 @@ const near_future = 1000 * 365 * 86_400
 // With a horizon, the search may stop there. As it goes on, it tells `on_progress` how much time is
 // known to be clear.
 pub fn first_collision(jobs: [Timing], horizon: Int?, on_progress: fn(Integer)) -> Verdict {
-  claim match result {
-    :collides(time, _) =>
-      all_running(jobs, time.value()) and no_collision_before(jobs, time.value())
-    :clear_until(end) => horizon == end and no_collision_before(jobs, end)
-    :clear_forever => never_collide(jobs)
-  }
-
+  claim result.is_right(jobs, horizon)
   claim if result is :collides(time, _) and horizon is some(end) { time.value() < end }
+  claim (result is :collides(_, _)) != is_clear(jobs, horizon)
 
   core = folding.fold(jobs, 1)
   if existence.are_plainly_apart(core) { return :clear_forever }
@@ -64,7 +72,7 @@ const sweep_steps_per_progression = 40
 // Returns the first collision, or else a time that's at or past `end`. Either the sweep or the
 // sieve can be the quicker by any factor, so they take turns of about the same length.
 fn skip_to_collision(jobs: [Timing], end: Integer?, on_progress: fn(Integer)) -> Integer {
-  claim no_collision_before(jobs, result.value())
+  claim result.value() >= 0 and no_collision_before(jobs, result.value())
   claim all_running(jobs, result.value()) or (end is some(last) and result.value() >= last.value())
 
   sieves = List.filled_by(jobs.size, at => Sieve.for_starts(jobs, at))

@@ -80,15 +80,46 @@ fn time_option(name: Str, text: Str) -> Int {
 }
 
 fn check_groups(existing: Schedule, options: Check) -> Outcome {
+  claim if succeeds {
+    has_answered_check(existing, options, result)
+  } else {
+    Console.print never called
+  }
+
   horizon = options.within.map(text => time_option("--within", text))
   if existing.groups.is_empty() {
     fail Mistake { message: "the schedule has no groups to check" }
   }
 
+  print_verdicts(existing, horizon)
+}
+
+spec fn has_answered_check(existing: Schedule, options: Check, outcome: Outcome) -> Bool {
+  match options.within {
+    some(text) =>
+      seconds.parse(text) returns end and are_verdicts(printed_lines(), outcome, existing, end)
+    none => are_verdicts(printed_lines(), outcome, existing, none)
+  }
+}
+
+// Each group has a line, and one collision anywhere makes a conflict.
+spec fn are_verdicts(lines: [Text], outcome: Outcome, existing: Schedule, horizon: Int?) -> Bool {
+  groups = existing.groups.entry_list()
+  lines.size == groups.size
+    and (every at, group in groups {
+      reading.is_true_verdict(lines[at], group.key, group.value, horizon)
+    })
+    and (outcome is :clear)
+      == every group in groups { collision.is_clear(group.value.jobs, horizon) }
+}
+
+fn print_verdicts(existing: Schedule, horizon: Int?) -> Outcome {
+  claim are_verdicts(printed_lines(), result, existing, horizon)
+
   var outcome = Outcome.clear
   for name, group in existing.groups {
     verdict = search(name, group, horizon)
-    Console.print("{name}: {report.verdict(group, verdict)}")
+    Console.print(report.verdict(name, group, verdict))
     _ = Stdout.flush()  // The next group may take long. Lost output is reported at exit.
     if verdict is :collides(_, _) { outcome = :conflict }
   }
@@ -98,6 +129,9 @@ fn check_groups(existing: Schedule, options: Check) -> Outcome {
 
 // Explains the wait, once, if the search turns out to be a long one.
 fn search(name: Str, group: Group, horizon: Int?) -> Verdict {
+  claim result.is_right(group.jobs, horizon)
+  claim (result is :collides(_, _)) != collision.is_clear(group.jobs, horizon)
+
   began = Clock.monotonic()
   var has_explained = false
   collision.first_collision(group.jobs, horizon, clear_until => {

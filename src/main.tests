@@ -32,6 +32,32 @@ test "check reports each group" with scenarios {
   })
 }
 
+test "check exits with 1 if any group collides, wherever it's listed" with scenarios {
+  with_tool(() => {
+    var input = "job a every 2 from 0 for 1\njob b every 2 from 1 for 1\njob c every 3 from 1 for 1"
+    var stdout = ""
+    collisions = [each(false, true), each(false, true), each(false, true)]
+    for at, collides in collisions {
+      input.add(if collides { "\ngroup g{at}: a c" } else { "\ngroup g{at}: a b" })
+      verdict = if collides { "a + c collide at second 4 (4s), for 1s" } else { "clear forever" }
+      stdout.add("g{at}: {verdict}\n")
+    }
+
+    expect run_command(each("check -", "check - --within 5"), input: input)
+      == CommandResult { exit_code: if collisions.has(true) { 1 } else { 0 }, stdout }
+  })
+}
+
+test "a group that's clear only within the horizon doesn't hide an earlier one" with scenarios {
+  with_tool(() => {
+    expect run_command("check ops.txt --within 100y") == printed(1, [
+      "disk: clear forever",
+      "database: backup + sync + report collide at second 93600 (1d2h), for 1m30s",
+      "keys: clear for the first 100y",
+    ])
+  })
+}
+
 test "check --within leaves out later collisions" with scenarios {
   with_tool(() => {
     expect run_command("check ops.txt --within 26h") == printed(0, [

@@ -1,12 +1,29 @@
 // What the printed answers say to someone who reads them. Only claims use this, and it shares
 // nothing with the code that writes them.
+import ./collision { never_collide, no_collision_before }
 import ./modular { mod }
 import ./pattern { NewJob }
 import ./placement { is_safe }
 import ./schedule { Group }
-import ./timing { Offset, Period }
+import ./timing { Offset, Period, Second, all_running }
 
 part proofs/reading
+
+// The line says one of three things about the group, and it's true.
+pub spec fn is_true_verdict(line: [u8], name: [u8], group: Group, horizon: Int?) -> Bool {
+  opaque
+
+  label = name + ": "
+  if line == label + "clear forever" { return never_collide(group.jobs) }
+  ((label + "clear for the first ").is_prefix_of(line)
+      and horizon is some(end)
+      and no_collision_before(group.jobs, end))
+    or any second: Second {
+      (label + group.names.join(" + ") + " collide at second {second.time} (").is_prefix_of(line)
+        and all_running(group.jobs, second.time)
+        and no_collision_before(group.jobs, second.time)
+    }
+}
 
 const digits = ascii_set("0123456789")
 

@@ -8,13 +8,17 @@ import ./seconds
 
 fn job_names(group: Group) -> Text { group.names.join(" + ") }
 
-pub fn verdict(group: Group, found: Verdict) -> Text {
+pub fn verdict(name: Str, group: Group, found: Verdict) -> Text {
+  claim every horizon: Int? {
+    if found.is_right(group.jobs, horizon) { reading.is_true_verdict(result, name, group, horizon) }
+  }
+
   match found {
-    :clear_forever => "clear forever"
-    :clear_until(end) => "clear for the first {seconds.format(end)}"
+    :clear_forever => "{name}: clear forever"
+    :clear_until(end) => "{name}: clear for the first {seconds.format(end)}"
     :collides(time, length) => {
       lasting = if length is some(count) { "for {seconds.format(count)}" } else { "and never stop" }
-      "{job_names(group)} collide at second {time} ({seconds.format_big(time)}), {lasting}"
+      "{name}: {job_names(group)} collide at second {time} ({seconds.format_big(time)}), {lasting}"
     }
   }
 }
