@@ -51,7 +51,22 @@ table Outcome | exit_code: u8 {
 
 spec fn printed_lines() -> [Text] { Console.print.calls.map(call => call.args.t) }
 
+// Apart from --help, nothing is printed but the lines that `run` has a claim about.
+claim never uses Stdout except [run, cli.read, cli.report]
+claim never uses Stdout except [Console.print, Stdout.flush, cli.read, cli.report]
+
 fn main() -> u8 {
+  claim cli.read failed _ or run called
+  claim before run(command) {
+    run never called and any cli.read<Options>(_, _, _, _, _) returned options {
+      identical(options.command, command)
+    }
+  }
+
+  claim if run returned :clear { result == 0 }
+  claim if run returned :conflict { result == 1 }
+  claim if run failed _ { result == 2 }
+
   options = cli.read<Options>("collide") catch e { return cli.report(e) }
   outcome = run(options.command) catch e {
     return match e {
@@ -64,6 +79,16 @@ fn main() -> u8 {
 }
 
 fn run(command: Command) -> Outcome {
+  claim if fails { Console.print never called }
+  claim if succeeds {
+    any load(_) returned existing {
+      match command {
+        :check(_, options) => has_answered_check(existing, options, result)
+        :place(_, options) => has_answered_place(existing, options, result)
+      }
+    }
+  }
+
   match command {
     :check(file, options) => check_groups(load(file), options)
     :place(file, options) => place_job(load(file), options)
