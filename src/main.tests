@@ -1,5 +1,8 @@
 // These tests run the real main on a simulated machine.
+import random
 import server/scenarios { CommandResult, run_command, write_file }
+import ./model
+import ./timing { Timing }
 
 const example: [u8] = embed "../examples/ops.txt"
 
@@ -162,5 +165,135 @@ test "place refuses a bad request" with scenarios {
     expect run_command("place - --every 1h --for 1", input: "")
       == refused("the schedule has no jobs to avoid")
     expect run_command("place ops.txt --every 1h").exit_code == 2
+  })
+}
+
+// The remaining tests go from a random schedule's text to the whole output, and compare that with
+// the model. They cover the reading and the wording, which the proofs leave out.
+
+// Job 0 is named j0, and group 0 is named g0. A group lists the numbers of its jobs.
+data Sample { jobs: List<Timing>, groups: List<List<Int>> }
+
+// These share factors, so that many groups are clear and many offsets are safe.
+const periods = [8, 12, 24, 30, 60, 72, 120]
+
+fn pick_period(edit rng: random.Rng) -> Int { periods[rng.below(periods.size)] }
+
+fn pick_members(edit rng: random.Rng) -> List<Int> {
+  var members: List<Int> = [0, 1, 2, 3, 4]
+  rng.shuffle(edit members)
+  members.truncate(1 + rng.below(3))
+  members
+}
+
+fn Sample.new(edit rng: random.Rng) -> Sample {
+  jobs = List.filled_by(5, _ => model.job(pick_period(edit rng), rng.below(150), 1 + rng.below(9)))
+  count = 1 + rng.below(3)
+  Sample { jobs, groups: List.filled_by(count, _ => pick_members(edit rng)) }
+}
+
+fn names_of(members: [Int], separator: Str) -> Text { members.map(at => "j{at}").join(separator) }
+fn Sample.timings(self, members: [Int]) -> List<Timing> { members.map(at => @jobs[at]) }
+
+// The groups stay in order, with the jobs scattered among them.
+fn Sample.file(self, edit rng: random.Rng) -> Text {
+  var lines = List.filled_by(@groups.size, at => "group g{at}: {names_of(@groups[at], " ")}")
+  for at, job in @jobs {
+    offset = "{job.offset / 60}m{job.offset % 60}s"
+    line = "job j{at} every {job.period} from {offset} for {job.duration}"
+    lines.insert(rng.below(lines.size + 1), line)
+  }
+
+  lines.join("\n")
+}
+
+test "check's whole output is the model's" (seed: u64) with scenarios {
+  var rng = random.new(seed), expected = CommandResult { exit_code: 0 }
+  sample = Sample(edit rng)
+  for at, members in sample.groups {
+    jobs = sample.timings(members)
+    time = model.first_overlap(jobs) else {
+      expected.stdout.add("g{at}: clear forever\n")
+      continue
+    }
+
+    lasting = model.overlap_length(jobs, time).map(length => "for {length}s") else "and never stop"
+    moment = "second {time} ({seconds.format(time)})"
+    expected.stdout.add("g{at}: {names_of(members, " + ")} collide at {moment}, {lasting}\n")
+    expected.exit_code = 1
+  }
+
+  input = sample.file(edit rng)
+  with_tool(() => { expect run_command("check -", input: input) == expected })
+}
+
+fn Sample.safe_offsets(self, new: NewJob, groups: [List<Int>]) -> List<Int> {
+  List.filled_by(new.period, offset => offset).filter(offset => {
+    groups.all(members => model.is_safe(@timings(members), new.period, offset, new.duration))
+  })
+}
+
+// Any cycle will do, as long as the safe offsets do repeat after it.
+fn expect_offsets(answer: CommandResult, safe: [Int], period: Int) {
+  cycle = answer.stdout.words().get(6)?.to_int() else panic("the heading has no cycle")
+  expect period % cycle == 0 and safe.all(offset => safe.has((offset + cycle) % period))
+
+  var stdout = "Safe offsets in seconds, repeating every {cycle} ({seconds.format(cycle)}):\n"
+  for first in safe.filter(offset => offset < cycle and not safe.has(offset - 1)) {
+    var last = first
+    while last + 1 < cycle and safe.has(last + 1) { last += 1 }
+    ends: List<Int> = if first == last { [first] } else { [first, last] }
+    in_units = ends.map(end => seconds.format(end)).join(" to ")
+    stdout.add("  {ends.map(end => "{end}").join(" to ")} ({in_units})\n")
+  }
+
+  expect answer == CommandResult { exit_code: 0, stdout }
+}
+
+fn expect_culprits(answer: CommandResult, sample: Sample, new: NewJob, asked: [List<Int>]) {
+  lines = answer.stdout.lines()
+  expect answer.exit_code == 1 and lines[0] == "No offset is safe. They're all ruled out by:"
+
+  var culprits = List<List<Int>>()
+  for line in lines[1..] {
+    named = asked.first_where(members => line == "  {names_of(members, " + ")}")
+    culprits.push(named else panic("a culprit wasn't asked about"))
+  }
+
+  expect sample.safe_offsets(new, culprits).is_empty()
+  for at in 0..culprits.size {
+    expect not sample.safe_offsets(new, culprits[..at] + culprits[at + 1..]).is_empty()
+  }
+}
+
+test "place's whole output is the model's, for any mix of options" (seed: u64) with scenarios {
+  var rng = random.new(seed), asked = List<List<Int>>()
+  sample = Sample(edit rng)
+  new = NewJob { period: pick_period(edit rng), duration: 1 + rng.below(3) }
+  var command = "place - --every {new.period} --for {new.duration}"
+  for _ in 0..rng.below(5) {
+    if rng.below(2) == 0 {
+      members = pick_members(edit rng)
+      command.add(" --avoid {names_of(members, ",")}")
+      asked.push(members)
+    } else {
+      at = rng.below(sample.groups.size)
+      command.add(" --join g{at}")
+      asked.push(sample.groups[at])
+    }
+  }
+
+  if asked.is_empty() { asked = List.filled_by(sample.jobs.size, at => [at]) }
+  safe = sample.safe_offsets(new, asked)
+  input = sample.file(edit rng)
+  with_tool(() => {
+    answer = run_command(command, input: input)
+    if safe.is_empty() {
+      expect_culprits(answer, sample, new, asked)
+    } else if safe.size == new.period {
+      expect answer == printed(0, ["Every offset is safe."])
+    } else {
+      expect_offsets(answer, safe, new.period)
+    }
   })
 }
