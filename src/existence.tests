@@ -25,6 +25,17 @@ test "some clear groups take the whole search" {
   expect not are_plainly_apart(jobs) and any_overlap(jobs) is none
 }
 
+// Small groups are all settled by the first sweep. These don't fold, and repeat only after
+// 101 * 103 * 107 seconds.
+test "the sieves decide a group whose cycle is too long for the sweep" {
+  clear = [job(101 * 103, 7301, 35), job(103 * 107, 6793, 33), job(107 * 101, 8607, 39)]
+  expect not are_plainly_apart(clear) and any_overlap(clear) is none
+  expect model.first_overlap(clear) is none
+
+  meeting = [job(101 * 103, 389, 35), job(103 * 107, 4335, 16), job(107 * 101, 6565, 35)]
+  expect any_overlap(meeting)?.to_int() is some(time) and model.are_all_running(meeting, time)
+}
+
 test "long runs aren't tried a second at a time" {
   half = modular.max_modulus / 2
   expect any_overlap([job(2 * half, 0, half), job(2 * half, half, half)]) is none

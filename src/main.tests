@@ -1,4 +1,5 @@
 // These tests run the real main on a simulated machine.
+import clock { FakeClock }
 import random
 import server/scenarios { CommandResult, run_command, write_file }
 import ./model
@@ -69,6 +70,20 @@ test "check --within leaves out later collisions" with scenarios {
       "keys: clear for the first 1d2h",
     ])
   })
+}
+
+test "a slow search says once how far it's clear" with Clock = FakeClock { step: 2000 } {
+  jobs: List<Timing> = [model.job(86_400, 0, 1), model.job(86_401, 1, 1)]
+  Stderr.write.answer_next(:done)
+  expect search("keys", Group { names: ["rotate", "renew"], jobs }, none) is :collides(_, _)
+  expect Stderr.write.calls.size == 1
+
+  note = Stderr.write.calls[0].args.bytes.utf8_lossy()
+  time = note.words().get(10) else panic("the note has no time")
+  expect note
+    == "collide: still searching keys, which is clear for the first {time}"
+      + " (--within sets where to stop)\n"
+  expect 0 < seconds.parse(time) <= 86_400 * 86_400
 }
 
 test "check refuses what it can't read" with scenarios {
