@@ -30,10 +30,18 @@ expect_text out 'touching: clear forever'
 expect_text out 'drifting: a + c collide at second 1800 (30m), for 1s'
 expect_exit 0 "$PROGRAM" check - --within 30m < jobs
 
+cp jobs original
 expect_exit 0 "$PROGRAM" place jobs --every 1h --for 10 --avoid a
 expect_text out '30 to 50'
 expect_exit 1 "$PROGRAM" place jobs --every 1h --for 10
 expect_text out 'No offset is safe'
+cmp jobs original  # Existing jobs are never moved.
+
+# An answer that was lost mustn't pass for a clear one.
+if [ -w /dev/full ]; then
+  expect_exit 101 sh -c '"$PROGRAM" check jobs --within 30m > /dev/full'
+  expect_exit 101 sh -c '"$PROGRAM" place jobs --every 1h --for 10 --avoid a > /dev/full'
+fi
 
 expect_exit 2 "$PROGRAM" check missing
 expect_text err 'no such file or folder'
