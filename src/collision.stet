@@ -137,10 +137,6 @@ fn lower_to_first_start(
 pub proof fn no_collision_as_a_job_ends(jobs: [Timing], job: Timing, run: Run) {
   require jobs.has(job), job.duration < job.period
   claim not all_running(jobs, job.offset + run.number * job.period + job.duration)
-
-  spec end = job.offset + run.number * job.period + job.duration
-  timing.running_is_covering(job, end)
-  modular.mod_is(end - job.offset, job.period, run.number, job.duration)
 }
 
 // One of the two runs ends before the other starts, or just as it does.

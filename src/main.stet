@@ -262,8 +262,9 @@ fn print_offsets(offsets: SafeOffsets) {
   Console.print(report.offsets_heading(offsets.cycle))
   var from = 0
   while offsets.next(from) is some(stretch) {
-    invariant printed_lines().size > 0 and reading.states_cycle(printed_lines()[0], offsets.cycle)
     invariant 0 <= from <= offsets.cycle
+
+    // The lines after the heading list just the safe offsets below `from`.
     invariant every offset: Offset {
       reading.lists(printed_lines()[1..], offset)
         == (offset < from and placement.is_safe(offsets.new, offsets.groups, offset))

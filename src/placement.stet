@@ -99,8 +99,6 @@ fn stretch_at(patterns: [Pattern], start: Offset, end: Offset) -> Stretch {
 
   var safe_until = end, ruled_out_until = start
   for one in patterns {
-    invariant start < safe_until <= end and start <= ruled_out_until <= end
-
     stretch = one.stretch_at(start, end)
     if stretch.is_safe {
       safe_until = min(safe_until, stretch.end)
@@ -162,6 +160,7 @@ fn without_bystanders(patterns: [Pattern]) -> List<Pattern> {
 
   var culprits = copy patterns
   for at in reverse 0..patterns.size {
+    // Each pattern that has been kept so far is still needed.
     invariant at <= culprits.size and are_needed_from(culprits, at)
 
     proof later_ones_stay_needed(culprits, at)

@@ -98,8 +98,6 @@ pub fn Schedule.group_of(self, names: [Str]) -> Group {
   if names.is_empty() { fail Mistake { message: "the group has no jobs" } }
   var group = Group { names: [], jobs: [] }
   for at, name in names {
-    invariant group.names == names[..at] and group.is_drawn_from(@jobs)
-
     timing = @jobs.get(name) else fail Mistake { message: "there's no job named '{name}'" }
     if names[..at].has(name) { fail Mistake { message: "'{name}' is named twice" } }
     group.names.push(name)

@@ -17,6 +17,7 @@ pub fn skip_clear_time(
   phases = jobs.map(job => job.phase_at(from))
   var elapsed = 0
   for _ in 0..rounds {
+    // Each jump passes only time in which some job is idle.
     invariant elapsed >= 0 and is_clear_between(jobs, from.value(), from.value() + elapsed)
 
     before = elapsed
@@ -41,7 +42,4 @@ proof fn idle_until_next_start(job: Timing, from: Int, elapsed: Int, phase: Int)
 
   spec now = from + elapsed
   claim every time in now..now + job.period - phase { not job.covers(time) }
-
-  spec laps = (mod(from - job.offset, job.period) + elapsed) / job.period
-  modular.add_multiple(phase, modular.div(from - job.offset, job.period) + laps, job.period)
 }

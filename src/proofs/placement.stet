@@ -20,7 +20,6 @@ proof fn later_ones_stay_needed(patterns: [Pattern], dropped: Int) {
   spec others = patterns.without(dropped)
   prove every at in dropped..others.size { not allow_none(others.without(at)) } by {
     prove not allow_none(patterns.without(at + 1))
-    prove others.without(at) == patterns.without(at + 1).without(dropped)
   }
 }
 
