@@ -111,6 +111,16 @@ test "place lists the safe offsets" with scenarios {
   })
 }
 
+test "the shortest cycles aren't taken to mean that every offset is safe" with scenarios {
+  with_tool(() => {
+    input = "job a every 2 from 1 for 1"
+    expect run_command("place - --every 2 --for 1", input: input)
+      == printed(0, ["Safe offsets in seconds, repeating every 2 (2s):", "  0 (0s)"])
+    expect run_command("place - --every 1 --for 1", input: input)
+      == printed(1, ["No offset is safe. They're all ruled out by:", "  a"])
+  })
+}
+
 test "a group only rules out the times when all its jobs run" with scenarios {
   with_tool(() => {
     group = each("--join database", "--avoid backup,sync,report")
