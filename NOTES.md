@@ -14,6 +14,8 @@
 5. A suggested offset stays clear forever, with the existing jobs left where they are.
 6. No safe offset is left out of the list.
 7. When no offset is safe, the jobs that are named rule them all out by themselves.
+8. A new job is kept clear of all that was asked for, however `--avoid` and `--join` are mixed.
+9. `check` exits with 1 if any group collides, wherever that group is listed.
 
 ## Other rules
 - A job whose duration is at least its period never stops once it starts. It doesn't collide with

@@ -53,35 +53,71 @@ the schedule or the command.
 Dozens of jobs with periods in round minutes, hours or days take about a second or less. But the
 general problem is NP-hard, and the program never guesses or gives up. A group of eight or more jobs
 with unrelated periods, whose first overlap is millions of years away, may take longer than you can
-wait. In such a search `check` soon says how much time it has found clear, and `--within` stops it
-where you stop caring. `place` takes time and memory in proportion to the number of separate
-overlaps that a group has within the new job's period.
+wait. So may three, if their periods are billions of years and their runs last decades. In such a
+search `check` soon says how much time it has found clear, and `--within` stops it where you stop
+caring. `place` takes time and memory in proportion to the number of separate overlaps that a group
+has within the new job's period.
 
 ## What's proved
 
-For any jobs and any distance in time, whenever the search gives an answer:
+The proofs start from the schedule and the options once they've been read, and end at the printed
+lines and the exit code. They hold for any jobs and any distance in time, whenever the command gives
+an answer.
 
-- At a reported collision every job in the group is running, and at no earlier second are they all.
-- A group that's clear forever, or for the time that you asked about, really is.
-- Two jobs with one period that hand over to each other without a gap don't collide.
-- Every listed offset, repeats included, stays clear forever with the other jobs where they are, and
-  no safe offset is left out.
-- When no offset is safe, the groups that are named are among those you asked about, and they rule
-  out every offset by themselves.
+For `check`:
+
+- Each group gets one line, under its own name.
+- At the second printed for a collision, every job that the line names is running, and at no earlier
+  second are they all.
+- A group that's called clear forever really is. One that's called clear for a while is clear for
+  all of `--within`.
+- The exit code is 1 if any group collides in the time that you asked about, and otherwise 0.
+
+For `place`:
+
+- The answer takes in every `--avoid` and every `--join`, and nothing else. With neither, it takes in
+  every job.
+- Every printed offset stays clear forever, with the other jobs where they are. That includes both
+  ends of a range, and its repeats after the time in the heading, up to the largest offset that a
+  schedule takes. No safe offset is left out.
+- "Every offset is safe." is printed only when that's so.
+- When no offset is safe, the groups that are printed are among those you asked about, they rule out
+  every offset by themselves, and none of them could be left off the list.
+- The exit code is 0 if some offset is safe, and otherwise 1.
+
+For both:
+
+- The names in a group stand for the schedule's jobs of those names.
+- No group collides at the second at which one of its jobs stops running. Two jobs whose runs at most
+  touch keep any group that they're both in clear, whatever their periods. Two whose runs do more
+  than touch collide with each other.
+- If the schedule, a time or a name is refused, no answer is printed, and the exit code is 2.
 
 ## What's only tested
 
-- That the search ends without a crash. Overflow and indexes are checked as it runs.
-- Reading the schedule and the options, matching names to jobs, and printing the answers, including
-  how long a collision lasts.
-- That none of the groups named for ruling out every offset could be left off that list.
+- Reading the schedule, the command line and times such as `1h30m`. That includes taking in every
+  line of the file, and accepting every valid request.
+- Times that are printed in units, such as `(1d2h)`, `for 1m30s` or `for the first 100y`, and the
+  words "and never stop". The proofs read only the numbers that are in plain seconds.
+- That ranges come in order and are as long as they can be, that the time in their heading divides
+  the new job's period, and that "Every offset is safe." is printed whenever it could be.
+- The note that `check` prints during a long search.
+- That the search ends without a crash.
+- That the exit code isn't 0 if the output couldn't be written.
 
-The tests compare the answers with a model that watches the clock a second at a time, and
-test/large.py compares the built program with other methods on up to 60 jobs.
+The tests compare the searches, and both commands' whole output on random schedules, with a model
+that watches the clock a second at a time. test/large.py compares the built program with other
+methods on up to 60 jobs.
+
+## What's checked as it runs
+
+- Overflow and indexes. A slip there stops the program.
+- That no file is changed, since the limits in package.stet only allow reading.
 
 ## The code
 
 src/timing.stet says what "running" means. src/collision.stet finds a first overlap, by turns of
 src/sweep.stet and src/sieve.stet. src/folding.stet and src/existence.stet decide whether there's one
-at all, and src/pattern.stet and src/placement.stet use that to place a job. Lemmas are in
-src/proofs/.
+at all, and src/pattern.stet and src/placement.stet use that to place a job. src/report.stet words
+the answers, and src/reading.stet says what they mean to a reader, for the claims in src/main.stet.
+Lemmas are in src/proofs/.
