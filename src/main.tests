@@ -99,6 +99,15 @@ test "check refuses what it can't read" with scenarios {
   })
 }
 
+test "a comment that ends in a lone CR doesn't hide the group after it" with scenarios {
+  with_tool(() => {
+    input = "job a every 2 from 0 for 1\njob b every 2 from 1 for 1\njob c every 2 from 0 for 1\n"
+      + "group clear: a b  # these take turns\rgroup colliding: a c\n"
+    expect run_command("check -", input: input)
+      == refused("line 4: there's a line break other than LF or CR LF")
+  })
+}
+
 test "place lists the safe offsets" with scenarios {
   with_tool(() => {
     expect run_command("place ops.txt --every 1h --for 10m --avoid backup --avoid sync")
