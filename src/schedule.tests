@@ -1,3 +1,4 @@
+import random
 import ./model { job }
 
 const sample = "\u{feff}# Nightly\r\ngroup disk: b a\n\njob a every 1d from 2h for 45m # é\n\tjob b every 60 from 0 for 5"
@@ -43,4 +44,32 @@ test "a damaged file is read or refused" (position: u8, byte: u8) {
   var bytes = copy sample.bytes
   bytes[Int(position) % bytes.size] = byte
   _ = parse(bytes.utf8_lossy()) catch e { expect e.message.starts_with("line ") }
+}
+
+// Each of these ends a line in some editor. Only the first two have to be accepted.
+const line_ends = ["\n", "\r\n", "\r", "\u{b}", "\u{c}", "\u{85}", "\u{2028}", "\u{2029}"]
+
+test "every line that an editor shows is read, or else the file is refused" (seed: u64) {
+  var rng = random.new(seed), text = "", has_odd_end = false
+  var lines: List<Str> = [
+    "job a every 9 from 0 for 1",
+    "job b every 7 from 2 for 3",
+    "group g: a",
+    "group h: a b",
+    "",
+  ]
+  rng.shuffle(edit lines)
+  for line in lines {
+    end = if rng.below(4) == 0 { rng.below(line_ends.size) } else { rng.below(2) }
+    if end >= 2 { has_odd_end = true }
+    text.add(line + ["", "#", " # a note"][rng.below(3)] + line_ends[end])
+  }
+
+  schedule = parse(text) catch _ {
+    expect has_odd_end
+    return
+  }
+
+  expect schedule.jobs == Map.of_pairs([("a", job(9, 0, 1)), ("b", job(7, 2, 3))])
+  expect schedule.groups.get("g")?.names == ["a"] and schedule.groups.get("h")?.names == ["a", "b"]
 }
