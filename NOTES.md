@@ -25,6 +25,8 @@
   clear.
 - A group may name jobs from further down the file, but not the same job twice. A group of one job
   collides when that job first starts.
+- Lines end in LF or CR LF. Any other line break in the middle of a line, such as a lone CR, is
+  refused, even in a comment.
 - A name is one word with no `#`. A job's has no comma, and a group's no colon. Case matters.
 - `place` doesn't report collisions among the existing jobs.
 - When several sets of jobs each rule out every offset, `place` names one of them. It has none to

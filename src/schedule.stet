@@ -28,10 +28,7 @@ pub fn parse(text: Str) -> Schedule fails Mistake {
   // Groups are read in a second pass, so that they can name jobs from further down.
   for wants_groups in [false, true] {
     for index, line in lines {
-      content = line.cut('#').0
-      keyword = content.words().first() else continue
-      if (keyword == "group") != wants_groups { continue }
-      schedule.add_line(keyword, content) catch mistake {
+      schedule.add_line(line, wants_groups) catch mistake {
         fail Mistake { message: "line {index + 1}: {mistake.message}" }
       }
     }
@@ -40,14 +37,26 @@ pub fn parse(text: Str) -> Schedule fails Mistake {
   schedule
 }
 
-fn Schedule.add_line(edit self, keyword: Str, line: Str) {
-  if line.char_list().any(c => c != '\t' and c.is_unsafe_to_print()) {
+// An editor may start a new line at one of these, so what follows mustn't pass for a comment.
+fn is_line_break(c: Char) -> Bool {
+  c is '\r' | '\u{b}' | '\u{c}' | '\u{85}' | '\u{2028}' | '\u{2029}'
+}
+
+fn Schedule.add_line(edit self, line: Str, wants_groups: Bool) {
+  if line.trim().char_list().any(is_line_break) {
+    fail Mistake { message: "there's a line break other than LF or CR LF" }
+  }
+
+  content = line.cut('#').0
+  keyword = content.words().first() else return
+  if (keyword == "group") != wants_groups { return }
+  if content.char_list().any(c => c != '\t' and c.is_unsafe_to_print()) {
     fail Mistake { message: "there's a control character" }
   }
 
   match keyword {
-    "job" => @add_job(line)
-    "group" => @add_group(line)
+    "job" => @add_job(content)
+    "group" => @add_group(content)
     else => fail Mistake { message: "expected 'job' or 'group', but found '{keyword}'" }
   }
 }
