@@ -1,0 +1,38 @@
+#!/usr/bin/env python3
+"""Checks that the built program, $PROGRAM, doesn't leave its user waiting without a word."""
+import os
+import select
+import subprocess
+
+PATIENCE = 20  # The note is due after 3 seconds. The rest is for a busy machine.
+
+
+def expect_answer_or_note(jobs):
+    """Each job is (period, offset, duration). The search is stopped once it has said something."""
+    lines = [f"job j{i} every {p} from {o} for {d}" for i, (p, o, d) in enumerate(jobs)]
+    lines.append("group g: " + " ".join(f"j{i}" for i in range(len(jobs))))
+    with subprocess.Popen(
+        [os.environ["PROGRAM"], "check", "-"],
+        stdin=subprocess.PIPE,
+        stdout=subprocess.PIPE,
+        stderr=subprocess.STDOUT,
+        text=True,
+    ) as search:
+        search.stdin.write("\n".join(lines))
+        search.stdin.close()
+        has_spoken = select.select([search.stdout], [], [], PATIENCE)[0]
+        said = search.stdout.readline() if has_spoken else "nothing"
+        search.kill()
+    assert said.startswith(("g: ", "collide: still searching g, ")), f"it said {said} for {jobs}"
+
+
+def test_deciding_whether_jobs_ever_overlap():
+    expect_answer_or_note([
+        (251218539678440334, 169620983732061624, 82267339965435),
+        (656895, 496757, 44814),
+        (248817465060701145, 46834962082917833, 58928013358133),
+        (222146811613571130, 144751315410774106, 25171609107861),
+    ])
+
+
+test_deciding_whether_jobs_ever_overlap()
