@@ -1,8 +1,11 @@
 #!/usr/bin/env python3
 """Checks that the built program, $PROGRAM, doesn't leave its user waiting without a word."""
+import math
 import os
+import random
 import select
 import subprocess
+from concurrent.futures import ThreadPoolExecutor
 
 PATIENCE = 20  # The note is due after 3 seconds. The rest is for a busy machine.
 
@@ -35,4 +38,19 @@ def test_deciding_whether_jobs_ever_overlap():
     ])
 
 
+def hard_group(rng):
+    """Periods that share large factors, and runs that are just long enough to overlap, perhaps."""
+    factors = [rng.randrange(400_000, 1_000_000) for _ in range(6)]
+    periods = [math.prod(rng.sample(factors, rng.randint(2, 3))) for _ in range(rng.randint(6, 9))]
+    share = math.lcm(*periods) ** (-rng.uniform(0.6, 0.9) / len(periods))
+    return [(period, rng.randrange(period), math.ceil(period * share)) for period in periods]
+
+
+def test_whichever_part_of_the_search_is_slow():
+    rng = random.Random(2)
+    with ThreadPoolExecutor(3) as pool:
+        list(pool.map(expect_answer_or_note, [hard_group(rng) for _ in range(24)]))
+
+
+test_whichever_part_of_the_search_is_slow()
 test_deciding_whether_jobs_ever_overlap()
