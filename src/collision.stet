@@ -49,14 +49,16 @@ pub fn first_collision(jobs: [Timing], horizon: Int?, on_progress: fn(Integer)) 
   claim (result is :collides(_, _)) != is_clear(jobs, horizon)
 
   core = folding.fold(jobs, 1)
-  if existence.are_plainly_apart(core) { return :clear_forever }
+  if existence.are_plainly_apart(core, () => on_progress(Integer.from_int(0))) {
+    return :clear_forever
+  }
 
   end = Integer.from_int(horizon else near_future)
   near = skip_to_collision(jobs, end, on_progress)
   if near.compare(end) < 0 { return collision_at(jobs, near) }
   if horizon is some(given) { return :clear_until(given) }
 
-  if existence.any_overlap(core) is none { return :clear_forever }
+  if existence.any_overlap(core, () => on_progress(end)) is none { return :clear_forever }
   collision_at(jobs, skip_to_collision(jobs, none, on_progress))
 }
 
@@ -92,7 +94,7 @@ fn skip_to_collision(jobs: [Timing], end: Integer?, on_progress: fn(Integer)) ->
     on_progress(from)
     var search = Search { goal: :earliest, limit: from.add(reach) }
     if end is some(last) and last.compare(search.limit) < 0 { search.limit = last }
-    lower_to_first_start(proof_only(jobs), sieves, from, edit search)
+    lower_to_first_start(proof_only(jobs), sieves, from, edit search, () => on_progress(from))
     rounds = search.tried * sweep_steps_per_progression / jobs.size
     from = search.limit
     reach = reach.mul_int(4)
@@ -111,6 +113,7 @@ fn lower_to_first_start(
   sieves: [Sieve],
   from: Integer,
   edit search: Search,
+  on_tick: fn(),
 ) {
   proved require are_sieves_for_starts(sieves, jobs), not all_cover(jobs, from.value())
   proved require search.goal is :earliest, from.value() <= search.limit.value()
@@ -123,7 +126,7 @@ fn lower_to_first_start(
       is_clear_between(starting(jobs, index), from.value(), search.limit.value())
     }
 
-    _ = solver.run(from, edit search)
+    _ = solver.run(from, edit search, on_tick)
   }
 
   proof timing.no_start_no_overlap(jobs, from.value(), search.limit.value())

@@ -13,21 +13,22 @@ pub spec fn never_overlap(jobs: [Timing]) -> Bool {
 }
 
 // Returns some second at which the jobs overlap. It's far quicker on jobs that have been folded.
-pub fn any_overlap(jobs: [Timing]) -> Integer? {
+// In a long search it calls `on_tick` now and then.
+pub fn any_overlap(jobs: [Timing], on_tick: fn()) -> Integer? {
   claim if result is some(time) { all_cover(jobs, time.value()) } else { never_overlap(jobs) }
 
-  if are_plainly_apart(jobs) { none } else { search_one_cycle(jobs) }
+  if are_plainly_apart(jobs, on_tick) { none } else { search_one_cycle(jobs, on_tick) }
 }
 
 // A quick test that settles most clear groups: wrap every job around one job's period, and see
 // whether they miss each other even there. It catches any two jobs that never meet, however many
 // others are in the group.
-pub fn are_plainly_apart(jobs: [Timing]) -> Bool {
+pub fn are_plainly_apart(jobs: [Timing], on_tick: fn()) -> Bool {
   claim if result { never_overlap(jobs) }
 
   for at, job in jobs {
     if jobs[..at].any(earlier => earlier.period == job.period) { continue }
-    if search_one_cycle(wrap_around(jobs, job.period)) is none { return true }
+    if search_one_cycle(wrap_around(jobs, job.period), on_tick) is none { return true }
   }
 
   false
@@ -52,7 +53,7 @@ fn wrap_job(job: Timing, circle: Integer) -> Timing {
   Timing { ..job, period: gcd(circle, job.period) }
 }
 
-fn search_one_cycle(jobs: [Timing]) -> Integer? {
+fn search_one_cycle(jobs: [Timing], on_tick: fn()) -> Integer? {
   claim if result is some(time) { all_cover(jobs, time.value()) } else { never_overlap(jobs) }
 
   zero = Integer.from_int(0)
@@ -73,7 +74,7 @@ fn search_one_cycle(jobs: [Timing]) -> Integer? {
     }
 
     var search = Search { goal: :any_overlap, limit: cycle }
-    if Sieve.for_starts(jobs, at).run(zero, edit search) { return search.limit }
+    if Sieve.for_starts(jobs, at).run(zero, edit search, on_tick) { return search.limit }
   }
 
   proof timing.no_start_no_overlap(jobs, 0, cycle.value())

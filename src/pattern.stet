@@ -96,7 +96,7 @@ fn probe(jobs: [Timing], new: NewJob, start: Offset, width: Modulus) -> Probe {
   }
 
   wide = Timing { period: new.period, offset: start, duration: new.duration + width - 1 }
-  time = existence.any_overlap(jobs + [wide])
+  time = existence.any_overlap(jobs + [wide], () => {})
     else return :known(Stretch { start, end: start + width, is_safe: true })
 
   phase = wide.phase_at(time)

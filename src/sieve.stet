@@ -89,8 +89,12 @@ fn branching(job: Timing, step: Integer) -> F64 {
 // A search lowers `limit` to each overlap that it finds, and counts the progressions that it tries.
 pub data Search { goal: Goal, limit: Integer, tried: Int = 0 }
 
-// Looks for an overlap from `from` up to the limit, and returns whether there is one.
-pub fn Sieve.run(self, from: Integer, edit search: Search) -> Bool {
+// This many progressions take a few milliseconds.
+const progressions_per_tick = 10_000
+
+// Looks for an overlap from `from` up to the limit, and returns whether there is one. That can take
+// any length of time, so it calls `on_tick` now and then.
+pub fn Sieve.run(self, from: Integer, edit search: Search, on_tick: fn()) -> Bool {
   claim search.goal == old search.goal
   claim if result {
     from.value() <= search.limit.value() < (old search).limit.value()
@@ -104,12 +108,12 @@ pub fn Sieve.run(self, from: Integer, edit search: Search) -> Bool {
   }
 
   if from.compare(search.limit) >= 0 { return false }
-  is_found = @split(0, from, edit search)
+  is_found = @split(0, from, edit search, on_tick)
   is_found
 }
 
 // Searches the progression that starts at `base`, for the jobs from `depth` on.
-fn Sieve.split(self, depth: Int, base: Integer, edit search: Search) -> Bool {
+fn Sieve.split(self, depth: Int, base: Integer, edit search: Search, on_tick: fn()) -> Bool {
   proved require 0 <= depth <= @jobs.size, base.value() < search.limit.value()
   spec step = step_at(@levels, @cycle.value(), depth)
   claim search.goal == old search.goal
@@ -125,6 +129,7 @@ fn Sieve.split(self, depth: Int, base: Integer, edit search: Search) -> Bool {
   }
 
   search.tried += 1
+  if search.tried % progressions_per_tick == 0 { on_tick() }
   if depth == @jobs.size {
     search.limit = base
     return true
@@ -148,7 +153,7 @@ fn Sieve.split(self, depth: Int, base: Integer, edit search: Search) -> Bool {
       return is_found
     }
 
-    if @split(depth + 1, start, edit search) {
+    if @split(depth + 1, start, edit search, on_tick) {
       proof solution_extends(rest, level, base.value(), term, search.limit.value())
       if search.goal is :any_overlap { return true }
       is_found = true

@@ -3,7 +3,7 @@ import ./model { SmallGroup, job }
 fn find(jobs: [Timing], from: Int, goal: Goal) -> Integer? {
   sieve = Sieve(jobs)
   var search = Search { goal, limit: sieve.cycle.add_int(from) }
-  if sieve.run(Integer.from_int(from), edit search) { search.limit } else { none }
+  if sieve.run(Integer.from_int(from), edit search, () => {}) { search.limit } else { none }
 }
 
 test "the sieve agrees with the model" (group: SmallGroup) {
