@@ -64,3 +64,21 @@ test "progress moves forward, and never past the collision" {
 
   expect reported.is_sorted() and reported.last() is some(last) and last < 86_400 * 86_400
 }
+
+// The search reports once a round, and every few milliseconds within a round. Each round looks four
+// times as far as the last, so a day takes about ten reports.
+fn verdict_for_a_day(jobs: [Timing]) -> Verdict {
+  var reports = 0
+  first_collision(jobs, 86_400, _ => {
+    reports += 1
+    expect reports <= 20
+  })
+}
+
+test "a horizon stops a search that one very long period would keep going" {
+  periods = [41, 43, 47, 53, 59, 61, 67, 71, 73, 79]
+  offsets = [24, 26, 2, 16, 32, 31, 51, 38, 61, 45]
+  var jobs = List.filled_by(periods.size, at => job(periods[at], offsets[at], 7))
+  jobs.push(job(433_601_713_048_867_373, 125_923_660_425_467_411, 383_751_952))
+  expect verdict_for_a_day(jobs) is :clear_until(86_400) | :clear_forever
+}
