@@ -1,3 +1,4 @@
+import random
 import ./model { SmallGroup, job }
 
 fn verdict(jobs: [Timing], horizon: Int? = none) -> Verdict {
@@ -81,4 +82,32 @@ test "a horizon stops a search that one very long period would keep going" {
   var jobs = List.filled_by(periods.size, at => job(periods[at], offsets[at], 7))
   jobs.push(job(433_601_713_048_867_373, 125_923_660_425_467_411, 383_751_952))
   expect verdict_for_a_day(jobs) is :clear_until(86_400) | :clear_forever
+}
+
+test "a horizon bounds the work, however long the periods are" (seed: u64) {
+  var rng = random.new(seed), jobs = List<Timing>(), cycle = 1, overlaps = 1
+  var primes: List<Int> = [23, 29, 31, 37, 41, 43, 47, 53, 59, 61, 67, 71, 73, 79]
+  rng.shuffle(edit primes)
+  for period in primes[..7 + rng.below(4)] {
+    duration = 5 + rng.below(4)
+    jobs.push(job(period, rng.below(period), duration))
+    cycle *= period
+    overlaps *= duration
+  }
+
+  // It's hardest to tell whether a long job meets the others if that should happen about once.
+  for _ in 0..=rng.below(2) {
+    offset = rng.below(if rng.below(2) == 0 { 86_400 } else { cycle })
+    jobs.push(job(cycle, offset, cycle / overlaps))
+  }
+
+  found = verdict_for_a_day(jobs)
+  for time in 0..86_400 {
+    if model.are_all_running(jobs, time) {
+      expect found is :collides(first, _) and first.to_int() == time
+      return
+    }
+  }
+
+  expect found is :clear_until(86_400) | :clear_forever
 }
