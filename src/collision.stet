@@ -49,7 +49,7 @@ pub fn first_collision(jobs: [Timing], horizon: Int?, on_progress: fn(Integer)) 
   claim (result is :collides(_, _)) != is_clear(jobs, horizon)
 
   core = folding.fold(jobs, 1)
-  if existence.are_plainly_apart(core, () => on_progress(Integer.from_int(0))) {
+  if existence.are_plainly_apart(core, near_future, () => on_progress(Integer.from_int(0))) {
     return :clear_forever
   }
 

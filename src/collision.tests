@@ -51,6 +51,11 @@ test "a group that only the whole search can clear" {
   expect verdict([job(15, 1, 3), job(21, 16, 4), job(35, 32, 2)]) == :clear_forever
 }
 
+test "jobs that take turns are clear forever, however long their period is" {
+  half = modular.max_modulus / 2
+  expect verdict([job(2 * half, 0, half), job(2 * half, half, half)]) == :clear_forever
+}
+
 test "a horizon leaves out its own second" {
   jobs = [job(3, 2, 1), job(5, 3, 1), job(7, 2, 1)]
   expect verdict(jobs, 23) == :clear_until(23)

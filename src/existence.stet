@@ -17,17 +17,17 @@ pub spec fn never_overlap(jobs: [Timing]) -> Bool {
 pub fn any_overlap(jobs: [Timing], on_tick: fn()) -> Integer? {
   claim if result is some(time) { all_cover(jobs, time.value()) } else { never_overlap(jobs) }
 
-  if are_plainly_apart(jobs, on_tick) { none } else { search_one_cycle(jobs, on_tick) }
+  if are_plainly_apart(jobs, max_modulus, on_tick) { none } else { search_one_cycle(jobs, on_tick) }
 }
 
-// A quick test that settles most clear groups: wrap every job around one job's period, and see
+// A test that settles most clear groups: wrap every job around one job's period, and see
 // whether they miss each other even there. It catches any two jobs that never meet, however many
-// others are in the group.
-pub fn are_plainly_apart(jobs: [Timing], on_tick: fn()) -> Bool {
+// others are in the group. It's only quick on short periods, so it skips any above `longest`.
+pub fn are_plainly_apart(jobs: [Timing], longest: Period, on_tick: fn()) -> Bool {
   claim if result { never_overlap(jobs) }
 
   for at, job in jobs {
-    if jobs[..at].any(earlier => earlier.period == job.period) { continue }
+    if job.period > longest or jobs[..at].any(earlier => earlier.period == job.period) { continue }
     if search_one_cycle(wrap_around(jobs, job.period), on_tick) is none { return true }
   }
 

@@ -26,14 +26,14 @@ test "two jobs that never meet are found among many that do" {
 
 test "some clear groups take the whole search" {
   jobs = [job(15, 1, 3), job(21, 16, 4), job(35, 32, 2)]
-  expect not are_plainly_apart(jobs, () => {}) and overlap_of(jobs) is none
+  expect not are_plainly_apart(jobs, max_modulus, () => {}) and overlap_of(jobs) is none
 }
 
 // Small groups are all settled by the first sweep. These don't fold, and repeat only after
 // 101 * 103 * 107 seconds.
 test "the sieves decide a group whose cycle is too long for the sweep" {
   clear = [job(101 * 103, 7301, 35), job(103 * 107, 6793, 33), job(107 * 101, 8607, 39)]
-  expect not are_plainly_apart(clear, () => {}) and overlap_of(clear) is none
+  expect not are_plainly_apart(clear, max_modulus, () => {}) and overlap_of(clear) is none
   expect model.first_overlap(clear) is none
 
   meeting = [job(101 * 103, 389, 35), job(103 * 107, 4335, 16), job(107 * 101, 6565, 35)]
