@@ -46,17 +46,21 @@ Both ends of a range are safe. These options can be repeated and mixed:
 | none | while any job does |
 
 The exit code is 0 if every group is clear or some offset is safe, 1 if not, and 2 for a mistake in
-the schedule or the command.
+the schedule or the command. It's 101 if the answer couldn't be written.
 
 ## How long it takes
 
-Dozens of jobs with periods in round minutes, hours or days take about a second or less. But the
+Dozens of jobs with periods in round minutes, hours or days usually take a second or less. But the
 general problem is NP-hard, and the program never guesses or gives up. A group of eight or more jobs
 with unrelated periods, whose first overlap is millions of years away, may take longer than you can
 wait. So may three, if their periods are billions of years and their runs last decades. In such a
 search `check` soon says how much time it has found clear, and `--within` stops it where you stop
-caring. `place` takes time and memory in proportion to the number of separate overlaps that a group
-has within the new job's period.
+caring.
+
+`place` has no such note or limit. It takes time and memory in proportion to the number of separate
+overlaps that a group has within the new job's period, even if the answer is short. Placing a yearly
+job can take several seconds if the group has a job that runs every few seconds. It can take over a
+minute if the group has dozens of jobs that run most of the time, even with round periods.
 
 ## What's proved
 
@@ -101,13 +105,13 @@ For both:
   words "and never stop". The proofs read only the numbers that are in plain seconds.
 - That ranges come in order and are as long as they can be, that the time in their heading divides
   the new job's period, and that "Every offset is safe." is printed whenever it could be.
-- The note that `check` prints during a long search.
+- The note that `check` prints during a long search, and that `--within` cuts such a search short.
 - That the search ends without a crash.
 - That the exit code isn't 0 if the output couldn't be written.
 
 The tests compare the searches, and both commands' whole output on random schedules, with a model
 that watches the clock a second at a time. test/large.py compares the built program with other
-methods on up to 60 jobs.
+methods on up to 60 jobs, and test/long_searches.py waits for its note on hard groups.
 
 ## What's checked as it runs
 

@@ -71,6 +71,18 @@ test "progress moves forward, and never past the collision" {
   expect reported.is_sorted() and reported.last() is some(last) and last < 86_400 * 86_400
 }
 
+test "while it asks whether jobs ever overlap, it reports only the time that it has searched" {
+  jobs = [
+    job(854_669_075, 97_385_610, 586_834),
+    job(513_449_737_988_128_825, 425_913_787_390_434_578, 732_592_914_429),
+    job(708_802_912_509_004_300, 32_945_474_361_813_896, 1_307_871_221_033),
+    job(498_227_219_099_311_564, 276_485_018_852_504_381, 516_170_604_289),
+  ]
+  var reported = Set<Int?>()
+  expect first_collision(jobs, none, time => { reported.add(time.to_int()) }) == :clear_forever
+  expect reported.keys() == [1000 * 365 * 86_400]
+}
+
 // The search reports once a round, and every few milliseconds within a round. Each round looks four
 // times as far as the last, so a day takes about ten reports.
 fn verdict_for_a_day(jobs: [Timing]) -> Verdict {
