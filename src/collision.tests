@@ -118,6 +118,12 @@ test "a horizon bounds the work, however long the periods are" (seed: u64) {
     jobs.push(job(cycle, offset, cycle / overlaps))
   }
 
+  // Left to chance they wouldn't collide so soon, so sometimes they're made to.
+  if rng.below(3) == 0 {
+    meeting = rng.below(2 * 86_400)
+    for edit one in jobs { one.offset = meeting % one.period }
+  }
+
   found = verdict_for_a_day(jobs)
   for time in 0..86_400 {
     if model.are_all_running(jobs, time) {
