@@ -14,7 +14,9 @@
 5. A suggested offset stays clear forever, with the existing jobs left where they are.
 6. No safe offset is left out of the list.
 7. When no offset is safe, the jobs that are named rule them all out by themselves.
-8. A new job is kept clear of all that was asked for, however `--avoid` and `--join` are mixed.
+8. A new job is kept clear of all that was asked for and nothing else, however `--avoid`,
+   `--avoid-together` and `--join` are mixed. `--avoid-together a,b` asks only that it never runs
+   while all of those jobs do.
 9. `check` exits with 1 if any group collides, wherever that group is listed.
 
 ## Other rules
@@ -31,6 +33,8 @@
 - Lines end in LF or CR LF. Any other line break in the middle of a line, such as a lone CR, is
   refused, even in a comment.
 - A name is one word with no `#`. A job's has no comma, and a group's no colon. Case matters.
+- `--avoid` and `--avoid-together` refuse an unknown or empty name. `--avoid-together` takes one
+  name or more, and refuses a job that's named twice in one list.
 - `place` doesn't report collisions among the existing jobs.
 - When several sets of jobs each rule out every offset, `place` names one of them. It has none to
   spare, but may not be the smallest.

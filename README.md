@@ -42,6 +42,7 @@ Both ends of a range are safe. These options can be repeated and mixed:
 |-|-|
 | `--avoid backup` | while backup does |
 | `--avoid backup,sync` | while both of them do |
+| `--avoid-together backup,sync` | while both of them do, though it may overlap one |
 | `--join database` | while all of that group's jobs do |
 | none | while any job does |
 
@@ -79,8 +80,8 @@ For `check`:
 
 For `place`:
 
-- The answer takes in every `--avoid` and every `--join`, and nothing else. With neither, it takes in
-  every job.
+- The answer takes in every `--avoid`, `--avoid-together` and `--join`, and nothing else. With none
+  of them, it takes in every job.
 - Every printed offset stays clear forever, with the other jobs where they are. That includes both
   ends of a range, and its repeats after the time in the heading, up to the largest offset that a
   schedule takes. No safe offset is left out.

@@ -26,22 +26,28 @@ data Check {
   within: Text?,  // look only this far past time zero, as in 100y
 }
 
-// With no --avoid or --join, the new job is kept clear of every job in the schedule.
+// With no --avoid, --avoid-together or --join, the new job is kept clear of every job.
 data Place {
-  period: Text,       // how often the new job starts
-  duration: Text,     // how long it runs
-  avoid: List<Text>,  // never run with this job, or for A,B while both of them are running
-  join: List<Text>,   // become one more member of this group
+  period: Text,    // how often the new job starts
+  duration: Text,  // how long it runs
+  avoid: List<Avoid>,
+  join: List<Text>,  // become one more member of this group
 }
+
+// Each holds the names of jobs, with commas between them.
+type Avoid =
+  | each_of(names: Text)   // never run with this job, or for A,B while both of them are running
+  | together(names: Text)  // for A,B, never run while all of them are running, but allow fewer
 
 Options is cli.Cli { command as "COMMAND" }
 Check is cli.Cli { within as "--within TIME" }
 
 Place is cli.Cli {
-  period as "--every TIME",
-  duration as "--for TIME",
-  avoid as "--avoid JOBS",
-  join as "--join GROUP"
+  period as "--every TIME", duration as "--for TIME", join as "--join GROUP"
+}
+
+Avoid is cli.Cli {
+  each_of as "--avoid JOBS", together as "--avoid-together JOBS"
 }
 
 table Outcome | exit_code: u8 {
@@ -220,15 +226,23 @@ fn print_placement(new: NewJob, groups: [Group]) -> Outcome {
   }
 }
 
-// There's one group for each --avoid and each --join, or with neither, one for each job.
+// The names in each group that the option asks for.
+spec fn Avoid.asked_names(self) -> [[[u8]]] {
+  match self {
+    :each_of(names) | :together(names) => [names.parts(',')]
+  }
+}
+
+// There are just the groups that the options ask for, or with no option, one for each job.
 spec fn Place.asks_for(self, existing: Schedule, groups: [Group]) -> Bool {
   if @avoid.is_empty() and @join.is_empty() {
     groups.size == existing.jobs.size
       and every at, name in existing.jobs.keys() { groups[at].names == [name] }
   } else {
-    groups.size == @avoid.size + @join.size
-      and (every at, names in @avoid { groups[at].names == names.parts(',') })
-      and every at, name in @join { existing.groups.get(name) == groups[@avoid.size + at] }
+    avoided = @avoid.flat_map(option => option.asked_names())
+    groups.size == avoided.size + @join.size
+      and (every at, names in avoided { groups[at].names == names })
+      and every at, name in @join { existing.groups.get(name) == groups[avoided.size + at] }
   }
 }
 
@@ -246,8 +260,17 @@ fn groups_to_avoid(existing: Schedule, options: Place) -> List<Group> {
     return existing.jobs.map((name, _) => existing.group_of([name]))
   }
 
-  avoided = options.avoid.map(names => existing.group_of(names.split(',').list()))
-  avoided + options.join.map(name => existing.group_named(name))
+  avoided = options.avoid.flat_map(option => option.name_lists())
+  avoided.map(names => existing.group_of(names))
+    + options.join.map(name => existing.group_named(name))
+}
+
+fn Avoid.name_lists(self) -> List<List<Str>> {
+  claim result.size > 0 and result == @asked_names()
+
+  match self {
+    :each_of(names) | :together(names) => [names.split(',').list()]
+  }
 }
 
 // The list may be very long, so it's printed as it's found.

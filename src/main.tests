@@ -132,7 +132,7 @@ test "the shortest cycles aren't taken to mean that every offset is safe" with s
 
 test "a group only rules out the times when all its jobs run" with scenarios {
   with_tool(() => {
-    group = each("--join database", "--avoid backup,sync,report")
+    group = each("--join database", "--avoid-together backup,sync,report")
     expect run_command("place ops.txt --every 1h --for 10m {group}") == printed(0, [
       "Safe offsets in seconds, repeating every 3600 (1h):",
       "  90 to 300 (1m30s to 5m)",
@@ -140,6 +140,37 @@ test "a group only rules out the times when all its jobs run" with scenarios {
     ])
     expect run_command("place ops.txt --every 1h --for 10m --join disk")
       == printed(0, ["Every offset is safe."])
+  })
+}
+
+test "--avoid-together lets the new job overlap some of the jobs" with scenarios {
+  with_tool(() => {
+    request = "place ops.txt --every 1h --for 10m"
+    expect run_command("{request} --avoid-together backup,sync") == printed(0, [
+      "Safe offsets in seconds, repeating every 3600 (1h):",
+      "  90 to 300 (1m30s to 5m)",
+      "  990 to 1200 (16m30s to 20m)",
+      "  1890 to 3000 (31m30s to 50m)",
+    ])
+    expect run_command("{request} --avoid-together backup,compact")
+      == printed(0, ["Every offset is safe."])
+    expect run_command("{request} --avoid-together sync") == run_command("{request} --avoid sync")
+  })
+}
+
+const staggered = "job a every 20 from 0 for 12\njob b every 20 from 4 for 12\n"
+
+test "--avoid-together is blamed on one line, in its turn" with scenarios {
+  with_tool(() => {
+    heading = "No offset is safe. They're all ruled out by:"
+    expect run_command("place - --every 20 --for 13 --avoid-together a,b", input: staggered)
+      == printed(1, [heading, "  a + b"])
+
+    input = staggered + "job c every 20 from 12 for 12"
+    expect run_command("place - --every 20 --for 1 --avoid-together a,b --avoid c", input: input)
+      == printed(1, [heading, "  a + b", "  c"])
+    expect run_command("place - --every 20 --for 1 --avoid c --avoid-together a,b", input: input)
+      == printed(1, [heading, "  c", "  a + b"])
   })
 }
 
@@ -199,6 +230,18 @@ test "place refuses a bad request" with scenarios {
     expect run_command("place - --every 1h --for 1", input: "")
       == refused("the schedule has no jobs to avoid")
     expect run_command("place ops.txt --every 1h").exit_code == 2
+  })
+}
+
+test "place refuses a bad list of jobs" with scenarios {
+  with_tool(() => {
+    request = "place ops.txt --every 1h --for 10m"
+    option = each("--avoid", "--avoid-together")
+    expect run_command("{request} {option} backup,nope") == refused("there's no job named 'nope'")
+    expect run_command("{request} {option} {each("''", ",", "backup,", ",sync", "backup,,sync")}")
+      == refused("there's no job named ''")
+    expect run_command("{request} --avoid-together backup,sync,backup")
+      == refused("'backup' is named twice")
   })
 }
 
@@ -306,14 +349,22 @@ test "place's whole output is the model's, for any mix of options" (seed: u64) w
   new = NewJob { period: pick_period(edit rng), duration: 1 + rng.below(3) }
   var command = "place - --every {new.period} --for {new.duration}"
   for _ in 0..rng.below(5) {
-    if rng.below(2) == 0 {
-      members = pick_members(edit rng)
-      command.add(" --avoid {names_of(members, ",")}")
-      asked.push(members)
-    } else {
-      at = rng.below(sample.groups.size)
-      command.add(" --join g{at}")
-      asked.push(sample.groups[at])
+    match rng.below(3) {
+      0 => {
+        at = rng.below(sample.jobs.size)
+        command.add(" --avoid j{at}")
+        asked.push([at])
+      }
+      1 => {
+        members = pick_members(edit rng)
+        command.add(" --avoid-together {names_of(members, ",")}")
+        asked.push(members)
+      }
+      else => {
+        at = rng.below(sample.groups.size)
+        command.add(" --join g{at}")
+        asked.push(sample.groups[at])
+      }
     }
   }
 
