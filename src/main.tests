@@ -120,6 +120,18 @@ test "place lists the safe offsets" with scenarios {
   })
 }
 
+test "a list after --avoid means each job in it" with scenarios {
+  with_tool(() => {
+    request = "place ops.txt --every 1h --for 10m"
+    expect run_command("{request} --avoid backup,compact")
+      == printed(1, ["No offset is safe. They're all ruled out by:", "  compact"])
+    expect run_command("{request} --avoid backup,sync") == printed(0, [
+      "Safe offsets in seconds, repeating every 3600 (1h):",
+      "  2790 to 3000 (46m30s to 50m)",
+    ])
+  })
+}
+
 test "the shortest cycles aren't taken to mean that every offset is safe" with scenarios {
   with_tool(() => {
     input = "job a every 2 from 1 for 1"
@@ -160,6 +172,14 @@ test "--avoid-together lets the new job overlap some of the jobs" with scenarios
 
 const staggered = "job a every 20 from 0 for 12\njob b every 20 from 4 for 12\n"
 
+test "the jobs in a list after --avoid are blamed on a line each" with scenarios {
+  with_tool(() => {
+    names = each("a,b", "a,b,a,b")
+    expect run_command("place - --every 20 --for 6 --avoid {names}", input: staggered)
+      == printed(1, ["No offset is safe. They're all ruled out by:", "  a", "  b"])
+  })
+}
+
 test "--avoid-together is blamed on one line, in its turn" with scenarios {
   with_tool(() => {
     heading = "No offset is safe. They're all ruled out by:"
@@ -190,6 +210,29 @@ test "--avoid and --join add up, in any order" with scenarios {
       "  36000 to 53400 (10h to 14h50m)",
       "  57600 to 75000 (16h to 20h50m)",
       "  79200 to 85800 (22h to 23h50m)",
+    ])
+  })
+}
+
+test "all three options count when they're mixed, and other jobs don't" with scenarios {
+  with_tool(() => {
+    input = """
+      job a every 60 from 0 for 5
+      job b every 60 from 10 for 5
+      job c every 60 from 20 for 10
+      job d every 60 from 25 for 10
+      job e every 60 from 40 for 10
+      job f every 60 from 45 for 10
+      job z every 60 from 55 for 5
+      group g: e f
+      """
+    options = "--avoid a,b,a --avoid-together c,d --join g"
+    expect run_command("place - --every 60 --for 2 {options}", input: input) == printed(0, [
+      "Safe offsets in seconds, repeating every 60 (1m):",
+      "  5 to 8 (5s to 8s)",
+      "  15 to 23 (15s to 23s)",
+      "  30 to 43 (30s to 43s)",
+      "  50 to 58 (50s to 58s)",
     ])
   })
 }
