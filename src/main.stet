@@ -9,7 +9,9 @@ import ./reading
 import ./report
 import ./schedule { Group, Mistake, Schedule, bad_time }
 import ./seconds
-import ./timing { Offset }
+import ./timing { Offset, Timing }
+
+part proofs/main
 
 // Finds when repeating jobs collide. A schedule file has lines like these:
 //
@@ -186,7 +188,9 @@ fn place_job(existing: Schedule, options: Place) -> Outcome {
     duration: time_option("--for", options.duration),
   }
 
-  print_placement(new, groups_to_avoid(existing, options))
+  groups = groups_to_avoid(existing, options)
+  proof avoided_jobs_are_kept_apart(existing, options, new, groups)
+  print_placement(new, groups)
 }
 
 spec fn has_answered_place(existing: Schedule, options: Place, outcome: Outcome) -> Bool {
@@ -199,7 +203,23 @@ spec fn has_answered_place(existing: Schedule, options: Place, outcome: Outcome)
         options.asks_for(existing, groups)
           and (every group in groups { group.is_drawn_from(existing.jobs) })
           and is_placement(printed_lines(), outcome, new, groups)
+          and every name, job in existing.jobs {
+            if options.avoids(name) { keeps_apart(new, job, groups) }
+          }
       }
+  }
+}
+
+// The name comes after some --avoid, by itself or in a list.
+spec fn Place.avoids(self, name: [u8]) -> Bool {
+  any option in @avoid { option is :each_of(names) and names.parts(',').has(name) }
+}
+
+// At an offset that these groups leave, the new job never runs at the same time as this one.
+spec fn keeps_apart(new: NewJob, job: Timing, groups: [Group]) -> Bool {
+  every offset: Offset {
+    placed = Timing { period: new.period, offset, duration: new.duration }
+    if placement.is_safe(new, groups, offset) { collision.never_collide([job, placed]) }
   }
 }
 

@@ -306,6 +306,12 @@ fn pick_members(edit rng: random.Rng) -> List<Int> {
   members
 }
 
+// Unlike a group's members, these may have the same job twice.
+fn pick_avoided(edit rng: random.Rng) -> List<Int> {
+  count = 1 + rng.below(4)
+  List.filled_by(count, _ => rng.below(5))
+}
+
 fn Sample.new(edit rng: random.Rng) -> Sample {
   jobs = List.filled_by(5, _ => model.job(pick_period(edit rng), rng.below(150), 1 + rng.below(9)))
   count = 1 + rng.below(3)
@@ -394,9 +400,9 @@ test "place's whole output is the model's, for any mix of options" (seed: u64) w
   for _ in 0..rng.below(5) {
     match rng.below(3) {
       0 => {
-        at = rng.below(sample.jobs.size)
-        command.add(" --avoid j{at}")
-        asked.push([at])
+        avoided = pick_avoided(edit rng)
+        command.add(" --avoid {names_of(avoided, ",")}")
+        for at in avoided { asked.push([at]) }
       }
       1 => {
         members = pick_members(edit rng)
@@ -423,5 +429,24 @@ test "place's whole output is the model's, for any mix of options" (seed: u64) w
     } else {
       expect_offsets(answer, safe, new.period)
     }
+  })
+}
+
+test "it makes no difference how --avoid's names are split up" (seed: u64) with scenarios {
+  var rng = random.new(seed)
+  sample = Sample(edit rng)
+  request = "place - --every {pick_period(edit rng)} --for {1 + rng.below(9)}"
+  avoided = pick_avoided(edit rng) + pick_avoided(edit rng)
+  var mixed = "j{avoided[0]}"
+  for at in avoided[1..] {
+    mixed.add(if rng.below(2) == 0 { ",j{at}" } else { " --avoid j{at}" })
+  }
+
+  input = sample.file(edit rng)
+  with_tool(() => {
+    separate = run_command("{request} --avoid {names_of(avoided, " --avoid ")}", input: input)
+    expect separate.exit_code <= 1
+    expect run_command("{request} --avoid {names_of(avoided, ",")}", input: input) == separate
+    expect run_command("{request} --avoid {mixed}", input: input) == separate
   })
 }

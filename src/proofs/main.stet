@@ -1,0 +1,24 @@
+part of main
+
+// Each job that's named after --avoid is a group by itself.
+proof fn avoided_jobs_are_kept_apart(
+  existing: Schedule,
+  options: Place,
+  new: NewJob,
+  groups: [Group],
+) {
+  require options.asks_for(existing, groups)
+  require every group in groups { group.is_drawn_from(existing.jobs) }
+  claim every name, job in existing.jobs {
+    if options.avoids(name) { keeps_apart(new, job, groups) }
+  } by {
+    spec avoided = options.avoid.flat_map(option => option.asked_names())
+    prove if options.avoids(name) {
+      any names in avoided { names == [name] }
+    }
+
+    prove if options.avoids(name) {
+      any group in groups { group.jobs == [job] }
+    }
+  }
+}
