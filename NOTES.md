@@ -17,7 +17,9 @@
 8. A new job is kept clear of all that was asked for and nothing else, however `--avoid`,
    `--avoid-together` and `--join` are mixed. `--avoid-together a,b` asks only that it never runs
    while all of those jobs do.
-9. `check` exits with 1 if any group collides, wherever that group is listed.
+9. At a suggested offset, the new job never runs at the same time as any job that's named after
+   `--avoid`. `--avoid a,b` gives just what `--avoid a --avoid b` does.
+10. `check` exits with 1 if any group collides, wherever that group is listed.
 
 ## Other rules
 - A job whose duration is at least its period never stops once it starts. It doesn't collide with
@@ -34,7 +36,7 @@
   refused, even in a comment.
 - A name is one word with no `#`. A job's has no comma, and a group's no colon. Case matters.
 - `--avoid` and `--avoid-together` refuse an unknown or empty name. `--avoid-together` takes one
-  name or more, and refuses a job that's named twice in one list.
+  name or more, and refuses a job that's named twice in one list. After `--avoid`, that does no harm.
 - `place` doesn't report collisions among the existing jobs.
 - When several sets of jobs each rule out every offset, `place` names one of them. It has none to
   spare, but may not be the smallest.

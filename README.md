@@ -28,7 +28,7 @@ With `--within 100y`, only collisions in the first hundred years count.
 
 ## Placing a new job
 
-    $ collide place examples/ops.txt --every 1h --for 10m --avoid backup --avoid sync
+    $ collide place examples/ops.txt --every 1h --for 10m --avoid backup,sync
     Safe offsets in seconds, repeating every 3600 (1h):
       2790 to 3000 (46m30s to 50m)
 
@@ -41,10 +41,13 @@ Both ends of a range are safe. These options can be repeated and mixed:
 | Option | The new job must never run |
 |-|-|
 | `--avoid backup` | while backup does |
-| `--avoid backup,sync` | while both of them do |
-| `--avoid-together backup,sync` | while both of them do, though it may overlap one |
+| `--avoid backup,sync` | while either of them does, just as with `--avoid backup --avoid sync` |
+| `--avoid-together backup,sync` | while both of them do, though it may overlap one alone |
 | `--join database` | while all of that group's jobs do |
 | none | while any job does |
+
+When no offset is safe, a job from `--avoid` is blamed on a line of its own. The jobs of one
+`--avoid-together` or `--join` share a line, as in `backup + sync`.
 
 The exit code is 0 if every group is clear or some offset is safe, 1 if not, and 2 for a mistake in
 the schedule or the command. It's 101 if the answer couldn't be written.
@@ -82,6 +85,8 @@ For `place`:
 
 - The answer takes in every `--avoid`, `--avoid-together` and `--join`, and nothing else. With none
   of them, it takes in every job.
+- At a printed offset, the new job never runs at the same time as any job that's named after
+  `--avoid`, however the names are split between commas and options.
 - Every printed offset stays clear forever, with the other jobs where they are. That includes both
   ends of a range, and its repeats after the time in the heading, up to the largest offset that a
   schedule takes. No safe offset is left out.

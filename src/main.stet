@@ -38,8 +38,8 @@ data Place {
 
 // Each holds the names of jobs, with commas between them.
 type Avoid =
-  | each_of(names: Text)   // never run with this job, or for A,B while both of them are running
-  | together(names: Text)  // for A,B, never run while all of them are running, but allow fewer
+  | each_of(names: Text)   // jobs A,B,...: never run at the same time as any one of them
+  | together(names: Text)  // jobs A,B,...: never run while all of them are running at once
 
 Options is cli.Cli { command as "COMMAND" }
 Check is cli.Cli { within as "--within TIME" }
@@ -249,7 +249,8 @@ fn print_placement(new: NewJob, groups: [Group]) -> Outcome {
 // The names in each group that the option asks for.
 spec fn Avoid.asked_names(self) -> [[[u8]]] {
   match self {
-    :each_of(names) | :together(names) => [names.parts(',')]
+    :each_of(names) => names.parts(',').map(name => [name])
+    :together(names) => [names.parts(',')]
   }
 }
 
@@ -281,6 +282,7 @@ fn groups_to_avoid(existing: Schedule, options: Place) -> List<Group> {
   }
 
   avoided = options.avoid.flat_map(option => option.name_lists())
+  prove avoided == options.avoid.flat_map(option => option.asked_names())
   avoided.map(names => existing.group_of(names))
     + options.join.map(name => existing.group_named(name))
 }
@@ -289,7 +291,8 @@ fn Avoid.name_lists(self) -> List<List<Str>> {
   claim result.size > 0 and result == @asked_names()
 
   match self {
-    :each_of(names) | :together(names) => [names.split(',').list()]
+    :each_of(names) => names.split(',').map(name => [name])
+    :together(names) => [names.split(',').list()]
   }
 }
 

@@ -113,6 +113,8 @@ def test_placing():
     for job in jobs:
         busy |= running_seconds(*job)
     assert safe_offsets(jobs, 900, 3) == clear_of(busy), jobs
+    names = ",".join(f"j{i}" for i in range(len(jobs)))
+    assert safe_offsets(jobs, 900, 3, "--avoid", names) == clear_of(busy), jobs
 
 
 def test_largest_numbers():

@@ -48,3 +48,6 @@ expect_text err 'no such file or folder'
 
 expect_exit 0 "$PROGRAM" --help
 expect_text out usage
+expect_exit 0 "$PROGRAM" place --help
+expect_text out 'never run at the same time as any one of them'
+expect_text out 'never run while all of them are running'
