@@ -36,7 +36,10 @@
   refused, even in a comment.
 - A name is one word with no `#`. A job's has no comma, and a group's no colon. Case matters.
 - `--avoid` and `--avoid-together` refuse an unknown or empty name. `--avoid-together` takes one
-  name or more, and refuses a job that's named twice in one list. After `--avoid`, that does no harm.
+  name or more, and refuses a job that's named twice in one list. After `--avoid`, a repeated name
+  changes nothing.
+- Jobs that are blamed come in order of how soon the offsets that they rule out repeat. In a tie,
+  `--avoid` and `--avoid-together` come as they were typed, and then `--join`.
 - `place` doesn't report collisions among the existing jobs.
 - When several sets of jobs each rule out every offset, `place` names one of them. It has none to
   spare, but may not be the smallest.
