@@ -13,33 +13,43 @@
 4. A job that ends just as another starts doesn't collide with it.
 5. A suggested offset stays clear forever, with the existing jobs left where they are.
 6. No safe offset is left out of the list.
-7. When no offset is safe, the jobs that are named rule them all out by themselves.
+7. When no offset is safe, the jobs that are named rule them all out by themselves, with each pool
+   cut down to the members on its line. No line, and no member of a pool, could be left off.
 8. A new job is kept clear of all that was asked for and nothing else, however `--avoid`,
    `--avoid-together` and `--join` are mixed. `--avoid-together a,b` asks only that it never runs
    while all of those jobs do.
 9. At a suggested offset, the new job never runs at the same time as any job that's named after
    `--avoid`. `--avoid a,b` gives just what `--avoid a --avoid b` does.
-10. `check` exits with 1 if any group collides, wherever that group is listed.
+10. `check` exits with 1 if any group collides or any pool is overloaded, wherever it's listed.
+11. A pool that's called clear is never overloaded in the time that was asked about. Exactly full
+    isn't overloaded, and a job that never stops counts once.
+12. A reported overload is the earliest, and names just the members that are running then.
+13. At a suggested offset, no joined pool is ever overloaded while the new job runs, counting the
+    new job's load. An overload at any other time rules no offset out.
 
 ## Other rules
 - A job whose duration is at least its period never stops once it starts. It doesn't collide with
   itself.
 - A duration of 0 is refused, since it would quietly make all of the job's groups clear.
-- `check` refuses a schedule with no groups, and `place` one with no jobs, in place of calling it
-  clear.
-- With `--within`, a group is called clear forever if that's quick to see. "Clear for the first …"
-  doesn't mean that it collides later.
+- `check` refuses a schedule with no groups or pools, and `place` one with no jobs, in place of
+  calling it clear.
+- With `--within`, a group or a pool is called clear forever if that's quick to see. "Clear for the
+  first …" doesn't mean that it collides or is overloaded later.
 - If `--within`, `--every` or `--for` is given twice, the last one counts.
 - A group may name jobs from further down the file, but not the same job twice. A group of one job
   collides when that job first starts.
 - Lines end in LF or CR LF. Any other line break in the middle of a line, such as a lone CR, is
   refused, even in a comment.
-- A name is one word with no `#`. A job's has no comma, and a group's no colon. Case matters.
+- A name is one word with no `#`. A job's has no comma, and a group's or a pool's no colon. Case
+  matters. A group or a pool may have the same name as a job.
+- A capacity or a load is written in digits alone, with no sign or unit. A comma with no member
+  before or after it is refused.
+- Joining a group twice changes nothing, though joining a pool twice is refused.
 - `--avoid` and `--avoid-together` refuse an unknown or empty name. `--avoid-together` takes one
   name or more, and refuses a job that's named twice in one list. After `--avoid`, a repeated name
   changes nothing.
-- Jobs that are blamed come in order of how soon the offsets that they rule out repeat. In a tie,
-  `--avoid` and `--avoid-together` come as they were typed, and then `--join`.
-- `place` doesn't report collisions among the existing jobs.
+- Jobs and groups that are blamed come in order of how soon the offsets that they rule out repeat.
+  In a tie, `--avoid` and `--avoid-together` come as they were typed, and then `--join`.
+- `place` doesn't report collisions or overloads among the existing jobs.
 - When several sets of jobs each rule out every offset, `place` names one of them. It has none to
-  spare, but may not be the smallest.
+  spare, but may not be the smallest. A pool is only blamed if the other options leave an offset.
