@@ -1,4 +1,6 @@
 // A slow model of the spec, which watches the clock one second at a time.
+import random
+import ./loads { Member, Pool }
 import ./timing { Timing }
 
 type SmallPeriod = Int where 1 <= it <= 12
@@ -46,4 +48,51 @@ pub fn overlap_length(jobs: [Timing], start: Int) -> Int? {
 
 pub fn is_safe(jobs: [Timing], period: Int, offset: Int, duration: Int) -> Bool {
   first_overlap(jobs + [job(period, offset, duration)]) is none
+}
+
+// Each member is a job and its load. The first is named j0.
+pub fn pool_of(capacity: Int, members: [(Timing, Int)]) -> Pool {
+  named = List.filled_by(members.size, at => Member {
+    name: "j{at}",
+    job: members[at].0,
+    load: members[at].1,
+  })
+
+  Pool { name: "p", capacity, members: named }
+}
+
+// Most of these share factors, so that many pools are clear.
+const pool_periods = [1, 4, 5, 6, 7, 8, 12, 12, 24, 24, 60]
+
+// Some members start late, some never stop, and some are heavier than the pool.
+pub fn random_pool(edit rng: random.Rng) -> Pool {
+  count = 1 + rng.below(7)
+  members = List.filled_by(count, _ => {
+    period = pool_periods[rng.below(pool_periods.size)]
+    offset = rng.below(if rng.below(4) == 0 { 300 } else { period })
+    (job(period, offset, 1 + rng.below(1 + period / 3 + rng.below(3))), 1 + rng.below(4))
+  })
+
+  pool_of(rng.below(members.sum(member => member.1) + 1), members)
+}
+
+pub fn running(pool: Pool, time: Int) -> List<Member> {
+  pool.members.filter(member => are_all_running([member.job], time))
+}
+
+pub fn load(pool: Pool, time: Int) -> Int { running(pool, time).sum(member => member.load) }
+
+// By this time every job has started, and they've been through a full cycle since.
+fn settled(jobs: [Timing]) -> Int {
+  var cycle = 1
+  for one in jobs { cycle = cycle / cycle.gcd(one.period) * one.period }
+  cycle + (jobs.map(one => one.offset).max() else 0)
+}
+
+pub fn first_overload(pool: Pool) -> Int? {
+  for time in 0..settled(pool.members.map(member => member.job)) {
+    if load(pool, time) > pool.capacity { return time }
+  }
+
+  none
 }

@@ -1,0 +1,52 @@
+// Pools, and the load that their members put on them.
+import big { Integer }
+import ./folding
+import ./modular { Modulus, mod }
+import ./timing { Second, Timing }
+
+pub const max_load = 1_000_000_000
+
+pub type Load = Int where 1 <= it <= max_load
+
+// A schedule's pool holds at least 1, but a new job may leave nothing for the others.
+pub type Capacity = Int where 0 <= it <= max_load
+
+pub data Member { name: Text, job: Timing, load: Load }
+pub data Pool { name: Text, capacity: Capacity, members: List<Member> }
+
+pub spec fn load_at(members: [Member], time: Int) -> Int {
+  members.sum(member => if member.job.is_running(time) { member.load } else { 0 })
+}
+
+pub spec fn Pool.is_overloaded(self, time: Int) -> Bool { load_at(@members, time) > @capacity }
+
+pub spec fn Pool.is_clear_before(self, end: Int) -> Bool {
+  every time in 0..end { not @is_overloaded(time) }
+}
+
+pub spec fn Pool.is_clear_forever(self) -> Bool {
+  every second: Second { not @is_overloaded(second.time) }
+}
+
+pub spec fn Pool.is_clear(self, horizon: Int?) -> Bool {
+  if horizon is some(end) { @is_clear_before(end) } else { @is_clear_forever() }
+}
+
+// Like `load_at`, but as if the jobs had always been repeating.
+pub spec fn steady_load(members: [Member], time: Int) -> Int {
+  members.sum(member => if member.job.covers(time) { member.load } else { 0 })
+}
+
+pub spec fn all_repeat_after(members: [Member], cycle: Int) -> Bool {
+  every member in members { mod(cycle, member.job.period) == 0 }
+}
+
+pub fn total_load(members: [Member]) -> Int { members.sum(member => member.load) }
+
+// Returns the least common multiple of the members' periods and `other_period`.
+pub fn common_cycle(members: [Member], other_period: Modulus = 1) -> Integer {
+  claim result.value() >= 1
+  claim all_repeat_after(members, result.value()) and mod(result.value(), other_period) == 0
+
+  folding.common_cycle(members.map(member => member.job), other_period)
+}
