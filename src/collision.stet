@@ -39,7 +39,7 @@ pub spec fn Verdict.is_right(self, jobs: [Timing], horizon: Int?) -> Bool {
 
 // Whether a group ever overlaps can be a much harder question than whether it does within a
 // thousand years, so that one is asked first.
-const near_future = 1000 * 365 * 86_400
+pub const near_future = 1000 * 365 * 86_400
 
 // With a horizon, the search may stop there. As it goes on, it tells `on_progress` how much time is
 // known to be clear.
@@ -73,7 +73,7 @@ const sweep_steps_per_progression = 40
 
 // Returns the first collision, or else a time that's at or past `end`. Either the sweep or the
 // sieve can be the quicker by any factor, so they take turns of about the same length.
-fn skip_to_collision(jobs: [Timing], end: Integer?, on_progress: fn(Integer)) -> Integer {
+pub fn skip_to_collision(jobs: [Timing], end: Integer?, on_progress: fn(Integer)) -> Integer {
   claim result.value() >= 0 and no_collision_before(jobs, result.value())
   claim all_running(jobs, result.value()) or (end is some(last) and result.value() >= last.value())
 
