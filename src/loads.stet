@@ -50,3 +50,30 @@ pub fn common_cycle(members: [Member], other_period: Modulus = 1) -> Integer {
 
   folding.common_cycle(members.map(member => member.job), other_period)
 }
+
+pub spec fn running_members(members: [Member], time: Int) -> [Member] {
+  members.filter(member => member.job.is_running(time))
+}
+
+pub fn running_at(members: [Member], time: Integer) -> List<Member> {
+  claim result == running_members(members, time.value())
+
+  members.filter(member => member.job.is_running_at(time))
+}
+
+// Returns how long the runs that are under way at `time` keep the pool overloaded by themselves, or
+// none if the ones that never stop are enough.
+pub fn Pool.overload_length(self, time: Integer) -> Int? {
+  running = running_at(@members, time)
+  endings = running.filter(member => member.job.duration < member.job.period).map(member => {
+    (member.job.duration - member.job.phase_at(time), member.load)
+  })
+
+  var load = total_load(running)
+  for (left, freed) in endings.sorted() {
+    load -= freed
+    if load <= @capacity { return left }
+  }
+
+  none
+}

@@ -96,3 +96,14 @@ pub fn first_overload(pool: Pool) -> Int? {
 
   none
 }
+
+// A member that has stopped doesn't count again. One that runs for a whole period never stops.
+pub fn overload_length(pool: Pool, start: Int) -> Int? {
+  var lasting = copy pool
+  for length in 0..=pool.members.sum(member => member.job.period) {
+    lasting.members = running(lasting, start + length)
+    if load(lasting, start + length) <= pool.capacity { return length }
+  }
+
+  none
+}

@@ -75,7 +75,7 @@ pub fn watch(members: [Member], capacity: Capacity, from: Integer, end: Integer)
 }
 
 // Returns the first overload from `from` up to `end`, if the jobs had always been repeating.
-fn first_steady_overload(
+pub fn first_steady_overload(
   members: [Member],
   capacity: Capacity,
   from: Int,
@@ -124,4 +124,15 @@ pub fn first_overload(pool: Pool, horizon: Int?, on_progress: fn(Integer)) -> In
     if found is not none or until == horizon { return found }
     from = until else panic("a member has yet to start")
   }
+}
+
+// Forty jobs that start every minute for a week are well within this.
+const max_starts_in_short_cycle = 1_000_000
+
+// Says whether a sweep would get through the members' whole cycle in a fraction of a second. That
+// only decides which search is used, and any of them gives the same answers.
+pub fn has_short_cycle(members: [Member]) -> Bool {
+  cycle = loads.common_cycle(members).to_int() else return false
+  stopping = members.filter(member => member.job.duration < member.job.period)
+  stopping.sum(member => i128(cycle / member.job.period)) <= max_starts_in_short_cycle
 }

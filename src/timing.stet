@@ -53,6 +53,12 @@ pub fn Timing.phase_at(self, time: Integer) -> Int {
   remainder(time.sub_int(@offset), @period)
 }
 
+pub fn Timing.is_running_at(self, time: Integer) -> Bool {
+  claim result == @is_running(time.value())
+
+  time.compare(Integer.from_int(@offset)) >= 0 and @phase_at(time) < @duration
+}
+
 pub fn overlap_at(jobs: [Timing], time: Integer) -> Bool {
   claim result == all_cover(jobs, time.value())
 
