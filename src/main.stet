@@ -1,13 +1,15 @@
 // The command line. This is the only module that reads or prints.
+import big { Integer }
 import cli
 import io
 import system
 import ./collision { Verdict }
+import ./overload
 import ./pattern { NewJob }
 import ./placement { SafeOffsets }
 import ./reading
 import ./report
-import ./schedule { Group, Mistake, Schedule, bad_time }
+import ./schedule { Group, Limit, Mistake, Schedule, bad_time }
 import ./seconds
 import ./timing { Offset, Timing }
 
@@ -18,10 +20,15 @@ part proofs/main
 //     job backup every 1d from 2h for 45m
 //     job sync every 15m from 0 for 90
 //     group disk: backup sync
+//     pool db holds 10: backup 6, sync
+//
+// A group's jobs must never all run at once. The loads of a pool's running jobs must never add up
+// to more than it holds. A load is 1 if it's left out.
 data Options { command: Command }
 
 type Command =
-  | check(file: cli.FileOrDash, Check)  // find when each group's jobs first all run at once
+  // find each group's first collision and pool's first overload
+  | check(file: cli.FileOrDash, Check)
   | place(file: cli.FileOrDash, Place)  // list the offsets that keep a new job clear forever
 
 data Check {
@@ -98,7 +105,7 @@ fn run(command: Command) -> Outcome {
   }
 
   match command {
-    :check(file, options) => check_groups(load(file), options)
+    :check(file, options) => check_limits(load(file), options)
     :place(file, options) => place_job(load(file), options)
   }
 }
@@ -112,7 +119,7 @@ fn time_option(name: Str, text: Str) -> Int {
   seconds.parse_positive(text) catch e { fail bad_time(name, text, e) }
 }
 
-fn check_groups(existing: Schedule, options: Check) -> Outcome {
+fn check_limits(existing: Schedule, options: Check) -> Outcome {
   claim if succeeds {
     has_answered_check(existing, options, result)
   } else {
@@ -120,8 +127,8 @@ fn check_groups(existing: Schedule, options: Check) -> Outcome {
   }
 
   horizon = options.within.map(text => time_option("--within", text))
-  if existing.groups.is_empty() {
-    fail Mistake { message: "the schedule has no groups to check" }
+  if existing.limits.is_empty() {
+    fail Mistake { message: "the schedule has no groups or pools to check" }
   }
 
   print_verdicts(existing, horizon)
@@ -135,25 +142,24 @@ spec fn has_answered_check(existing: Schedule, options: Check, outcome: Outcome)
   }
 }
 
-// Each group has a line, and one collision anywhere makes a conflict.
+// Each group and pool has a line, and one collision or overload anywhere makes a conflict.
 spec fn are_verdicts(lines: [Text], outcome: Outcome, existing: Schedule, horizon: Int?) -> Bool {
-  groups = existing.groups.entry_list()
-  lines.size == groups.size
-    and (every at, group in groups {
-      reading.is_true_verdict(lines[at], group.key, group.value, horizon)
+  limits = existing.limits.entry_list()
+  lines.size == limits.size
+    and (every at, limit in limits {
+      reading.is_true_verdict(lines[at], limit.key, limit.value, horizon)
     })
-    and (outcome is :clear)
-      == every group in groups { collision.is_clear(group.value.jobs, horizon) }
+    and (outcome is :clear) == every limit in limits { limit.value.is_clear(horizon) }
 }
 
 fn print_verdicts(existing: Schedule, horizon: Int?) -> Outcome {
   claim are_verdicts(printed_lines(), result, existing, horizon)
 
   var outcome = Outcome.clear
-  for name, group in existing.groups {
-    verdict = search(name, group, horizon)
-    Console.print(report.verdict(name, group, verdict))
-    _ = Stdout.flush()  // The next group may take long. Lost output is reported at exit.
+  for name, limit in existing.limits {
+    verdict = search(name, limit, horizon)
+    Console.print(report.verdict(name, limit, verdict))
+    _ = Stdout.flush()  // The next search may take long. Lost output is reported at exit.
     if verdict is :collides(_, _) { outcome = :conflict }
   }
 
@@ -161,18 +167,25 @@ fn print_verdicts(existing: Schedule, horizon: Int?) -> Outcome {
 }
 
 // Explains the wait, once, if the search turns out to be a long one.
-fn search(name: Str, group: Group, horizon: Int?) -> Verdict {
-  claim result.is_right(group.jobs, horizon)
-  claim (result is :collides(_, _)) != collision.is_clear(group.jobs, horizon)
+fn search(name: Str, limit: Limit, horizon: Int?) -> Verdict {
+  claim limit.has_verdict(result, horizon)
+  claim (result is :collides(_, _)) != limit.is_clear(horizon)
 
   began = Clock.monotonic()
   var has_explained = false
-  collision.first_collision(group.jobs, horizon, clear_until => {
+  first_conflict(limit, horizon, clear_until => {
     if not has_explained and Clock.monotonic() - began > 3s {
       io.print_error("collide: {report.still_searching(name, clear_until)}")
       has_explained = true
     }
   })
+}
+
+fn first_conflict(limit: Limit, horizon: Int?, on_progress: fn(Integer)) -> Verdict {
+  match limit {
+    :group(group) => collision.first_collision(group.jobs, horizon, on_progress)
+    :pool(pool) => overload.first_overload(pool, horizon, on_progress)
+  }
 }
 
 // What's printed is about the job and the groups that the command line asked for.
@@ -263,7 +276,9 @@ spec fn Place.asks_for(self, existing: Schedule, groups: [Group]) -> Bool {
     avoided = @avoid.flat_map(option => option.asked_names())
     groups.size == avoided.size + @join.size
       and (every at, names in avoided { groups[at].names == names })
-      and every at, name in @join { existing.groups.get(name) == groups[avoided.size + at] }
+      and every at, name in @join {
+        existing.limits.get(name) == :group(groups[avoided.size + at])
+      }
   }
 }
 

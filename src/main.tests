@@ -2,6 +2,7 @@
 import clock { FakeClock }
 import random
 import server/scenarios { CommandResult, run_command, write_file }
+import ./loads { Member, Pool }
 import ./model
 import ./timing { Timing }
 
@@ -74,8 +75,12 @@ test "check --within leaves out later collisions" with scenarios {
 
 test "a slow search says once how far it's clear" with Clock = FakeClock { step: 2000 } {
   jobs: List<Timing> = [model.job(86_400, 0, 1), model.job(86_401, 1, 1)]
+  limit = each(
+    Limit.group(Group { names: ["rotate", "renew"], jobs }),
+    Limit.pool(model.pool_of(1, jobs.map(job => (job, 1)))),
+  )
   Stderr.write.answer_next(:done)
-  expect search("keys", Group { names: ["rotate", "renew"], jobs }, none) is :collides(_, _)
+  expect search("keys", limit, none) is :collides(_, _)
   expect Stderr.write.calls.size == 1
 
   note = Stderr.write.calls[0].args.bytes.utf8_lossy()
@@ -91,7 +96,8 @@ test "check refuses what it can't read" with scenarios {
     write_file("binary", [u8(255)])
     expect run_command("check binary") == refused("the schedule isn't UTF-8")
     expect run_command("check x") == refused("\"x\": no such file or folder")
-    expect run_command("check -", input: "") == refused("the schedule has no groups to check")
+    expect run_command("check -", input: "")
+      == refused("the schedule has no groups or pools to check")
     expect run_command("check -", input: "group g: a")
       == refused("line 1: there's no job named 'a'")
     expect run_command("check ops.txt --within 0")
@@ -288,6 +294,130 @@ test "place refuses a bad list of jobs" with scenarios {
   })
 }
 
+const databases = """
+  job backup every 1d from 2h for 45m
+  job compact every 6h from 3h for 1h
+  job sync every 15m from 0 for 1m30s
+  job report every 7d from 1d2h for 20m
+  pool db holds 10: backup 6, sync, report 4, compact 9
+  group disk: backup compact
+  pool net holds 3: backup 2, compact 2, sync
+  """
+
+test "pools and groups get a line each, in the file's order" with scenarios {
+  with_tool(() => {
+    expect run_command("check -", input: databases) == printed(1, [
+      "db: load 11 of 10 at second 93600 (1d2h), for at least 1m30s, from backup + sync + report",
+      "disk: clear forever",
+      "net: clear forever",
+    ])
+  })
+}
+
+test "an overload names all that's running, and how long those runs keep it up" with scenarios {
+  with_tool(() => {
+    input = """
+      job a every 1m from 0 for 30s
+      job b every 1m from 10s for 40s
+      job c every 1m from 10s for 15s
+      job blip every 1m from 10s for 1s
+      job late every 5s from 1h for 2s
+      job next every 1m from 30s for 30s
+      job daemon every 10s from 0 for 25s
+      job agent every 20s from 7s for 20s
+      pool many holds 2: late, blip, c, b, a
+      pool handover holds 1: a, next
+      pool once holds 3: daemon 2, a
+      pool stuck holds 3: daemon 2, agent 2, a
+      pool relay holds 2: daemon 2, a, next
+      pool small holds 4: late 5
+      """
+    expect run_command("check -", input: input) == printed(1, [
+      "many: load 4 of 2 at second 10 (10s), for at least 15s, from blip + c + b + a",
+      "handover: clear forever",
+      "once: clear forever",
+      "stuck: load 5 of 3 at second 7 (7s), forever, from daemon + agent + a",
+      "relay: load 3 of 2 at second 0 (0s), for at least 30s, from daemon + a",
+      "small: load 5 of 4 at second 3600 (1h), for at least 2s, from late",
+    ])
+  })
+}
+
+test "a small pool's overload is found a million years away, up to the horizon" with scenarios {
+  with_tool(() => {
+    input = """
+      job p every 1d from 0 for 1s
+      job q every 1d1s from 1s for 1s
+      job r every 1d3h46m43s from 5s for 2s
+      job s every 1d3h46m59s from 1m10s for 3s
+      job u every 1d3h46m31s from 15m for 2s
+      pool far holds 2: p, q, r, s, u
+      pool later holds 2: p, q, r
+      """
+    expect run_command("check - --within 298460020032000", input: input) == printed(1, [
+      "far: load 3 of 2 at second 31127306291180 (987040y148d17h46m20s), for at least 1s, from q + r + u",
+      "later: clear for the first 9464105y55d",
+    ])
+  })
+}
+
+const forty_jobs = """
+  job j1 every 1h from 9m for 19m
+  job j2 every 1d from 1h38m for 3h3m
+  job j3 every 7d from 6d2h19m for 4h
+  job j4 every 1h from 37m for 7m
+  job j5 every 6h from 1h49m for 41m
+  job j6 every 10m from 6m for 2m
+  job j7 every 10m from 3m for 1m
+  job j8 every 6h from 3h37m for 44m
+  job j9 every 7d from 6d10h24m for 4h
+  job j10 every 30m from 20m for 4m
+  job j11 every 12h from 9h59m for 3h
+  job j12 every 5m from 1m for 1m
+  job j13 every 6h from 1h8m for 1h15m
+  job j14 every 2h from 18m for 20m
+  job j15 every 12h from 5h15m for 3h44m
+  job j16 every 7d from 2d1h21m for 4h
+  job j17 every 12h from 9h44m for 4h
+  job j18 every 30m from 11m for 4m
+  job j19 every 6h from 32m for 1h53m
+  job j20 every 5m from 4m for 1m
+  job j21 every 4h from 2h54m for 1h22m
+  job j22 every 1d from 10h43m for 4h
+  job j23 every 12h from 7h44m for 2h50m
+  job j24 every 1h from 15m for 12m
+  job j25 every 1d from 8h19m for 3h8m
+  job j26 every 12h from 5h7m for 3h35m
+  job j27 every 4h from 3h44m for 1h10m
+  job j28 every 1d from 15h19m for 4h
+  job j29 every 12h from 1h14m for 1h44m
+  job j30 every 6h from 3h34m for 58m
+  job j31 every 1d from 11h40m for 3h47m
+  job j32 every 4h from 1h47m for 29m
+  job j33 every 1d from 2h38m for 4h
+  job j34 every 6h from 4h53m for 2h23m
+  job j35 every 7d from 3d13h40m for 4h
+  job j36 every 1d from 11h57m for 4h
+  job j37 every 4h from 2h28m for 1h26m
+  job j38 every 10m from 1m for 2m
+  job j39 every 4h from 2h58m for 32m
+  job j40 every 5m from 2m for 1m
+  """
+
+fn pool_of_forty(name: Str, capacity: Int) -> Text {
+  "\npool {name} holds {capacity}: {List.filled_by(40, at => "j{at + 1}").join(", ")}"
+}
+
+test "a pool of forty jobs is checked" with scenarios {
+  with_tool(() => {
+    input = forty_jobs + pool_of_forty("roomy", 14) + pool_of_forty("tight", 13)
+    expect run_command("check -", input: input) == printed(1, [
+      "roomy: clear forever",
+      "tight: load 14 of 13 at second 30060 (8h21m), for at least 1m, from j1 + j5 + j10 + j12 + j13 + j14 + j15 + j19 + j23 + j24 + j25 + j26 + j27 + j38",
+    ])
+  })
+}
+
 // The remaining tests go from a random schedule's text to the whole output, and compare that with
 // the model. They cover the reading and the wording, which the proofs leave out.
 
@@ -351,6 +481,53 @@ test "check's whole output is the model's" (seed: u64) with scenarios {
 
   input = sample.file(edit rng)
   with_tool(() => { expect run_command("check -", input: input) == expected })
+}
+
+// The members are some of the sample's jobs, in any order.
+fn Sample.pick_pool(self, name: Str, edit rng: random.Rng) -> Pool {
+  var members =
+    List.filled_by(5, at => Member { name: "j{at}", job: @jobs[at], load: 1 + rng.below(3) })
+  rng.shuffle(edit members)
+  members.truncate(1 + rng.below(5))
+  Pool { name, capacity: 1 + rng.below(6), members }
+}
+
+fn pool_line(pool: Pool) -> Text {
+  members = pool.members.map(member => {
+    if member.load == 1 { member.name } else { "{member.name} {member.load}" }
+  })
+
+  "pool {pool.name} holds {pool.capacity}: {members.join(", ")}\n"
+}
+
+fn model_overload_line(pool: Pool, time: Int) -> Text {
+  lasting = model.overload_length(pool, time).map(length => "for at least {length}s") else "forever"
+  names = model.running(pool, time).map(member => member.name).join(" + ")
+  moment = "second {time} ({seconds.format(time)})"
+  "{pool.name}: load {model.load(pool, time)} of {pool.capacity} at {moment}, {lasting}, from {names}"
+}
+
+test "check's whole output for pools is the model's" (seed: u64) with scenarios {
+  var rng = random.new(seed), expected = CommandResult { exit_code: 0 }, input = ""
+  sample = Sample { ..Sample(edit rng), groups: [] }
+  horizon: Int? = if rng.below(2) == 0 { 1 + rng.below(200) } else { none }
+  for at in 0..=rng.below(3) {
+    pool = sample.pick_pool("p{at}", edit rng)
+    input.add(pool_line(pool))
+    match (model.first_overload(pool), horizon) {
+      (none, _) => expected.stdout.add("p{at}: clear forever\n")
+      (some(time), some(end)) if time >= end =>
+        expected.stdout.add("p{at}: clear for the first {seconds.format(end)}\n")
+      (some(time), _) => {
+        expected.stdout.add("{model_overload_line(pool, time)}\n")
+        expected.exit_code = 1
+      }
+    }
+  }
+
+  input.add(sample.file(edit rng))
+  command = horizon.map(end => "check - --within {end}") else "check -"
+  with_tool(() => { expect run_command(command, input: input) == expected })
 }
 
 fn Sample.safe_offsets(self, new: NewJob, groups: [List<Int>]) -> List<Int> {

@@ -1,6 +1,5 @@
 import random
 import ./model { job, pool_of }
-import ./timing { Timing }
 
 fn verdict(pool: Pool, horizon: Int? = none) -> Verdict {
   first_overload(pool, horizon, _ => {})

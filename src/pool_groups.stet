@@ -91,7 +91,7 @@ fn search_between(
     if end is some(last) and last.compare(limit) < 0 { limit = last }
     for jobs in groups {
       on_progress(clear_until)
-      time = collision.skip_to_collision(jobs, limit, _ => on_progress(clear_until))
+      time = collision.skip_to_collision(jobs, copy limit, _ => on_progress(clear_until))
       if time.compare(limit) < 0 {
         limit = time
         has_collided = true

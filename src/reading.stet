@@ -1,28 +1,48 @@
 // What the printed answers say to someone who reads them. Only claims use this, and it shares
 // nothing with the code that writes them.
-import ./collision { never_collide, no_collision_before }
+import ./collision { no_collision_before }
+import ./loads { Pool, load_at, running_members }
 import ./modular { mod }
 import ./pattern { NewJob }
 import ./placement { is_safe }
-import ./schedule { Group }
+import ./schedule { Group, Limit }
 import ./timing { Offset, Period, Second, all_running }
 
 part proofs/reading
 
-// The line says one of three things about the group, and it's true.
-pub spec fn is_true_verdict(line: [u8], name: [u8], group: Group, horizon: Int?) -> Bool {
+// The line says one of three things about the group or the pool, and it's true.
+pub spec fn is_true_verdict(line: [u8], name: [u8], limit: Limit, horizon: Int?) -> Bool {
   opaque
 
   label = name + ": "
-  if line == label + "clear forever" { return never_collide(group.jobs) }
+  if line == label + "clear forever" { return limit.is_clear(none) }
   ((label + "clear for the first ").is_prefix_of(line)
-      and horizon is some(end)
-      and no_collision_before(group.jobs, end))
+      and horizon is not none
+      and limit.is_clear(horizon))
     or any second: Second {
-      (label + group.names.join(" + ") + " collide at second {second.time} (").is_prefix_of(line)
-        and all_running(group.jobs, second.time)
-        and no_collision_before(group.jobs, second.time)
+      match limit {
+        :group(group) => is_first_collision(line, label, group, second.time)
+        :pool(pool) => is_first_overload(line, label, pool, second.time)
+      }
     }
+}
+
+pub spec fn is_first_collision(line: [u8], label: [u8], group: Group, time: Int) -> Bool {
+  (label + group.names.join(" + ") + " collide at second {time} (").is_prefix_of(line)
+    and all_running(group.jobs, time)
+    and no_collision_before(group.jobs, time)
+}
+
+// The line gives the load at that second, and ends with just the members that are running then.
+pub spec fn is_first_overload(line: [u8], label: [u8], pool: Pool, time: Int) -> Bool {
+  load = load_at(pool.members, time)
+  names = running_members(pool.members, time).map(member => member.name)
+  ending = ", from ".bytes + names.join(" + ")
+  (label + "load {load} of {pool.capacity} at second {time} (").is_prefix_of(line)
+    and ending.size <= line.size
+    and line[line.size - ending.size..] == ending
+    and load > pool.capacity
+    and pool.is_clear_before(time)
 }
 
 const digits = ascii_set("0123456789")

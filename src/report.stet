@@ -1,26 +1,40 @@
 // The wording of the answers.
 import big { Integer }
 import ./collision { Verdict }
+import ./loads { Pool }
 import ./pattern { Stretch }
 import ./reading
-import ./schedule { Group }
+import ./schedule { Group, Limit }
 import ./seconds
 
 fn job_names(group: Group) -> Text { group.names.join(" + ") }
 
-pub fn verdict(name: Str, group: Group, found: Verdict) -> Text {
+pub fn verdict(name: Str, limit: Limit, found: Verdict) -> Text {
   claim every horizon: Int? {
-    if found.is_right(group.jobs, horizon) { reading.is_true_verdict(result, name, group, horizon) }
+    if limit.has_verdict(found, horizon) { reading.is_true_verdict(result, name, limit, horizon) }
   }
 
   match found {
     :clear_forever => "{name}: clear forever"
     :clear_until(end) => "{name}: clear for the first {seconds.format(end)}"
-    :collides(time, length) => {
-      lasting = if length is some(count) { "for {seconds.format(count)}" } else { "and never stop" }
-      "{name}: {job_names(group)} collide at second {time} ({seconds.format_big(time)}), {lasting}"
+    :collides(time, length) => match limit {
+      :group(group) => collision_line(name, group, time, length)
+      :pool(pool) => overload_line(name, pool, time, length)
     }
   }
+}
+
+fn collision_line(name: Str, group: Group, time: Integer, length: Int?) -> Text {
+  lasting = if length is some(count) { "for {seconds.format(count)}" } else { "and never stop" }
+  "{name}: {job_names(group)} collide at second {time} ({seconds.format_big(time)}), {lasting}"
+}
+
+fn overload_line(name: Str, pool: Pool, time: Integer, length: Int?) -> Text {
+  running = loads.running_at(pool.members, time)
+  lasting = if length is some(count) { "for at least {seconds.format(count)}" } else { "forever" }
+  "{name}: load {loads.total_load(running)} of {pool.capacity}"
+    + " at second {time} ({seconds.format_big(time)}), {lasting},"
+    + " from {running.map(member => member.name).join(" + ")}"
 }
 
 pub fn still_searching(name: Str, clear_until: Integer) -> Text {

@@ -2,6 +2,10 @@
 //
 //   job backup every 1d from 2h for 45m  # a comment
 //   group disk: backup compact
+//   pool db holds 10: backup 6, sync, report 4
+import ./collision { Verdict }
+import ./loads { Load, Member, Pool }
+import ./overload
 import ./seconds
 import ./timing { Timing }
 
@@ -13,11 +17,36 @@ pub spec fn Group.is_drawn_from(self, jobs: Map<Text, Timing>) -> Bool {
   @names.size == @jobs.size and every at, name in @names { jobs.get(name) == @jobs[at] }
 }
 
+// What a schedule asks of its jobs.
+pub type Limit = group(Group) | pool(Pool)
+
+pub spec fn Limit.is_drawn_from(self, jobs: Map<Text, Timing>) -> Bool {
+  match self {
+    :group(group) => group.is_drawn_from(jobs)
+    :pool(pool) => every member in pool.members { jobs.get(member.name) == member.job }
+  }
+}
+
+pub spec fn Limit.is_clear(self, horizon: Int?) -> Bool {
+  match self {
+    :group(group) => collision.is_clear(group.jobs, horizon)
+    :pool(pool) => pool.is_clear(horizon)
+  }
+}
+
+pub spec fn Limit.has_verdict(self, verdict: Verdict, horizon: Int?) -> Bool {
+  match self {
+    :group(group) => verdict.is_right(group.jobs, horizon)
+    :pool(pool) => overload.is_right(verdict, pool, horizon)
+  }
+}
+
 pub type Schedule {
   pub readonly jobs: Map<Text, Timing> = Map(),
-  pub readonly groups: Map<Text, Group> = Map(),
+  // The groups and the pools, in the file's order.
+  pub readonly limits: Map<Text, Limit> = Map(),
 }
-  claim every _, group in @groups { group.is_drawn_from(@jobs) }
+  claim every _, limit in @limits { limit.is_drawn_from(@jobs) }
 
 pub data Mistake { message: Text }
 
@@ -25,10 +54,10 @@ pub fn parse(text: Str) -> Schedule fails Mistake {
   var schedule = Schedule {}
   lines = text.trim_prefix("\u{feff}").lines()
 
-  // Groups are read in a second pass, so that they can name jobs from further down.
-  for wants_groups in [false, true] {
+  // Groups and pools are read in a second pass, so that they can name jobs from further down.
+  for wants_limits in [false, true] {
     for index, line in lines {
-      schedule.add_line(line, wants_groups) catch mistake {
+      schedule.add_line(line, wants_limits) catch mistake {
         fail Mistake { message: "line {index + 1}: {mistake.message}" }
       }
     }
@@ -42,14 +71,14 @@ fn is_line_break(c: Char) -> Bool {
   c is '\r' | '\u{b}' | '\u{c}' | '\u{85}' | '\u{2028}' | '\u{2029}'
 }
 
-fn Schedule.add_line(edit self, line: Str, wants_groups: Bool) {
+fn Schedule.add_line(edit self, line: Str, wants_limits: Bool) {
   if line.trim().char_list().any(is_line_break) {
     fail Mistake { message: "there's a line break other than LF or CR LF" }
   }
 
   content = line.cut('#').0
   keyword = content.words().first() else return
-  if (keyword == "group") != wants_groups { return }
+  if (keyword is "group" | "pool") != wants_limits { return }
   if content.char_list().any(c => c != '\t' and c.is_unsafe_to_print()) {
     fail Mistake { message: "there's a control character" }
   }
@@ -57,7 +86,8 @@ fn Schedule.add_line(edit self, line: Str, wants_groups: Bool) {
   match keyword {
     "job" => @add_job(content)
     "group" => @add_group(content)
-    else => fail Mistake { message: "expected 'job' or 'group', but found '{keyword}'" }
+    "pool" => @add_pool(content)
+    else => fail Mistake { message: "expected 'job', 'group' or 'pool', but found '{keyword}'" }
   }
 }
 
@@ -91,11 +121,51 @@ fn Schedule.add_group(edit self, line: Str) {
   usage = Mistake { message: "expected 'group NAME: JOB JOB ...'" }
   (head, some(members)) = line.cut(':') else fail usage
   [_, name] = head.words().list() else fail usage
-  if @groups.has(name) {
-    fail Mistake { message: "there's already a group named '{name}'" }
+  @check_name_is_free(name)
+  @limits[name] = :group(@group_of(members.words().list()))
+}
+
+fn Schedule.check_name_is_free(self, name: Str) {
+  kind = match @limits.get(name) else return {
+    :group(_) => "group"
+    :pool(_) => "pool"
   }
 
-  @groups[name] = @group_of(members.words().list())
+  fail Mistake { message: "there's already a {kind} named '{name}'" }
+}
+
+fn Schedule.add_pool(edit self, line: Str) {
+  usage = Mistake { message: "expected 'pool NAME holds CAPACITY: JOB LOAD, JOB, ...'" }
+  (head, some(list)) = line.cut(':') else fail usage
+  [_, name, "holds", capacity] = head.words().list() else fail usage
+  @check_name_is_free(name)
+  var pool = Pool { name, capacity: parse_load("the capacity", capacity), members: [] }
+  if list.is_blank() { fail Mistake { message: "the pool has no jobs" } }
+  for entry in list.split(',') {
+    member = match entry.words().list() {
+      [job] => @member(job, 1)
+      [job, load] => @member(job, parse_load("the load", load))
+      else => fail usage
+    }
+
+    if pool.members.any(earlier => earlier.name == member.name) {
+      fail Mistake { message: "'{member.name}' is named twice" }
+    }
+
+    pool.members.push(member)
+  }
+
+  @limits[name] = :pool(pool)
+}
+
+fn Schedule.member(self, name: Str, load: Load) -> Member {
+  job = @jobs.get(name) else fail Mistake { message: "there's no job named '{name}'" }
+  Member { name, job, load }
+}
+
+pub fn parse_load(role: Str, text: Str) -> Load {
+  if text.parse_digits(10) is some(number) and Load.of(number) is some(load) { return load }
+  fail Mistake { message: "{role} '{text}' isn't a whole number from 1 to {loads.max_load}" }
 }
 
 pub fn Schedule.group_of(self, names: [Str]) -> Group {
@@ -117,8 +187,12 @@ pub fn Schedule.group_of(self, names: [Str]) -> Group {
 }
 
 pub fn Schedule.group_named(self, name: Str) -> Group {
-  claim succeeds == @groups.has(name)
-  claim if succeeds { @groups.get(name) == result and result.is_drawn_from(@jobs) }
+  claim succeeds == (@limits.get(name) is some(:group(_)))
+  claim if succeeds {
+    @limits.get(name) == :group(result) and result.is_drawn_from(@jobs)
+  }
 
-  @groups.get(name) else fail Mistake { message: "there's no group named '{name}'" }
+  some(:group(group)) = @limits.get(name)
+    else fail Mistake { message: "there's no group named '{name}'" }
+  group
 }

@@ -1,7 +1,7 @@
 import random
 import ./model { job }
 
-const sample = "\u{feff}# Nightly\r\ngroup disk: b a\n\njob a every 1d from 2h for 45m # é\n\tjob b every 60 from 0 for 5"
+const sample = "\u{feff}# Nightly\r\ngroup disk: b a\n\njob a every 1d from 2h for 45m # é\n\tjob b every 60 from 0 for 5\npool db holds 7: b 3, a"
 
 fn mistake(line: Str) -> Text {
   _ = parse("job a every 9 from 0 for 1\ngroup g: a\n{line}") catch e {
@@ -14,12 +14,12 @@ fn mistake(line: Str) -> Text {
 test "jobs, groups, comments and blank lines, in any order" {
   schedule = parse(sample)
   expect schedule.jobs.keys() == ["a", "b"]
-  expect schedule.groups.get("disk")?.names == ["b", "a"]
-  expect schedule.groups.get("disk")?.jobs == [job(60, 0, 5), job(86_400, 7200, 2700)]
+  expect schedule.group_named("disk").names == ["b", "a"]
+  expect schedule.group_named("disk").jobs == [job(60, 0, 5), job(86_400, 7200, 2700)]
 }
 
 test "each mistake in a job is explained" {
-  expect mistake("task b") == "expected 'job' or 'group', but found 'task'"
+  expect mistake("task b") == "expected 'job', 'group' or 'pool', but found 'task'"
   expect mistake("job b every 9 for 1")
     == "expected 'job NAME every PERIOD from OFFSET for DURATION'"
   expect mistake("job a every 9 from 0 for 1") == "there's already a job named 'a'"
@@ -38,6 +38,53 @@ test "each mistake in a group is explained" {
   expect mistake("group h:") == "the group has no jobs"
   expect mistake("group h: a b") == "there's no job named 'b'"
   expect mistake("group h: a a") == "'a' is named twice"
+}
+
+test "a pool keeps its place among the groups, and its members' order" {
+  schedule = parse("""
+    group first: a
+    pool a holds 1000000000 :c:d 1000000000,a ,\t7  2 # not b
+    group last: a
+    job a every 2 from 0 for 1
+    job 7 every 3 from 0 for 1
+    job c:d every 4 from 0 for 1
+    """)
+  expect schedule.limits.keys() == ["first", "a", "last"]
+  expect schedule.limits.get("a") == :pool(Pool {
+    name: "a",
+    capacity: 1_000_000_000,
+    members: [
+      Member { name: "c:d", job: job(4, 0, 1), load: 1_000_000_000 },
+      Member { name: "a", job: job(2, 0, 1), load: 1 },
+      Member { name: "7", job: job(3, 0, 1), load: 2 },
+    ],
+  })
+}
+
+test "each mistake in a pool is explained" {
+  usage = "expected 'pool NAME holds CAPACITY: JOB LOAD, JOB, ...'"
+  expect mistake(each("pool p holds 2 a", "pool p: a", "pool holds 2: a", "pool p has 2: a"))
+    == usage
+  expect mistake("pool p holds 2: {each("a,", ", a", ",", "a 1 2")}") == usage
+  expect mistake("pool p holds 2: ") == "the pool has no jobs"
+  expect mistake("pool p holds 2: a, b") == "there's no job named 'b'"
+  expect mistake("pool p holds 2: a, a 2") == "'a' is named twice"
+  expect mistake("pool p holds 2: a 3") == "no mistake"
+}
+
+test "a capacity or a load is a whole number from 1 to a billion" {
+  bad = each("0", "-1", "+1", "1.5", "1k", "1_0", "a", "1000000001", "18446744073709551617")
+  problem = "'{bad}' isn't a whole number from 1 to 1000000000"
+  expect mistake("pool p holds {bad}: a") == "the capacity {problem}"
+  expect mistake("pool p holds 2: a {bad}") == "the load {problem}"
+}
+
+test "a pool can't share its name with a group or another pool" {
+  expect mistake("pool g holds 1: a") == "there's already a group named 'g'"
+  second = each("group p: a", "pool p holds 2: a")
+  expect parse("job a every 9 from 0 for 1\npool p holds 1: a\n{second}") fails Mistake {
+    message: "line 3: there's already a pool named 'p'",
+  }
 }
 
 test "a damaged file is read or refused" (position: u8, byte: u8) {
@@ -71,5 +118,5 @@ test "every line that an editor shows is read, or else the file is refused" (see
   }
 
   expect schedule.jobs == Map.of_pairs([("a", job(9, 0, 1)), ("b", job(7, 2, 3))])
-  expect schedule.groups.get("g")?.names == ["a"] and schedule.groups.get("h")?.names == ["a", "b"]
+  expect schedule.group_named("g").names == ["a"] and schedule.group_named("h").names == ["a", "b"]
 }
