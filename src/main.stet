@@ -188,7 +188,7 @@ fn first_conflict(limit: Limit, horizon: Int?, on_progress: fn(Integer)) -> Verd
   }
 }
 
-// What's printed is about the job and the groups that the command line asked for.
+// What's printed is about the job and the limits that the command line asked for.
 fn place_job(existing: Schedule, options: Place) -> Outcome {
   claim if succeeds {
     has_answered_place(existing, options, result)
@@ -201,9 +201,9 @@ fn place_job(existing: Schedule, options: Place) -> Outcome {
     duration: time_option("--for", options.duration),
   }
 
-  groups = groups_to_avoid(existing, options)
-  proof avoided_jobs_are_kept_apart(existing, options, new, groups)
-  print_placement(new, groups)
+  limits = limits_to_keep(existing, options)
+  proof avoided_jobs_are_kept_apart(existing, options, new, limits)
+  print_placement(new, limits)
 }
 
 spec fn has_answered_place(existing: Schedule, options: Place, outcome: Outcome) -> Bool {
@@ -212,12 +212,12 @@ spec fn has_answered_place(existing: Schedule, options: Place, outcome: Outcome)
       and period == new.period
       and seconds.parse(options.duration) returns duration
       and duration == new.duration
-      and any groups: List<Group> {
-        options.asks_for(existing, groups)
-          and (every group in groups { group.is_drawn_from(existing.jobs) })
-          and is_placement(printed_lines(), outcome, new, groups)
+      and any limits: List<Limit> {
+        options.asks_for(existing, limits)
+          and (every limit in limits { limit.is_drawn_from(existing.jobs) })
+          and is_placement(printed_lines(), outcome, new, limits)
           and every name, job in existing.jobs {
-            if options.avoids(name) { keeps_apart(new, job, groups) }
+            if options.avoids(name) { keeps_apart(new, job, limits) }
           }
       }
   }
@@ -228,26 +228,26 @@ spec fn Place.avoids(self, name: [u8]) -> Bool {
   any option in @avoid { option is :each_of(names) and names.parts(',').has(name) }
 }
 
-// At an offset that these groups leave, the new job never runs at the same time as this one.
-spec fn keeps_apart(new: NewJob, job: Timing, groups: [Group]) -> Bool {
+// At an offset that these limits leave, the new job never runs at the same time as this one.
+spec fn keeps_apart(new: NewJob, job: Timing, limits: [Limit]) -> Bool {
   every offset: Offset {
     placed = Timing { period: new.period, offset, duration: new.duration }
-    if placement.is_safe(new, groups, offset) { collision.never_collide([job, placed]) }
+    if placement.is_safe(new, limits, offset) { collision.never_collide([job, placed]) }
   }
 }
 
-spec fn is_placement(lines: [Text], outcome: Outcome, new: NewJob, groups: [Group]) -> Bool {
+spec fn is_placement(lines: [Text], outcome: Outcome, new: NewJob, limits: [Limit]) -> Bool {
   match outcome {
-    :clear => reading.offers_safe_offsets(lines, new, groups)
-      and any offset: Offset { placement.is_safe(new, groups, offset) }
-    :conflict => reading.names_culprits(lines, new, groups)
+    :clear => reading.offers_safe_offsets(lines, new, limits)
+      and any offset: Offset { placement.is_safe(new, limits, offset) }
+    :conflict => reading.names_culprits(lines, new, limits)
   }
 }
 
-fn print_placement(new: NewJob, groups: [Group]) -> Outcome {
-  claim is_placement(printed_lines(), result, new, groups)
+fn print_placement(new: NewJob, limits: [Limit]) -> Outcome {
+  claim is_placement(printed_lines(), result, new, limits)
 
-  match placement.place(new, groups) {
+  match placement.place(new, limits) {
     :possible(offsets) => {
       print_offsets(offsets)
       :clear
@@ -268,24 +268,23 @@ spec fn Avoid.asked_names(self) -> [[[u8]]] {
 }
 
 // There are just the groups that the options ask for, or with no option, one for each job.
-spec fn Place.asks_for(self, existing: Schedule, groups: [Group]) -> Bool {
+spec fn Place.asks_for(self, existing: Schedule, limits: [Limit]) -> Bool {
   if @avoid.is_empty() and @join.is_empty() {
-    groups.size == existing.jobs.size
-      and every at, name in existing.jobs.keys() { groups[at].names == [name] }
+    limits.size == existing.jobs.size and every at, name in existing.jobs.keys() {
+      limits[at] is :group(group) and group.names == [name]
+    }
   } else {
     avoided = @avoid.flat_map(option => option.asked_names())
-    groups.size == avoided.size + @join.size
-      and (every at, names in avoided { groups[at].names == names })
-      and every at, name in @join {
-        existing.limits.get(name) == :group(groups[avoided.size + at])
-      }
+    limits.size == avoided.size + @join.size
+      and (every at, names in avoided { limits[at] is :group(group) and group.names == names })
+      and every at, name in @join { existing.limits.get(name) == limits[avoided.size + at] }
   }
 }
 
-fn groups_to_avoid(existing: Schedule, options: Place) -> List<Group> {
+fn limits_to_keep(existing: Schedule, options: Place) -> List<Limit> {
   claim if succeeds { result.size > 0 and options.asks_for(existing, result) }
   claim if succeeds {
-    every group in result { group.is_drawn_from(existing.jobs) }
+    every limit in result { limit.is_drawn_from(existing.jobs) }
   }
 
   if options.avoid.is_empty() and options.join.is_empty() {
@@ -293,13 +292,13 @@ fn groups_to_avoid(existing: Schedule, options: Place) -> List<Group> {
       fail Mistake { message: "the schedule has no jobs to avoid" }
     }
 
-    return existing.jobs.map((name, _) => existing.group_of([name]))
+    return existing.jobs.map((name, _) => Limit.group(existing.group_of([name])))
   }
 
   avoided = options.avoid.flat_map(option => option.name_lists())
   prove avoided == options.avoid.flat_map(option => option.asked_names())
-  avoided.map(names => existing.group_of(names))
-    + options.join.map(name => existing.group_named(name))
+  avoided.map(names => Limit.group(existing.group_of(names)))
+    + options.join.map(name => Limit.group(existing.group_named(name)))
 }
 
 fn Avoid.name_lists(self) -> List<List<Str>> {
@@ -313,7 +312,7 @@ fn Avoid.name_lists(self) -> List<List<Str>> {
 
 // The list may be very long, so it's printed as it's found.
 fn print_offsets(offsets: SafeOffsets) {
-  claim reading.offers_safe_offsets(printed_lines(), offsets.new, offsets.groups)
+  claim reading.offers_safe_offsets(printed_lines(), offsets.new, offsets.limits)
 
   if offsets.cycle == 1 {
     Console.print("Every offset is safe.")
@@ -328,7 +327,7 @@ fn print_offsets(offsets: SafeOffsets) {
     // The lines after the heading list just the safe offsets below `from`.
     invariant every offset: Offset {
       reading.lists(printed_lines()[1..], offset)
-        == (offset < from and placement.is_safe(offsets.new, offsets.groups, offset))
+        == (offset < from and placement.is_safe(offsets.new, offsets.limits, offset))
     }
 
     Console.print(report.offsets(stretch))

@@ -107,3 +107,12 @@ pub fn overload_length(pool: Pool, start: Int) -> Int? {
 
   none
 }
+
+// The pool's capacity is what the new job leaves for the members.
+pub fn fits_beside(pool: Pool, new: Timing) -> Bool {
+  for time in 0..settled(pool.members.map(member => member.job) + [new]) {
+    if are_all_running([new], time) and load(pool, time) > pool.capacity { return false }
+  }
+
+  true
+}

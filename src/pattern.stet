@@ -1,22 +1,54 @@
-// Which start offsets one group leaves for a new job.
+// Which start offsets one group or pool leaves for a new job.
 import ./collision { never_collide }
 import ./existence
 import ./folding
+import ./loads { Member, Pool, load_at, steady_load }
 import ./modular { Modulus, mod }
-import ./schedule { Group }
+import ./pool_folding
+import ./pool_survey
+import ./schedule { Group, Limit }
 import ./timing { Offset, Period, Second, Timing, all_cover }
 
 part proofs/pattern
 
 pub data NewJob { period: Period, duration: Modulus }
 
-// Started at this offset, the new job never runs while all of the group's jobs do.
-pub spec fn NewJob.is_safe(self, group: Group, offset: Offset) -> Bool {
+// Started at this offset, the new job never runs while all of a group's jobs do, or while a pool's
+// members take more than its capacity. That's what is left for them once the new job has its load.
+pub spec fn NewJob.is_safe(self, limit: Limit, offset: Offset) -> Bool {
   opaque
-  never_collide(group.jobs + [Timing { period: @period, offset, duration: @duration }])
+  match limit {
+    :group(group) => never_collide(group.jobs + [@placed_at(offset)])
+    :pool(pool) => @fits_beside(pool.members, pool.capacity, offset)
+  }
+}
+
+pub spec fn NewJob.placed_at(self, offset: Offset) -> Timing {
+  Timing { period: @period, offset, duration: @duration }
+}
+
+pub spec fn NewJob.fits_beside(self, members: [Member], room: Int, offset: Offset) -> Bool {
+  opaque
+  every second: Second {
+    if @placed_at(offset).is_running(second.time) { load_at(members, second.time) <= room }
+  }
 }
 
 // The opposite of `is_safe`, as a congruence.
+pub spec fn NewJob.breaks(self, limit: Limit, offset: Int) -> Bool {
+  match limit {
+    :group(group) => @meets(group.jobs, offset)
+    :pool(pool) => @overloads(pool.members, pool.capacity, offset)
+  }
+}
+
+pub spec fn NewJob.overloads(self, members: [Member], room: Int, offset: Int) -> Bool {
+  opaque
+  any second: Second {
+    steady_load(members, second.time) > room and mod(second.time - offset, @period) < @duration
+  }
+}
+
 pub spec fn NewJob.meets(self, jobs: [Timing], offset: Int) -> Bool {
   opaque
   any second: Second {
@@ -31,34 +63,53 @@ pub spec fn Stretch.is_right(self, jobs: [Timing], new: NewJob) -> Bool {
   @start < @end and every offset in @start..@end { new.meets(jobs, offset) != @is_safe }
 }
 
+pub spec fn Stretch.is_right_for(self, limit: Limit, new: NewJob) -> Bool {
+  @start < @end and every offset in @start..@end { new.breaks(limit, offset) != @is_safe }
+}
+
 pub type Pattern {
-  pub readonly group: Group,
+  pub readonly limit: Limit,
   pub readonly new: NewJob,
   // The stretches cover one cycle, and then repeat.
   pub readonly cycle: Period,
   stretches: List<Stretch>,
 }
-  claim describe(@stretches, @cycle, @group.jobs, @new), repeats(@group.jobs, @new, @cycle)
+  claim describe(@stretches, @cycle, @limit, @new), repeats(@limit, @new, @cycle)
 
-pub fn Pattern.of(group: Group, new: NewJob) -> Pattern {
-  claim result.group == group and result.new == new
+pub fn Pattern.of(limit: Limit, new: NewJob) -> Pattern {
+  claim result.limit == limit and result.new == new
 
+  (cycle, stretches) = match limit {
+    :group(group) => survey_group(group, new)
+    :pool(pool) => survey_pool(pool, new)
+  }
+
+  if stretches is [only] {
+    return Pattern { limit, new, cycle: 1, stretches: [Stretch { ..only, end: 1 }] }
+  }
+
+  Pattern { limit, new, cycle, stretches }
+}
+
+fn survey_group(group: Group, new: NewJob) -> (Period, List<Stretch>) {
   core = folding.fold(group.jobs, new.period)
   core_cycle = folding.common_cycle(core, 1)
   cycle = modular.gcd(core_cycle, new.period)
-  stretches = survey(core, NewJob { ..new, period: cycle })
-  proof survey_carries_over(stretches, core, core_cycle.value(), cycle, group.jobs, new)
-  if stretches is [only] {
-    return Pattern { group, new, cycle: 1, stretches: [Stretch { ..only, end: 1 }] }
-  }
+  proof fold_carries_over(core, core_cycle.value(), cycle, group.jobs, new)
+  (cycle, survey(core, NewJob { ..new, period: cycle }))
+}
 
-  Pattern { group, new, cycle, stretches }
+fn survey_pool(pool: Pool, new: NewJob) -> (Period, List<Stretch>) {
+  core = pool_folding.fold(pool.members, new.period)
+  core_cycle = loads.common_cycle(core)
+  cycle = modular.gcd(core_cycle, new.period)
+  (cycle, pool_survey.survey(core, pool.capacity, core_cycle, NewJob { ..new, period: cycle }))
 }
 
 // Sorts every offset in the period into stretches. It tries many offsets at a time, more after each
 // success and fewer after each failure, so a long stretch costs little more than a short one.
 fn survey(jobs: [Timing], new: NewJob) -> List<Stretch> {
-  claim describe(result, new.period, jobs, new)
+  claim follow_on(result, new.period) and every stretch in result { stretch.is_right(jobs, new) }
 
   var stretches = List<Stretch>(), start = 0, width = 1
   while start < new.period {
@@ -76,7 +127,7 @@ fn survey(jobs: [Timing], new: NewJob) -> List<Stretch> {
   stretches
 }
 
-fn add_stretch(edit stretches: List<Stretch>, next: Stretch) {
+pub fn add_stretch(edit stretches: List<Stretch>, next: Stretch) {
   if edit stretches.last() is some(last) and last.is_safe == next.is_safe {
     last.end = next.end
   } else {
@@ -111,11 +162,11 @@ fn probe(jobs: [Timing], new: NewJob, start: Offset, width: Modulus) -> Probe {
 // Returns the stretch that begins at `start`, cut off at `end`.
 pub fn Pattern.stretch_at(self, start: Offset, end: Offset) -> Stretch {
   proved require start < end
-  claim result.start == start and result.end <= end and result.is_right(@group.jobs, @new)
+  claim result.start == start and result.end <= end and result.is_right_for(@limit, @new)
 
   phase = start % @cycle
   found = @stretches[@stretches.partition_point(stretch => stretch.end <= phase)]
   until = if @cycle == 1 { end } else { min(start + found.end - phase, end) }
-  proof stretch_repeats(found, @cycle, @group.jobs, @new, start, until)
+  proof stretch_repeats(found, @cycle, @limit, @new, start, until)
   Stretch { start, end: until, is_safe: found.is_safe }
 }

@@ -1,19 +1,19 @@
-// Finds the offsets that keep a new job clear of several groups, or the groups that leave it none.
+// Finds the offsets that keep a new job clear of groups and pools, or those that leave it none.
 import ./folding
 import ./modular { mod }
 import ./pattern { NewJob, Pattern, Stretch }
-import ./schedule { Group }
+import ./schedule { Limit }
 import ./timing { Offset, Period, Timing }
 
 part proofs/placement
 
-pub spec fn is_safe(new: NewJob, groups: [Group], offset: Offset) -> Bool {
-  every group in groups { new.is_safe(group, offset) }
+pub spec fn is_safe(new: NewJob, limits: [Limit], offset: Offset) -> Bool {
+  every limit in limits { new.is_safe(limit, offset) }
 }
 
-// The culprits are some of the groups, they rule out every offset, and it takes all of them.
-pub spec fn are_culprits(new: NewJob, groups: [Group], culprits: [Group]) -> Bool {
-  (every culprit in culprits { groups.has(culprit) })
+// The culprits are some of the limits, they rule out every offset, and it takes all of them.
+pub spec fn are_culprits(new: NewJob, limits: [Limit], culprits: [Limit]) -> Bool {
+  (every culprit in culprits { limits.has(culprit) })
     and (every offset: Offset { not is_safe(new, culprits, offset) })
     and every at in 0..culprits.size {
       any offset: Offset { is_safe(new, culprits.without(at), offset) }
@@ -22,53 +22,53 @@ pub spec fn are_culprits(new: NewJob, groups: [Group], culprits: [Group]) -> Boo
 
 pub type SafeOffsets {
   pub readonly new: NewJob,
-  pub readonly groups: List<Group>,
+  pub readonly limits: List<Limit>,
   // The safe offsets repeat after this long.
   pub readonly cycle: Period,
   patterns: List<Pattern>,
 }
   claim every offset: Offset {
-    is_safe(@new, @groups, offset) == all_allow(@patterns, offset)
+    is_safe(@new, @limits, offset) == all_allow(@patterns, offset)
   }
   claim every offset: Offset {
-    is_safe(@new, @groups, offset) == is_safe(@new, @groups, mod(offset, @cycle))
+    is_safe(@new, @limits, offset) == is_safe(@new, @limits, mod(offset, @cycle))
   }
-  claim any offset: Offset { is_safe(@new, @groups, offset) }
+  claim any offset: Offset { is_safe(@new, @limits, offset) }
 
-pub type Placement = possible(SafeOffsets) | ruled_out_by(List<Group>)
+pub type Placement = possible(SafeOffsets) | ruled_out_by(List<Limit>)
 
-pub fn place(new: NewJob, groups: [Group]) -> Placement {
+pub fn place(new: NewJob, limits: [Limit]) -> Placement {
   claim if result is :possible(offsets) {
     offsets.new == new
-      and offsets.groups == groups
-      and any offset: Offset { is_safe(new, groups, offset) }
+      and offsets.limits == limits
+      and any offset: Offset { is_safe(new, limits, offset) }
   }
 
-  claim if result is :ruled_out_by(culprits) { are_culprits(new, groups, culprits) }
+  claim if result is :ruled_out_by(culprits) { are_culprits(new, limits, culprits) }
 
-  patterns = groups.map(group => Pattern.of(group, new))
-  proof patterns_stand_for_groups(patterns, new, groups)
+  patterns = limits.map(limit => Pattern.of(limit, new))
+  proof patterns_stand_for_limits(patterns, new, limits)
   if find_culprits(patterns) is some(found) {
-    culprits = found.map(one => one.group)
-    proof patterns_stand_for_groups(found, new, culprits)
+    culprits = found.map(one => one.limit)
+    proof patterns_stand_for_limits(found, new, culprits)
     prove every at in 0..culprits.size {
       any offset: Offset { is_safe(new, culprits.without(at), offset) }
     } by {
-      patterns_stand_for_groups(found.without(at), new, culprits.without(at))
+      patterns_stand_for_limits(found.without(at), new, culprits.without(at))
     }
 
     return :ruled_out_by(culprits)
   }
 
-  :possible(SafeOffsets { new, groups, cycle: common_cycle(patterns), patterns })
+  :possible(SafeOffsets { new, limits, cycle: common_cycle(patterns), patterns })
 }
 
 // Returns the first run of safe offsets from `from` on, or none if the cycle has no more.
 pub fn SafeOffsets.next(self, from: Offset) -> Stretch? {
-  claim every offset in from..(result?.start else @cycle) { not is_safe(@new, @groups, offset) }
+  claim every offset in from..(result?.start else @cycle) { not is_safe(@new, @limits, offset) }
   claim if result is some(run) {
     from <= run.start < run.end <= @cycle
-      and every offset in run.start..run.end { is_safe(@new, @groups, offset) }
+      and every offset in run.start..run.end { is_safe(@new, @limits, offset) }
   }
 
   start = skip(@patterns, from, @cycle, over_safe: false)

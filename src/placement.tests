@@ -1,7 +1,8 @@
 import random
 import ./model { SmallGroup, SmallJob, job }
+import ./schedule { Group }
 
-fn group(label: Str, jobs: [Timing]) -> Group { Group { names: [label], jobs } }
+fn group(label: Str, jobs: [Timing]) -> Limit { :group(Group { names: [label], jobs }) }
 
 fn runs(offsets: SafeOffsets) -> List<(Int, Int)> {
   var found = List<(Int, Int)>(), from = 0
@@ -13,26 +14,32 @@ fn runs(offsets: SafeOffsets) -> List<(Int, Int)> {
   found
 }
 
-fn culprit_names(new: NewJob, groups: [Group]) -> List<Text> {
-  :ruled_out_by(culprits) = place(new, groups) else return []
-  culprits.flat_map(culprit => culprit.names)
-}
-
-fn model_offsets(new: NewJob, groups: [Group]) -> List<Int> {
-  List.filled_by(new.period, offset => offset).filter(offset => {
-    groups.all(one => model.is_safe(one.jobs, new.period, offset, new.duration))
+fn culprit_names(new: NewJob, limits: [Limit]) -> List<Text> {
+  :ruled_out_by(culprits) = place(new, limits) else return []
+  culprits.flat_map(culprit => match culprit {
+    :group(one) => one.names
+    :pool(pool) => pool.members.map(member => member.name)
   })
 }
 
-fn expect_model(new: NewJob, groups: [Group]) {
-  match place(new, groups) {
+fn model_offsets(new: NewJob, limits: [Limit]) -> List<Int> {
+  List.filled_by(new.period, offset => offset).filter(offset => {
+    limits.all(limit => match limit {
+      :group(one) => model.is_safe(one.jobs, new.period, offset, new.duration)
+      :pool(pool) => model.fits_beside(pool, job(new.period, offset, new.duration))
+    })
+  })
+}
+
+fn expect_model(new: NewJob, limits: [Limit]) {
+  match place(new, limits) {
     :possible(offsets) => {
       found = runs(offsets)
       listed = List.filled_by(new.period, offset => offset).filter(offset => {
         found.any(((start, end)) => start <= offset % offsets.cycle < end)
       })
 
-      expect not listed.is_empty() and listed == model_offsets(new, groups)
+      expect not listed.is_empty() and listed == model_offsets(new, limits)
       expect new.period % offsets.cycle == 0
       for at in 1..found.size { expect found[at - 1].1 < found[at].0 }
     }
@@ -54,7 +61,7 @@ test "placing agrees with the model" (small: SmallJob, groups: FewGroups) {
 
 // Unrelated periods nearly always rule everything out, so these share their factors.
 test "placing agrees with the model when periods are related" (seed: u64) {
-  var rng = random.new(seed), groups = List<Group>()
+  var rng = random.new(seed), groups = List<Limit>()
   periods = [4, 6, 8, 12, 18, 24, 36, 60]
   for _ in 0..=rng.below(5) {
     jobs = List.filled_by(

@@ -73,29 +73,36 @@ pub spec fn states_cycle(line: [u8], cycle: Int) -> Bool {
 }
 
 // The lines offer every safe offset, and no other.
-pub spec fn offers_safe_offsets(lines: [Text], new: NewJob, groups: [Group]) -> Bool {
+pub spec fn offers_safe_offsets(lines: [Text], new: NewJob, limits: [Limit]) -> Bool {
   if lines == ["Every offset is safe."] {
-    return every offset: Offset { is_safe(new, groups, offset) }
+    return every offset: Offset { is_safe(new, limits, offset) }
   }
 
   lines.size > 1 and any cycle: Period {
     states_cycle(lines[0], cycle) and every offset: Offset {
-      is_safe(new, groups, offset) == is_safe(new, groups, mod(offset, cycle))
-        and lists(lines[1..], offset) == (offset < cycle and is_safe(new, groups, offset))
+      is_safe(new, limits, offset) == is_safe(new, limits, mod(offset, cycle))
+        and lists(lines[1..], offset) == (offset < cycle and is_safe(new, limits, offset))
     }
   }
 }
 
+pub spec fn culprit_line(culprit: Limit) -> [u8] {
+  match culprit {
+    :group(group) => group.names.join(" + ")
+    :pool(pool) => pool.name.bytes + ": " + pool.members.map(member => member.name).join(", ")
+  }
+}
+
 // The answer names each culprit's jobs, on a line of their own.
-pub spec fn blames(answer: [u8], culprits: [Group]) -> Bool {
+pub spec fn blames(answer: [u8], culprits: [Limit]) -> Bool {
   opaque
   answer
     == "No offset is safe. They're all ruled out by:".bytes
-      + culprits.flat_map(culprit => "\n  ".bytes + culprit.names.join(" + "))
+      + culprits.flat_map(culprit => "\n  ".bytes + culprit_line(culprit))
 }
 
-pub spec fn names_culprits(lines: [Text], new: NewJob, groups: [Group]) -> Bool {
-  lines.size == 1 and any culprits: List<Group> {
-    blames(lines[0], culprits) and placement.are_culprits(new, groups, culprits)
+pub spec fn names_culprits(lines: [Text], new: NewJob, limits: [Limit]) -> Bool {
+  lines.size == 1 and any culprits: List<Limit> {
+    blames(lines[0], culprits) and placement.are_culprits(new, limits, culprits)
   }
 }

@@ -60,10 +60,17 @@ pub fn offsets(stretch: Stretch) -> Text {
   "  {first} to {last} ({seconds.format(first)} to {seconds.format(last)})"
 }
 
-pub fn ruled_out(culprits: [Group]) -> Text {
+pub fn ruled_out(culprits: [Limit]) -> Text {
   claim reading.blames(result, culprits)
 
   var answer = "No offset is safe. They're all ruled out by:"
-  for culprit in culprits { answer.add("\n  {job_names(culprit)}") }
+  for culprit in culprits { answer.add("\n  {culprit_names(culprit)}") }
   answer
+}
+
+fn culprit_names(culprit: Limit) -> Text {
+  match culprit {
+    :group(group) => job_names(group)
+    :pool(pool) => "{pool.name}: {pool.members.map(member => member.name).join(", ")}"
+  }
 }

@@ -5,12 +5,12 @@ proof fn avoided_jobs_are_kept_apart(
   existing: Schedule,
   options: Place,
   new: NewJob,
-  groups: [Group],
+  limits: [Limit],
 ) {
-  require options.asks_for(existing, groups)
-  require every group in groups { group.is_drawn_from(existing.jobs) }
+  require options.asks_for(existing, limits)
+  require every limit in limits { limit.is_drawn_from(existing.jobs) }
   claim every name, job in existing.jobs {
-    if options.avoids(name) { keeps_apart(new, job, groups) }
+    if options.avoids(name) { keeps_apart(new, job, limits) }
   } by {
     spec avoided = options.avoid.flat_map(option => option.asked_names())
     prove if options.avoids(name) {
@@ -18,7 +18,7 @@ proof fn avoided_jobs_are_kept_apart(
     }
 
     prove if options.avoids(name) {
-      any group in groups { group.jobs == [job] }
+      any limit in limits { limit is :group(group) and group.jobs == [job] }
     }
   }
 }

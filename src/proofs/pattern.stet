@@ -1,25 +1,29 @@
 part of pattern
 
-// The stretches follow one another from 0 to `end`, and each is right.
-spec fn describe(stretches: [Stretch], end: Int, jobs: [Timing], new: NewJob) -> Bool {
+// The stretches follow one another from 0 to `end`.
+pub spec fn follow_on(stretches: [Stretch], end: Int) -> Bool {
   end == (stretches.last()?.end else 0) and every at, stretch in stretches {
-    stretch.is_right(jobs, new)
-      and stretch.end <= end
+    stretch.start < stretch.end <= end
       and stretch.start == if at == 0 { 0 } else { stretches[at - 1].end }
   }
 }
 
-pub spec fn repeats(jobs: [Timing], new: NewJob, cycle: Int) -> Bool {
+spec fn describe(stretches: [Stretch], end: Int, limit: Limit, new: NewJob) -> Bool {
+  follow_on(stretches, end) and every stretch in stretches { stretch.is_right_for(limit, new) }
+}
+
+pub spec fn repeats(limit: Limit, new: NewJob, cycle: Int) -> Bool {
   every offset: Offset {
-    new.meets(jobs, offset) == new.meets(jobs, mod(offset, cycle))
+    new.breaks(limit, offset) == new.breaks(limit, mod(offset, cycle))
   }
 }
 
-pub proof fn safe_is_not_meeting(group: Group, new: NewJob, offset: Offset) {
-  claim new.is_safe(group, offset) != new.meets(group.jobs, offset)
+pub proof fn safe_is_not_breaking(limit: Limit, new: NewJob, offset: Offset) {
+  claim new.is_safe(limit, offset) != new.breaks(limit, offset)
 
-  spec added = Timing { period: new.period, offset, duration: new.duration }
-  collision.colliding_is_overlapping(group.jobs + [added])
+  if limit is :group(group) {
+    collision.colliding_is_overlapping(group.jobs + [new.placed_at(offset)])
+  }
 }
 
 proof fn overlap_rules_out(jobs: [Timing], new: NewJob, start: Int, time: Int, length: Int) {
@@ -74,8 +78,7 @@ proof fn folding_the_new_job(
   }
 }
 
-proof fn survey_carries_over(
-  stretches: [Stretch],
+proof fn fold_carries_over(
   core: [Timing],
   core_cycle: Int,
   cycle: Period,
@@ -84,12 +87,10 @@ proof fn survey_carries_over(
 ) {
   spec folded = NewJob { ..new, period: cycle }
 
-  require folding.is_fold_of(core, jobs, new.period), describe(stretches, cycle, core, folded)
+  require folding.is_fold_of(core, jobs, new.period)
   require folding.all_repeat_after(core, core_cycle), modular.is_gcd(cycle, core_cycle, new.period)
 
-  claim describe(stretches, cycle, jobs, new), repeats(jobs, new, cycle)
-
-  prove every offset: Offset {
+  claim every offset: Offset {
     new.meets(jobs, offset) == folded.meets(core, mod(offset, cycle))
   } by {
     folding_the_group(core, jobs, new, offset)
@@ -100,16 +101,16 @@ proof fn survey_carries_over(
 proof fn stretch_repeats(
   stretch: Stretch,
   cycle: Period,
-  jobs: [Timing],
+  limit: Limit,
   new: NewJob,
   start: Offset,
   end: Offset,
 ) {
   spec phase = start % cycle
 
-  require stretch.is_right(jobs, new), repeats(jobs, new, cycle)
+  require stretch.is_right_for(limit, new), repeats(limit, new, cycle)
   require stretch.start <= phase < stretch.end, cycle == 1 or end <= start + stretch.end - phase
   require stretch.end <= cycle
 
-  claim every offset in start..end { new.meets(jobs, offset) != stretch.is_safe }
+  claim every offset in start..end { new.breaks(limit, offset) != stretch.is_safe }
 }

@@ -1,7 +1,7 @@
 part of placement
 
 spec fn all_allow(patterns: [Pattern], offset: Int) -> Bool {
-  every one in patterns { not one.new.meets(one.group.jobs, offset) }
+  every one in patterns { not one.new.breaks(one.limit, offset) }
 }
 
 spec fn allow_none(patterns: [Pattern]) -> Bool {
@@ -23,14 +23,14 @@ proof fn later_ones_stay_needed(patterns: [Pattern], dropped: Int) {
   }
 }
 
-proof fn patterns_stand_for_groups(patterns: [Pattern], new: NewJob, groups: [Group]) {
-  require patterns.size == groups.size
-  require every at, one in patterns { one.group == groups[at] and one.new == new }
-  claim every offset: Offset { is_safe(new, groups, offset) == all_allow(patterns, offset) } by {
-    prove every at, group in groups {
-      new.is_safe(group, offset) != patterns[at].new.meets(patterns[at].group.jobs, offset)
+proof fn patterns_stand_for_limits(patterns: [Pattern], new: NewJob, limits: [Limit]) {
+  require patterns.size == limits.size
+  require every at, one in patterns { one.limit == limits[at] and one.new == new }
+  claim every offset: Offset { is_safe(new, limits, offset) == all_allow(patterns, offset) } by {
+    prove every at, limit in limits {
+      new.is_safe(limit, offset) != patterns[at].new.breaks(patterns[at].limit, offset)
     } by {
-      pattern.safe_is_not_meeting(group, new, offset)
+      pattern.safe_is_not_breaking(limit, new, offset)
     }
   }
 }
