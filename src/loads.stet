@@ -32,6 +32,18 @@ pub spec fn Pool.is_clear(self, horizon: Int?) -> Bool {
   if horizon is some(end) { @is_clear_before(end) } else { @is_clear_forever() }
 }
 
+pub spec fn Pool.is_part_of(self, whole: Pool) -> Bool {
+  @name == whole.name and @capacity == whole.capacity and are_some_of(@members, whole.members)
+}
+
+// `kept` is `members` with some left out, and the rest in their order.
+pub spec fn are_some_of(kept: [Member], members: [Member]) -> Bool {
+  if kept.size == 0 { return true }
+  members.size > 0
+    and (are_some_of(kept, members[1..])
+      or (kept[0] == members[0] and are_some_of(kept[1..], members[1..])))
+}
+
 // Like `load_at`, but as if the jobs had always been repeating.
 pub spec fn steady_load(members: [Member], time: Int) -> Int {
   members.sum(member => if member.job.covers(time) { member.load } else { 0 })

@@ -50,7 +50,6 @@ fn overload_at(pool: Pool, time: Integer) -> Verdict { :collides(time, pool.over
 fn is_plainly_clear(pool: Pool) -> Bool {
   claim if result { pool.is_clear_forever() }
 
-  if loads.total_load(pool.members) <= pool.capacity { return true }
   core = pool_folding.fold(pool.members, 1)
   pool_sweep.has_short_cycle(core)
     and pool_sweep.first_steady_overload(core, pool.capacity, 0, none, _ => {}) is none

@@ -1,7 +1,9 @@
 // Finds the offsets that keep a new job clear of groups and pools, or those that leave it none.
 import ./folding
+import ./loads { Pool }
 import ./modular { mod }
 import ./pattern { NewJob, Pattern, Stretch }
+import ./pool_placement { PoolPatterns, all_patterns }
 import ./schedule { Limit }
 import ./timing { Offset, Period, Timing }
 
@@ -11,13 +13,26 @@ pub spec fn is_safe(new: NewJob, limits: [Limit], offset: Offset) -> Bool {
   every limit in limits { new.is_safe(limit, offset) }
 }
 
-// The culprits are some of the limits, they rule out every offset, and it takes all of them.
+// The culprits are some of the limits, with the pools cut down to some of their members. They rule
+// out every offset, and it takes all of them, and each of those members.
 pub spec fn are_culprits(new: NewJob, limits: [Limit], culprits: [Limit]) -> Bool {
-  (every culprit in culprits { limits.has(culprit) })
+  (every culprit in culprits {
+    any limit in limits { culprit.is_part_of(limit) }
+  })
     and (every offset: Offset { not is_safe(new, culprits, offset) })
-    and every at in 0..culprits.size {
-      any offset: Offset { is_safe(new, culprits.without(at), offset) }
+    and every at, culprit in culprits {
+      (any offset: Offset { is_safe(new, culprits.without(at), offset) })
+        and if culprit is :pool(pool) { needs_each_member(new, pool, culprits.without(at)) }
     }
+}
+
+pub spec fn needs_each_member(new: NewJob, pool: Pool, others: [Limit]) -> Bool {
+  every at in 0..pool.members.size {
+    any offset: Offset {
+      is_safe(new, others, offset)
+        and new.fits_beside(pool.members.without(at), pool.capacity, offset)
+    }
+  }
 }
 
 pub type SafeOffsets {
@@ -46,21 +61,25 @@ pub fn place(new: NewJob, limits: [Limit]) -> Placement {
 
   claim if result is :ruled_out_by(culprits) { are_culprits(new, limits, culprits) }
 
-  patterns = limits.map(limit => Pattern.of(limit, new))
-  proof patterns_stand_for_limits(patterns, new, limits)
-  if find_culprits(patterns) is some(found) {
-    culprits = found.map(one => one.limit)
-    proof patterns_stand_for_limits(found, new, culprits)
-    prove every at in 0..culprits.size {
-      any offset: Offset { is_safe(new, culprits.without(at), offset) }
-    } by {
-      patterns_stand_for_limits(found.without(at), new, culprits.without(at))
+  var of_groups = List<Pattern>(), pools = List<PoolPatterns>()
+  for limit in limits {
+    match limit {
+      :group(_) => of_groups.push(Pattern.of(limit, new))
+      :pool(pool) => pools.push(PoolPatterns.of(pool, new))
     }
-
-    return :ruled_out_by(culprits)
   }
 
-  :possible(SafeOffsets { new, limits, cycle: common_cycle(patterns), patterns })
+  patterns = of_groups + all_patterns(pools)
+  if has_safe_offset(patterns) {
+    return :possible(SafeOffsets { new, limits, cycle: common_cycle(patterns), patterns })
+  }
+
+  // Dropping a group only frees offsets, so it can't make one of the pools' members spare.
+  blamed_pools = pool_placement.cut_down(pools, of_groups)
+  blamed_groups = find_culprits(of_groups, all_patterns(blamed_pools))
+  groups = blamed_groups.map(one => one.limit)
+  proof patterns_stand_for_limits(blamed_groups, new, groups)
+  :ruled_out_by(groups + blamed_pools.map(one => Limit.pool(one.pool)))
 }
 
 // Returns the first run of safe offsets from `from` on, or none if the cycle has no more.
@@ -133,33 +152,42 @@ fn leave_no_offset(patterns: [Pattern]) -> Bool {
   skip(patterns, 0, cycle, over_safe: false) == cycle
 }
 
-// Returns patterns that leave no offset between them, or none if some offset is safe.
-fn find_culprits(patterns: [Pattern]) -> List<Pattern>? {
-  claim if result is some(culprits) {
-    allow_none(culprits)
-      and are_needed_from(culprits, 0)
-      and every culprit in culprits { patterns.has(culprit) }
-  } else {
-    not allow_none(patterns)
-  }
+pub fn has_safe_offset(patterns: [Pattern]) -> Bool {
+  claim result != allow_none(patterns)
 
   // If the short cycles leave nothing, that's best seen before they're repeated along a long one.
   sorted = patterns.sorted_by(one => one.cycle)
   for count in 1..sorted.size {
-    if leave_no_offset(sorted[..count]) { return without_bystanders(sorted[..count]) }
+    if sorted[count].cycle > sorted[count - 1].cycle and leave_no_offset(sorted[..count]) {
+      return false
+    }
   }
 
-  if leave_no_offset(sorted) { without_bystanders(sorted) } else { none }
+  not leave_no_offset(sorted)
 }
 
-// Drops each pattern that the others can rule everything out without.
-fn without_bystanders(patterns: [Pattern]) -> List<Pattern> {
-  proved require allow_none(patterns)
-  claim allow_none(result) and every culprit in result { patterns.has(culprit) }
-  claim are_needed_from(result, 0)
+// Returns the patterns that it takes to rule out what `kept` leave, preferring short cycles.
+fn find_culprits(patterns: [Pattern], kept: [Pattern]) -> List<Pattern> {
+  proved require allow_none(kept + patterns)
+  claim allow_none(kept + result) and are_needed_from(kept + result, kept.size)
+  claim every culprit in result { patterns.has(culprit) }
+
+  suspects = kept + patterns.sorted_by(one => one.cycle)
+  var count = kept.size
+  while count < suspects.size and not leave_no_offset(suspects[..count]) { count += 1 }
+  var culprits = without_bystanders(suspects[..count], kept.size)
+  culprits.split_off(kept.size)
+}
+
+// Drops each pattern from `first` on that the others can rule everything out without.
+fn without_bystanders(patterns: [Pattern], first: Size) -> List<Pattern> {
+  proved require allow_none(patterns), first <= patterns.size
+  claim allow_none(result) and are_needed_from(result, first)
+  claim result.size >= first and result[..first] == patterns[..first]
+  claim every culprit in result[first..] { patterns[first..].has(culprit) }
 
   var culprits = copy patterns
-  for at in reverse 0..patterns.size {
+  for at in reverse first..patterns.size {
     // Each pattern that has been kept so far is still needed.
     invariant at <= culprits.size and are_needed_from(culprits, at)
 

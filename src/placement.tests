@@ -1,5 +1,5 @@
 import random
-import ./model { SmallGroup, SmallJob, job }
+import ./model { SmallGroup, SmallJob, job, pool_of }
 import ./schedule { Group }
 
 fn group(label: Str, jobs: [Timing]) -> Limit { :group(Group { names: [label], jobs }) }
@@ -46,7 +46,13 @@ fn expect_model(new: NewJob, limits: [Limit]) {
     :ruled_out_by(culprits) => {
       expect model_offsets(new, culprits).is_empty()
       for at in 0..culprits.size {
-        expect not model_offsets(new, culprits[..at] + culprits[at + 1..]).is_empty()
+        others = culprits[..at] + culprits[at + 1..]
+        expect not model_offsets(new, others).is_empty()
+        :pool(pool) = culprits[at] else continue
+        for member in pool.members {
+          smaller = Pool { ..pool, members: pool.members.filter(other => other != member) }
+          expect not model_offsets(new, others + [:pool(smaller)]).is_empty()
+        }
       }
     }
   }
@@ -90,4 +96,40 @@ test "a bystander isn't named, and its long cycle isn't walked" {
     group("odd", [job(2, 1, 1)]),
   ]
   expect culprit_names(NewJob { period: longest, duration: 1 }, groups) == ["even", "odd"]
+}
+
+test "placing agrees with the model for a mix of pools and groups" (seed: u64) {
+  var rng = random.new(seed), limits = List<Limit>()
+  for _ in 0..=rng.below(3) {
+    limits.push(
+      if rng.below(3) == 0 {
+        group("", [job(12 * (1 + rng.below(2)), rng.below(24), 1 + rng.below(6))])
+      } else {
+        :pool(model.random_pool(edit rng))
+      }
+    )
+  }
+
+  expect_model(NewJob { period: 12 * (1 + rng.below(2)), duration: 1 + rng.below(3) }, limits)
+}
+
+test "a pool is cut down to the members that it takes" {
+  members = [(job(60, 20, 20), 2), (job(60, 10, 2), 1), (job(60, 0, 25), 2), (job(60, 5, 30), 2)]
+  limits = [Limit.pool(pool_of(3, members)), group("d", [job(60, 50, 5)])]
+  expect culprit_names(NewJob { period: 60, duration: 16 }, limits) == ["d", "j0", "j2", "j3"]
+}
+
+test "a pool's bystander isn't named, and its long cycle isn't walked" {
+  longest = modular.max_modulus
+  members = [(job(2, 0, 1), 1), (job(longest, 7, 1), 1), (job(2, 1, 1), 1)]
+  expect culprit_names(NewJob { period: longest, duration: 1 }, [:pool(pool_of(0, members))])
+    == ["j0", "j2"]
+}
+
+test "a small pool with a long cycle leaves what its groups do" {
+  longest = modular.max_modulus
+  members = [(job(2, 0, 1), 1), (job(longest, 0, 4), 2), (job(longest, 2, 6), 2)]
+  :possible(offsets) = place(NewJob { period: longest, duration: 1 }, [:pool(pool_of(3, members))])
+    else panic("the pool is seldom full")
+  expect runs(offsets) == [(0, 2), (4, longest)]
 }

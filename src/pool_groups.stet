@@ -27,7 +27,9 @@ pub spec fn any_all_running(groups: [List<Timing>], time: Int) -> Bool {
 pub fn split(pool: Pool) -> List<List<Timing>>? {
   claim if result is some(groups) { are_groups_for(groups, pool.members, pool.capacity) }
 
-  if pool.members.size > max_members_to_split { return none }
+  if pool.members.size > max_members_to_split and loads.total_load(pool.members) > pool.capacity {
+    return none
+  }
 
   // With the heaviest first, no group has a job to spare.
   groups_above(pool.members.sorted_by(member => -member.load), pool.capacity)

@@ -27,6 +27,11 @@ pub spec fn Limit.is_drawn_from(self, jobs: Map<Text, Timing>) -> Bool {
   }
 }
 
+// It's the same group, or the same pool with some of its members left out.
+pub spec fn Limit.is_part_of(self, whole: Limit) -> Bool {
+  if self is :pool(part) and whole is :pool(pool) { part.is_part_of(pool) } else { self == whole }
+}
+
 pub spec fn Limit.is_clear(self, horizon: Int?) -> Bool {
   match self {
     :group(group) => collision.is_clear(group.jobs, horizon)

@@ -1,10 +1,10 @@
 part of placement
 
-spec fn all_allow(patterns: [Pattern], offset: Int) -> Bool {
+pub spec fn all_allow(patterns: [Pattern], offset: Int) -> Bool {
   every one in patterns { not one.new.breaks(one.limit, offset) }
 }
 
-spec fn allow_none(patterns: [Pattern]) -> Bool {
+pub spec fn allow_none(patterns: [Pattern]) -> Bool {
   every offset: Offset { not all_allow(patterns, offset) }
 }
 
