@@ -4,6 +4,7 @@ import cli
 import io
 import system
 import ./collision { Verdict }
+import ./loads { Load, Pool }
 import ./overload
 import ./pattern { NewJob }
 import ./placement { SafeOffsets }
@@ -40,7 +41,7 @@ data Place {
   period: Text,    // how often the new job starts
   duration: Text,  // how long it runs
   avoid: List<Avoid>,
-  join: List<Text>,  // become one more member of this group
+  join: List<Text>,  // become one more member of this group or pool, with load 1 or as in db:3
 }
 
 // Each holds the names of jobs, with commas between them.
@@ -52,7 +53,7 @@ Options is cli.Cli { command as "COMMAND" }
 Check is cli.Cli { within as "--within TIME" }
 
 Place is cli.Cli {
-  period as "--every TIME", duration as "--for TIME", join as "--join GROUP"
+  period as "--every TIME", duration as "--for TIME", join as "--join NAME"
 }
 
 Avoid is cli.Cli {
@@ -267,7 +268,7 @@ spec fn Avoid.asked_names(self) -> [[[u8]]] {
   }
 }
 
-// There are just the groups that the options ask for, or with no option, one for each job.
+// There are just the limits that the options ask for, or with no option, a group for each job.
 spec fn Place.asks_for(self, existing: Schedule, limits: [Limit]) -> Bool {
   if @avoid.is_empty() and @join.is_empty() {
     limits.size == existing.jobs.size and every at, name in existing.jobs.keys() {
@@ -277,7 +278,7 @@ spec fn Place.asks_for(self, existing: Schedule, limits: [Limit]) -> Bool {
     avoided = @avoid.flat_map(option => option.asked_names())
     limits.size == avoided.size + @join.size
       and (every at, names in avoided { limits[at] is :group(group) and group.names == names })
-      and every at, name in @join { existing.limits.get(name) == limits[avoided.size + at] }
+      and every at, text in @join { is_joined(existing, text, limits[avoided.size + at]) }
   }
 }
 
@@ -297,8 +298,64 @@ fn limits_to_keep(existing: Schedule, options: Place) -> List<Limit> {
 
   avoided = options.avoid.flat_map(option => option.name_lists())
   prove avoided == options.avoid.flat_map(option => option.asked_names())
-  avoided.map(names => Limit.group(existing.group_of(names)))
-    + options.join.map(name => Limit.group(existing.group_named(name)))
+  avoided.map(names => Limit.group(existing.group_of(names))) + join_all(existing, options.join)
+}
+
+// What follows --join.
+data Join { name: Text, load: Load? }
+
+fn Join.parse(text: Str) -> Join {
+  (name, digits) = text.cut(':')
+  Join { name, load: digits.map(load => schedule.parse_load("--join {name}: the load", load)) }
+}
+
+// A group is joined as it is. In a pool, the new job's load comes off what the members may take.
+spec fn is_joined(existing: Schedule, text: Text, joined: Limit) -> Bool {
+  Join.parse(text) returns join and existing.limits.get(join.name) is some(named) and match named {
+    :group(_) => join.load is none and joined == named
+    :pool(pool) => joined is :pool(left)
+      and left.name == pool.name
+      and left.members == pool.members
+      and left.capacity + (join.load else 1) == pool.capacity
+  }
+}
+
+fn join_all(existing: Schedule, texts: [Text]) -> List<Limit> {
+  var joined = List<Limit>()
+  for text in texts {
+    join = Join.parse(text)
+    limit = join.limit(existing)
+    if limit is :pool(_)
+        and joined.any(earlier => earlier is :pool(pool) and pool.name == join.name) {
+      fail Mistake { message: "the pool '{join.name}' is joined twice" }
+    }
+
+    joined.push(limit)
+  }
+
+  joined
+}
+
+fn Join.limit(self, existing: Schedule) -> Limit {
+  match existing.limit_named(@name) {
+    :group(group) => {
+      if @load is not none {
+        fail Mistake { message: "'{@name}' is a group, so it takes no load" }
+      }
+
+      :group(group)
+    }
+    :pool(pool) => {
+      load = @load else 1
+      if load > pool.capacity {
+        fail Mistake {
+          message: "the pool '{@name}' holds {pool.capacity}, so it can't take a load of {load}",
+        }
+      }
+
+      :pool(Pool { ..pool, capacity: pool.capacity - load })
+    }
+  }
 }
 
 fn Avoid.name_lists(self) -> List<List<Str>> {

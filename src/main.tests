@@ -273,7 +273,7 @@ test "place refuses a bad request" with scenarios {
     expect run_command("place ops.txt --every 1h --for 1 --avoid sync,x")
       == refused("there's no job named 'x'")
     expect run_command("place ops.txt --every 1h --for 1 --join x")
-      == refused("there's no group named 'x'")
+      == refused("there's no group or pool named 'x'")
     expect run_command("place ops.txt --every 0 --for 1")
       == refused("--every '0' has to be at least one second")
     expect run_command("place - --every 1h --for 1", input: "")
@@ -415,6 +415,101 @@ test "a pool of forty jobs is checked" with scenarios {
       "roomy: clear forever",
       "tight: load 14 of 13 at second 30060 (8h21m), for at least 1m, from j1 + j5 + j10 + j12 + j13 + j14 + j15 + j19 + j23 + j24 + j25 + j26 + j27 + j38",
     ])
+  })
+}
+
+test "a new job joins a pool of forty" with scenarios {
+  with_tool(() => {
+    input = forty_jobs + pool_of_forty("workers", 14)
+    expect run_command("place - --every 1d --for 90m --join workers:4", input: input)
+      == printed(0, [
+        "Safe offsets in seconds, repeating every 86400 (1d):",
+        "  0 to 2460 (0s to 41m)",
+        "  15780 to 20460 (4h23m to 5h41m)",
+        "  30420 to 31260 (8h27m to 8h41m)",
+        "  57180 to 63540 (15h53m to 17h39m)",
+        "  73440 to 78660 (20h24m to 21h51m)",
+        "  84180 to 86399 (23h23m to 23h59m59s)",
+      ])
+  })
+}
+
+test "pools mix with the other options, and count only while the new job runs" with scenarios {
+  with_tool(() => {
+    input = """
+      job a every 1m from 0 for 20s
+      job b every 1m from 10s for 20s
+      job c every 2m from 1m25s for 10s
+      job d every 1m from 40s for 3s
+      job e every 1m from 50s for 4s
+      job f every 1m from 52s for 4s
+      pool cpu holds 5: a 3, b 3, c
+      pool net holds 2: e, f
+      """
+    request = "place - --every 60 --for 4 --join cpu:2 --avoid d --join net"
+    expect run_command(request, input: input) == printed(0, [
+      "Safe offsets in seconds, repeating every 60 (1m):",
+      "  0 to 6 (0s to 6s)",
+      "  20 to 21 (20s to 21s)",
+      "  30 to 36 (30s to 36s)",
+      "  43 to 48 (43s to 48s)",
+      "  54 to 59 (54s to 59s)",
+    ])
+  })
+}
+
+test "a pool is blamed after the others, with only the members that it takes" with scenarios {
+  with_tool(() => {
+    input = """
+      job a every 1m from 0 for 25s
+      job b every 1m from 5s for 30s
+      job c every 1m from 20s for 20s
+      job idle every 1m from 10s for 2s
+      job d every 1m from 50s for 5s
+      pool cpu holds 4: c 2, idle, a 2, b 2
+      """
+    expect run_command("place - --every 60 --for 16 --join cpu --avoid d", input: input)
+      == printed(1, ["No offset is safe. They're all ruled out by:", "  d", "  cpu: c, a, b"])
+  })
+}
+
+test "pools are blamed in the order joined" with scenarios {
+  with_tool(() => {
+    input = "job a every 8 from 0 for 2\njob b every 4 from 2 for 2\njob c every 8 from 4 for 2\n"
+      + "pool p holds 1: c, a\npool q holds 1: b\npool spare holds 1: b"
+    request = "place - --every 8 --for 1"
+    heading = "No offset is safe. They're all ruled out by:"
+    expect run_command("{request} --join p --join q --join spare", input: input)
+      == printed(1, [heading, "  p: c, a", "  q: b"])
+    expect run_command("{request} --join q --join p", input: input)
+      == printed(1, [heading, "  q: b", "  p: c, a"])
+  })
+}
+
+test "with no options, place avoids every job, however much the pools hold" with scenarios {
+  with_tool(() => {
+    expect run_command("place - --every 1h --for 10m", input: databases)
+      == printed(1, ["No offset is safe. They're all ruled out by:", "  compact"])
+  })
+}
+
+test "place refuses a bad --join" with scenarios {
+  with_tool(() => {
+    write_file("s.txt", databases)
+    request = "place s.txt --every 1h --for 10m"
+    expect run_command("{request} --join db:10").exit_code == 1
+    expect run_command("{request} --join db:11")
+      == refused("the pool 'db' holds 10, so it can't take a load of 11")
+    expect run_command("{request} --join disk:1")
+      == refused("'disk' is a group, so it takes no load")
+    expect run_command("{request} --join db:2 --join net --join {each("db", "db:2")}")
+      == refused("the pool 'db' is joined twice")
+    expect run_command("{request} --join disk --join disk") == printed(0, ["Every offset is safe."])
+    expect run_command("{request} --join x:1") == refused("there's no group or pool named 'x'")
+
+    bad = each("", "0", "-1", "x", "1:1", "1000000001")
+    expect run_command("{request} --join db:{bad}")
+      == refused("--join db: the load '{bad}' isn't a whole number from 1 to 1000000000")
   })
 }
 
@@ -601,6 +696,88 @@ test "place's whole output is the model's, for any mix of options" (seed: u64) w
     answer = run_command(command, input: input)
     if safe.is_empty() {
       expect_culprits(answer, sample, new, asked)
+    } else if safe.size == new.period {
+      expect answer == printed(0, ["Every offset is safe."])
+    } else {
+      expect_offsets(answer, safe, new.period)
+    }
+  })
+}
+
+// A pool, and the new job's load in it.
+data Joined { pool: Pool, load: Int }
+
+// The new job's load is added to the pool's, a second at a time.
+fn Sample.offsets_in_pools(self, new: NewJob, groups: [List<Int>], pools: [Joined]) -> List<Int> {
+  @safe_offsets(new, groups).filter(offset => {
+    placed = model.job(new.period, offset, new.duration)
+    pools.all(
+      one => model.fits_beside(Pool { ..one.pool, capacity: one.pool.capacity - one.load }, placed)
+    )
+  })
+}
+
+// Reads the lines that blame jobs and then pools, and tries leaving off each line and each member.
+fn expect_blame(
+  answer: CommandResult,
+  sample: Sample,
+  new: NewJob,
+  avoided: [Int],
+  joined: [Joined],
+) {
+  lines = answer.stdout.lines()
+  expect answer.exit_code == 1 and lines[0] == "No offset is safe. They're all ruled out by:"
+
+  groups = lines[1..].filter_map(
+    line => avoided.first_where(at => line == "  j{at}").map(at => List.filled(1, at))
+  )
+  var pools = List<Joined>()
+  for one in joined {
+    names = lines.filter_map(line => line.strip_prefix("  {one.pool.name}: ")).first() else continue
+    members = one.pool.members.filter(member => names.split_text(", ").has(member.name))
+    pools.push(Joined { ..one, pool: Pool { ..one.pool, members } })
+  }
+
+  expect lines[1 + groups.size..].map(line => "{line}") == pools.map(
+    one => "  {one.pool.name}: {one.pool.members.map(member => member.name).join(", ")}"
+  )
+  expect sample.offsets_in_pools(new, groups, pools).is_empty()
+  for at in 0..groups.size {
+    expect not sample.offsets_in_pools(new, groups[..at] + groups[at + 1..], pools).is_empty()
+  }
+
+  for at, one in pools {
+    expect not one.pool.members.is_empty()
+    for index in 0..one.pool.members.size {
+      var fewer = copy pools
+      _ = fewer[at].pool.members.remove(index)
+      expect not sample.offsets_in_pools(new, groups, fewer).is_empty()
+    }
+  }
+}
+
+test "place's whole output is the model's, when pools are joined" (seed: u64) with scenarios {
+  var rng = random.new(seed), joined = List<Joined>(), input = ""
+  sample = Sample(edit rng)
+  new = NewJob { period: pick_period(edit rng), duration: 1 + rng.below(3) }
+  var command = "place - --every {new.period} --for {new.duration}"
+  for at in 0..=rng.below(3) {
+    pool = sample.pick_pool("p{at}", edit rng)
+    load = 1 + rng.below(pool.capacity)
+    input = pool_line(pool) + input
+    command.add(if load == 1 { " --join p{at}" } else { " --join p{at}:{load}" })
+    joined.push(Joined { pool, load })
+  }
+
+  count = rng.below(3)
+  avoided = List.filled_by(count, _ => rng.below(5))
+  for at in avoided { command.add(" --avoid j{at}") }
+  safe = sample.offsets_in_pools(new, avoided.map(at => List.filled(1, at)), joined)
+  input.add(sample.file(edit rng))
+  with_tool(() => {
+    answer = run_command(command, input: input)
+    if safe.is_empty() {
+      expect_blame(answer, sample, new, avoided, joined)
     } else if safe.size == new.period {
       expect answer == printed(0, ["Every offset is safe."])
     } else {

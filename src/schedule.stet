@@ -191,13 +191,9 @@ pub fn Schedule.group_of(self, names: [Str]) -> Group {
   group
 }
 
-pub fn Schedule.group_named(self, name: Str) -> Group {
-  claim succeeds == (@limits.get(name) is some(:group(_)))
-  claim if succeeds {
-    @limits.get(name) == :group(result) and result.is_drawn_from(@jobs)
-  }
+pub fn Schedule.limit_named(self, name: Str) -> Limit {
+  claim succeeds == @limits.has(name)
+  claim if succeeds { @limits.get(name) == result and result.is_drawn_from(@jobs) }
 
-  some(:group(group)) = @limits.get(name)
-    else fail Mistake { message: "there's no group named '{name}'" }
-  group
+  @limits.get(name) else fail Mistake { message: "there's no group or pool named '{name}'" }
 }

@@ -3,6 +3,11 @@ import ./model { job }
 
 const sample = "\u{feff}# Nightly\r\ngroup disk: b a\n\njob a every 1d from 2h for 45m # é\n\tjob b every 60 from 0 for 5\npool db holds 7: b 3, a"
 
+fn Schedule.group_named(self, name: Str) -> Group {
+  :group(group) = @limit_named(name) else panic("it's a pool")
+  group
+}
+
 fn mistake(line: Str) -> Text {
   _ = parse("job a every 9 from 0 for 1\ngroup g: a\n{line}") catch e {
     return e.message.strip_prefix("line 3: ") else "the wrong line"
