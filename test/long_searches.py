@@ -10,10 +10,17 @@ from concurrent.futures import ThreadPoolExecutor
 PATIENCE = 20  # The note is due after 3 seconds. The rest is for a busy machine.
 
 
-def expect_answer_or_note(jobs):
-    """Each job is (period, offset, duration). The search is stopped once it has said something."""
+def expect_answer_or_note(jobs, capacity=None):
+    """Each job is (period, offset, duration), and with a capacity they're a pool, not a group.
+
+    The search is stopped once it has said something.
+    """
     lines = [f"job j{i} every {p} from {o} for {d}" for i, (p, o, d) in enumerate(jobs)]
-    lines.append("group g: " + " ".join(f"j{i}" for i in range(len(jobs))))
+    names = [f"j{i}" for i in range(len(jobs))]
+    if capacity:
+        lines.append(f"pool g holds {capacity}: " + ", ".join(names))
+    else:
+        lines.append("group g: " + " ".join(names))
     with subprocess.Popen(
         [os.environ["PROGRAM"], "check", "-"],
         stdin=subprocess.PIPE,
@@ -52,5 +59,15 @@ def test_whichever_part_of_the_search_is_slow():
         list(pool.map(expect_answer_or_note, [hard_group(rng) for _ in range(24)]))
 
 
+def test_pools_of_one_hard_group_or_of_many_or_of_too_many():
+    rng = random.Random(3)
+    drifting = [(rng.randrange(80_000, 100_000), rng.randrange(80_000), 2) for _ in range(20)]
+    hard = hard_group(rng)
+    pools = [(hard, len(hard) - 1), (hard, len(hard) - 2), (drifting, 16), (drifting, 10)]
+    with ThreadPoolExecutor(2) as threads:
+        list(threads.map(lambda pool: expect_answer_or_note(*pool), pools))
+
+
 test_whichever_part_of_the_search_is_slow()
+test_pools_of_one_hard_group_or_of_many_or_of_too_many()
 test_deciding_whether_jobs_ever_overlap()

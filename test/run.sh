@@ -48,6 +48,8 @@ expect_text err 'no such file or folder'
 
 expect_exit 0 "$PROGRAM" --help
 expect_text out usage
+expect_text out 'pool db holds 10'
 expect_exit 0 "$PROGRAM" place --help
 expect_text out 'never run at the same time as any one of them'
 expect_text out 'never run while all of them are running'
+expect_text out 'group or pool'
