@@ -4,6 +4,8 @@ import ./folding
 import ./modular { Modulus, mod }
 import ./timing { Second, Timing }
 
+part proofs/loads
+
 pub const max_load = 1_000_000_000
 
 pub type Load = Int where 1 <= it <= max_load

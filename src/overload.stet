@@ -6,6 +6,7 @@ import ./modular { max_modulus }
 import ./pool_folding
 import ./pool_groups
 import ./pool_sweep
+import ./timing { Second }
 
 // A verdict of `collides` is about an overload, and its length is the least that that lasts.
 pub spec fn is_right(verdict: Verdict, pool: Pool, horizon: Int?) -> Bool {
@@ -49,6 +50,12 @@ fn overload_at(pool: Pool, time: Integer) -> Verdict { :collides(time, pool.over
 // A test that takes a fraction of a second at most, and settles most clear pools.
 fn is_plainly_clear(pool: Pool) -> Bool {
   claim if result { pool.is_clear_forever() }
+
+  prove every second: Second {
+    loads.load_at(pool.members, second.time) <= loads.steady_load(pool.members, second.time)
+  } by {
+    loads.load_is_bounded(pool.members, second.time)
+  }
 
   core = pool_folding.fold(pool.members, 1)
   pool_sweep.has_short_cycle(core)

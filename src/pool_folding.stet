@@ -5,6 +5,8 @@ import ./loads { Member, steady_load }
 import ./modular { Modulus, mod }
 import ./timing { Second, Timing }
 
+part proofs/pool_folding
+
 // The load is at least this high at `time`, or a whole number of periods from it.
 pub spec fn reaches_in_step(members: [Member], load: Int, time: Int, period: Int) -> Bool {
   any other: Second {
@@ -27,21 +29,35 @@ pub fn fold(members: [Member], other_period: Modulus) -> List<Member> {
   claim is_fold_of(result, members, other_period)
 
   var folded = copy members, has_changed = true
+  proof fold_of_itself(members, other_period)
   while has_changed {
-    has_changed = false
-    for at in 0..folded.size {
-      job = folded[at].job
-      var others = folded.map(member => member.job)
-      _ = others.remove(at)
-      shared = modular.gcd(folding.common_cycle(others, other_period), job.period)
+    invariant is_fold_of(folded, members, other_period)
 
-      // A job that fills its folded period might as well never stop, and then it needs no factors.
-      period = if job.duration < shared { shared } else { 1 }
-      if period == job.period { continue }
-      folded[at].job.period = period
-      has_changed = true
+    has_changed = false
+    for at in 0..members.size {
+      invariant is_fold_of(folded, members, other_period)
+
+      spec before = folded
+      if fold_member(edit folded, at, other_period) { has_changed = true }
+      proof folds_add_up(folded, before, members, other_period)
     }
   }
 
   folded
+}
+
+// Returns whether that made the member's period shorter.
+fn fold_member(edit members: [Member], at: Int, other_period: Modulus) -> Bool {
+  claim is_fold_of(members, old members, other_period)
+
+  job = members[at].job
+  var others = members.map(member => member.job)
+  _ = others.remove(at)
+  cycle = folding.common_cycle(others, other_period)
+  shared = modular.gcd(cycle, job.period)
+
+  // A job that fills its folded period might as well never stop, and then it needs no factors.
+  members[at].job.period = if job.duration < shared { shared } else { 1 }
+  proof fold_one(old members, at, members, cycle.value(), shared, other_period)
+  members[at].job.period < job.period
 }

@@ -50,6 +50,10 @@ fn groups_above(members: [Member], room: Int) -> List<List<Timing>>? {
 
 pub type Finding = never_at_all | not_before(end: Int) | at(time: Integer)
 
+pub spec fn are_clear_before(groups: [List<Timing>], end: Int) -> Bool {
+  every jobs in groups { no_collision_before(jobs, end) }
+}
+
 // Finds when the first of the groups collides, which isn't before `from`. As for one group, the
 // search may stop at a horizon, and tells `on_progress` how much time is known to be clear.
 pub fn first_collision(
@@ -58,11 +62,17 @@ pub fn first_collision(
   horizon: Int?,
   on_progress: fn(Integer),
 ) -> Finding {
+  claim match result {
+    :at(time) => any_all_running(groups, time.value())
+      and are_clear_before(groups, time.value())
+      and 0 <= time.value()
+      and if horizon is some(end) { time.value() < end }
+    :not_before(end) => horizon == end and are_clear_before(groups, end)
+    :never_at_all => every jobs in groups { never_collide(jobs) }
+  }
+
   start = Integer.from_int(from)
-  unsettled = groups.filter(jobs => {
-    on_progress(start)
-    not existence.are_plainly_apart(folding.fold(jobs, 1), near_future, () => on_progress(start))
-  })
+  unsettled = without_clear(groups, :plainly, () => on_progress(start))
 
   if unsettled.is_empty() { return :never_at_all }
 
@@ -70,13 +80,36 @@ pub fn first_collision(
   if search_between(unsettled, start, end, on_progress) is some(time) { return :at(time) }
   if horizon is some(given) { return :not_before(given) }
 
-  colliding = unsettled.filter(jobs => {
-    on_progress(end)
-    existence.any_overlap(folding.fold(jobs, 1), () => on_progress(end)) is not none
-  })
-
+  colliding = without_clear(unsettled, :at_any_cost, () => on_progress(end))
   if colliding.is_empty() { return :never_at_all }
   :at(search_between(colliding, end, none, on_progress) else panic("only an end stops the search"))
+}
+
+// How hard to try to show that a group never collides.
+type Effort = plainly | at_any_cost
+
+fn without_clear(groups: [List<Timing>], effort: Effort, on_tick: fn()) -> List<List<Timing>> {
+  claim every jobs in result { groups.has(jobs) }
+  claim every jobs in groups { result.has(jobs) or never_collide(jobs) }
+
+  var kept = List<List<Timing>>()
+  for jobs in groups {
+    on_tick()
+    if not is_found_clear(jobs, effort, on_tick) { kept.push(jobs) }
+  }
+
+  kept
+}
+
+fn is_found_clear(jobs: [Timing], effort: Effort, on_tick: fn()) -> Bool {
+  claim if result { never_collide(jobs) }
+
+  core = folding.fold(jobs, 1)
+  proof collision.colliding_is_overlapping(jobs)
+  match effort {
+    :plainly => existence.are_plainly_apart(core, near_future, on_tick)
+    :at_any_cost => existence.any_overlap(core, on_tick) is none
+  }
 }
 
 // Every group is searched as far as the others before any goes further. Otherwise one whose
@@ -87,11 +120,28 @@ fn search_between(
   end: Integer?,
   on_progress: fn(Integer),
 ) -> Integer? {
+  claim if result is some(time) {
+    any_all_running(groups, time.value())
+      and are_clear_before(groups, time.value())
+      and 0 <= time.value()
+      and if end is some(last) { time.value() < last.value() }
+  } else {
+    end is some(last) and are_clear_before(groups, last.value())
+  }
+
   var clear_until = from, growth = 4
   loop {
     var limit = clear_until.add_int(1).mul_int(growth), has_collided = false
     if end is some(last) and last.compare(limit) < 0 { limit = last }
-    for jobs in groups {
+    spec reach = limit.value()
+    for at, jobs in groups {
+      invariant are_clear_before(groups[..at], limit.value())
+      invariant if has_collided {
+        any_all_running(groups, limit.value()) and 0 <= limit.value() < reach
+      } else {
+        limit.value() == reach
+      }
+
       on_progress(clear_until)
       time = collision.skip_to_collision(jobs, copy limit, _ => on_progress(clear_until))
       if time.compare(limit) < 0 {

@@ -3,7 +3,9 @@
 import big { Integer }
 import ./loads { Capacity, Member, Pool, steady_load }
 import ./modular { Modulus, max_modulus, mod }
-import ./timing { Offset }
+import ./timing { Offset, Second, Timing }
+
+part proofs/pool_sweep
 
 // The numbers from `start` up to `end`.
 pub data Span { start: Offset, end: Offset }
@@ -12,9 +14,17 @@ pub spec fn is_in(spans: [Span], point: Int) -> Bool {
   any span in spans { span.start <= point < span.end }
 }
 
+pub spec fn lie_before(spans: [Span], end: Int) -> Bool {
+  every span in spans { span.start < span.end <= end }
+}
+
 pub fn add_span(edit spans: List<Span>, next: Span) {
   claim every point: Offset {
     is_in(spans, point) == (is_in(old spans, point) or next.start <= point < next.end)
+  }
+
+  claim every end: Offset {
+    if lie_before(old spans, end) and next.start < next.end <= end { lie_before(spans, end) }
   }
 
   if edit spans.last() is some(last) and last.start <= next.start <= last.end {
@@ -27,11 +37,16 @@ pub fn add_span(edit spans: List<Span>, next: Span) {
 // A member's load stays the same until `end`.
 data Turn { load: Int, end: Int }
 
-// Time is counted from a second at which the member was `phase` into its period.
-fn turn_at(member: Member, phase: Offset, now: Offset) -> Turn {
+// Time is counted from `from`, when the member was `phase` into its period.
+fn turn_at(member: Member, from: ProofOnly<Integer>, phase: Offset, now: Offset) -> Turn {
+  proved require phase == mod(from.value() - member.job.offset, member.job.period),
+    now < max_modulus
+  claim result.end > now and result.is_right(member, from.value(), now)
+
   job = member.job
   if job.duration >= job.period { return Turn { load: member.load, end: max_modulus } }
   elapsed = (phase + now) % job.period
+  proof turn_is_right(job, from.value(), now, elapsed)
   if elapsed < job.duration {
     Turn { load: member.load, end: now + job.duration - elapsed }
   } else {
@@ -42,6 +57,22 @@ fn turn_at(member: Member, phase: Offset, now: Offset) -> Turn {
 // What the sweep saw in `length` seconds, counted from the first of them.
 pub data Window { length: Offset, overloads: List<Span> }
 
+pub spec fn Window.is_right(self, members: [Member], capacity: Int, from: Int) -> Bool {
+  are_overloads(@overloads, @length, members, capacity, from)
+}
+
+pub spec fn are_overloads(
+  spans: [Span],
+  length: Int,
+  members: [Member],
+  capacity: Int,
+  from: Int,
+) -> Bool {
+  lie_before(spans, length) and every point in 0..length {
+    is_in(spans, point) == (steady_load(members, from + point) > capacity)
+  }
+}
+
 // This many starts and ends take about a millisecond.
 const steps_per_window = 10_000
 
@@ -49,24 +80,34 @@ const steps_per_window = 10_000
 pub fn watch(members: [Member], capacity: Capacity, from: Integer, end: Integer) -> Window {
   proved require from.value() < end.value()
   claim from.value() + result.length <= end.value()
-  claim every point: Offset {
-    is_in(result.overloads, point)
-      == (point < result.length and steady_load(members, from.value() + point) > capacity)
-  }
+  claim result.is_right(members, capacity, from.value())
 
   reach = min(end.sub(from).to_int() else max_modulus, max_modulus)
   phases = members.map(member => member.job.phase_at(from))
   var turns = List.filled(members.size, Turn { load: 0, end: 0 })
   var overloads = List<Span>(), now = 0
   for _ in 0..steps_per_window {
+    invariant 0 <= now <= reach and are_overloads(overloads, now, members, capacity, from.value())
+    invariant turns.size == members.size
+      and every at, turn in turns { turn.is_right(members[at], from.value(), now) }
+
     if now == reach { break }
     var load = 0, until = reach
     for at, member in members {
-      if turns[at].end <= now { turns[at] = turn_at(member, phases[at], now) }
+      invariant turns.size == members.size
+        and every index, turn in turns { turn.is_right(members[index], from.value(), now) }
+      invariant now < until <= reach and every index in 0..at { until <= turns[index].end }
+      invariant load == steady_load(members[..at], from.value() + now)
+
+      if turns[at].end <= now {
+        turns[at] = turn_at(member, proof_only(from), phases[at], now)
+      }
+
       load += turns[at].load
       until = min(until, turns[at].end)
     }
 
+    proof load_holds(members, turns, from.value(), now, until)
     if load > capacity { add_span(edit overloads, Span { start: now, end: until }) }
     now = until
   }
@@ -82,19 +123,49 @@ pub fn first_steady_overload(
   end: Int?,
   on_progress: fn(Integer),
 ) -> Integer? {
-  if loads.total_load(members) <= capacity { return none }
+  claim if result is some(time) {
+    from <= time.value()
+      and steady_load(members, time.value()) > capacity
+      and is_steadily_clear(members, capacity, from, time.value())
+      and if end is some(last) { time.value() < last }
+  } else if end is some(last) {
+    is_steadily_clear(members, capacity, from, last)
+  } else {
+    every second: Second { steady_load(members, second.time) <= capacity }
+  }
+
+  if loads.total_load(members) <= capacity {
+    prove every second: Second { steady_load(members, second.time) <= capacity } by {
+      loads.load_is_bounded(members, second.time)
+    }
+
+    return none
+  }
 
   // The load repeats, so one cycle shows all that it does.
-  var stop = loads.common_cycle(members).add_int(from), now = Integer.from_int(from)
+  cycle = loads.common_cycle(members)
+  var stop = cycle.add_int(from), now = Integer.from_int(from)
   if end is some(last) and Integer.from_int(last).compare(stop) < 0 {
     stop = Integer.from_int(last)
   }
 
   while now.compare(stop) < 0 {
+    invariant from <= now.value() and is_steadily_clear(members, capacity, from, now.value())
+
     window = watch(members, capacity, now, stop)
-    if window.overloads.first() is some(span) { return now.add_int(span.start) }
+    first = window.overloads.map(span => span.start).min()
+    proof window_is_clear_until(members, capacity, now.value(), window, first else window.length)
+    if first is some(start) {
+      prove is_in(window.overloads, start)
+      return now.add_int(start)
+    }
+
     now = now.add_int(window.length)
     on_progress(now)
+  }
+
+  proof if stop.value() == from + cycle.value() {
+    loads.one_cycle_is_enough(members, capacity, from, cycle.value())
   }
 
   none
@@ -113,17 +184,38 @@ pub fn first_overload(pool: Pool, horizon: Int?, on_progress: fn(Integer)) -> In
 
   // The same members take part from one first start to the next.
   var from = 0
+  proof loads.clear_before_zero(pool)
   loop {
+    invariant from >= 0 and pool.is_clear_before(from)
+
     started = pool.members.filter(member => member.job.offset <= from)
-    var until = horizon
-    for member in pool.members {
-      if member.job.offset > from { until = min(until else max_modulus, member.job.offset) }
+    until = next_first_start(pool.members, from, horizon)
+
+    prove every second: Second {
+      if from <= second.time and (until is none or (until is some(last) and second.time < last)) {
+        loads.load_at(pool.members, second.time) == steady_load(started, second.time)
+      }
+    } by {
+      loads.load_is_of_started_members(pool.members, from, second.time)
     }
 
     found = first_steady_overload(started, pool.capacity, from, until, on_progress)
     if found is not none or until == horizon { return found }
     from = until else panic("a member has yet to start")
   }
+}
+
+// Returns when the next member after `from` first starts, or the horizon if that's sooner.
+fn next_first_start(members: [Member], from: Int, horizon: Int?) -> Int? {
+  claim every member in members {
+    member.job.offset <= from or (result is some(next) and next <= member.job.offset)
+  }
+
+  claim result == horizon or (result is some(next) and from < next <= (horizon else next))
+
+  next = members.map(member => member.job.offset).filter(offset => offset > from).min()
+    else return horizon
+  min(horizon else next, next)
 }
 
 // Forty jobs that start every minute for a week are well within this.

@@ -56,6 +56,7 @@ pub fn Timing.phase_at(self, time: Integer) -> Int {
 pub fn Timing.is_running_at(self, time: Integer) -> Bool {
   claim result == @is_running(time.value())
 
+  proof running_is_covering(self, time.value())
   time.compare(Integer.from_int(@offset)) >= 0 and @phase_at(time) < @duration
 }
 

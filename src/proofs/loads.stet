@@ -1,0 +1,69 @@
+part of loads
+
+pub proof fn load_is_bounded(members: [Member], time: Int) {
+  claim 0 <= load_at(members, time) <= steady_load(members, time)
+  claim steady_load(members, time) <= members.sum(member => member.load)
+  claim if time < 0 { load_at(members, time) == 0 }
+
+  if members.size == 0 { return }
+  timing.running_is_covering(members[0].job, time)
+  load_is_bounded(members[1..], time)
+}
+
+pub proof fn clear_before_zero(pool: Pool) {
+  claim every second: Second {
+    if second.time < 0 { not pool.is_overloaded(second.time) }
+  } by {
+    load_is_bounded(pool.members, second.time)
+  }
+}
+
+pub proof fn load_is_of_running_members(members: [Member], time: Int) {
+  claim load_at(members, time) == running_members(members, time).sum(member => member.load)
+}
+
+// Only the members that have started count, and they might as well have always been repeating.
+pub proof fn load_is_of_started_members(members: [Member], from: Int, time: Int) {
+  require from <= time
+  require every member in members { member.job.offset <= from or time < member.job.offset }
+  claim load_at(members, time)
+    == steady_load(members.filter(member => member.job.offset <= from), time)
+
+  if members.size == 0 { return }
+  timing.running_is_covering(members[0].job, time)
+  load_is_of_started_members(members[1..], from, time)
+}
+
+pub proof fn load_settles(members: [Member], time: Int) {
+  require time >= modular.max_modulus
+  claim load_at(members, time) == steady_load(members, time)
+
+  if members.size == 0 { return }
+  timing.running_is_covering(members[0].job, time)
+  load_settles(members[1..], time)
+}
+
+pub proof fn load_repeats(members: [Member], cycle: Int, time: Int, times: Int) {
+  require all_repeat_after(members, cycle)
+  claim steady_load(members, time + times * cycle) == steady_load(members, time)
+
+  prove every member in members {
+    member.job.covers(time + times * cycle) == member.job.covers(time)
+  } by {
+    modular.add_multiple_of_multiple(time - member.job.offset, cycle, times, member.job.period)
+  }
+}
+
+pub proof fn one_cycle_is_enough(members: [Member], capacity: Int, from: Int, cycle: Int) {
+  require cycle > 0, all_repeat_after(members, cycle)
+  require every time in from..from + cycle { steady_load(members, time) <= capacity }
+  claim every second: Second { steady_load(members, second.time) <= capacity } by {
+    modular.div_and_mod(second.time - from, cycle)
+    load_repeats(
+      members,
+      cycle,
+      from + mod(second.time - from, cycle),
+      modular.div(second.time - from, cycle),
+    )
+  }
+}
