@@ -92,6 +92,8 @@ pub fn Pattern.of(limit: Limit, new: NewJob) -> Pattern {
 }
 
 fn survey_group(group: Group, new: NewJob) -> (Period, List<Stretch>) {
+  claim describe(result.1, result.0, :group(group), new), repeats(:group(group), new, result.0)
+
   core = folding.fold(group.jobs, new.period)
   core_cycle = folding.common_cycle(core, 1)
   cycle = modular.gcd(core_cycle, new.period)
@@ -100,9 +102,20 @@ fn survey_group(group: Group, new: NewJob) -> (Period, List<Stretch>) {
 }
 
 fn survey_pool(pool: Pool, new: NewJob) -> (Period, List<Stretch>) {
+  claim describe(result.1, result.0, :pool(pool), new), repeats(:pool(pool), new, result.0)
+
   core = pool_folding.fold(pool.members, new.period)
   core_cycle = loads.common_cycle(core)
   cycle = modular.gcd(core_cycle, new.period)
+  proof modular.gcd_divides(core_cycle.value(), new.period, cycle)
+  prove every offset: Offset {
+    new.overloads(pool.members, pool.capacity, offset)
+      == NewJob { ..new, period: cycle }.overloads(core, pool.capacity, mod(offset, cycle))
+  } by {
+    folding_the_pool(core, pool.members, pool.capacity, new, offset)
+    folding_the_new_job_in_a_pool(core, pool.capacity, core_cycle.value(), cycle, new, offset)
+  }
+
   (cycle, pool_survey.survey(core, pool.capacity, core_cycle, NewJob { ..new, period: cycle }))
 }
 

@@ -2,17 +2,30 @@
 import big { Integer }
 import ./loads { Capacity, Member, steady_load }
 import ./modular { mod, remainder }
-import ./pattern { NewJob, Stretch, add_stretch }
-import ./pool_sweep { Span, add_span, is_in }
-import ./timing { Offset, Period }
+import ./pattern { NewJob, Stretch, add_stretch, follow_on }
+import ./pool_sweep { Span, Window, add_span, is_in, lie_before }
+import ./timing { Offset, Period, Second }
 
-// The members repeat after `cycle`, and so does the new job.
+part proofs/pool_survey
+
 pub fn survey(members: [Member], capacity: Capacity, cycle: Integer, new: NewJob) -> List<Stretch> {
+  proved require cycle.value() > 0,
+    loads.all_repeat_after(members, cycle.value()),
+    mod(cycle.value(), new.period) == 0
+  claim follow_on(result, new.period) and every stretch in result {
+    every offset in stretch.start..stretch.end {
+      new.overloads(members, capacity, offset) != stretch.is_safe
+    }
+  }
+
   var ruled_out = List<Span>(), merged_size = 0, now = Integer.from_int(0)
   while now.compare(cycle) < 0 and ruled_out != [Span { start: 0, end: new.period }] {
+    invariant are_ruled_out_until(ruled_out, now.value(), members, capacity, new)
+
     window = pool_sweep.watch(members, capacity, now, cycle)
-    phase = remainder(now, new.period)
-    for overload in window.overloads { rule_out(edit ruled_out, new, phase, overload) }
+    spec before = ruled_out
+    rule_out_all(edit ruled_out, new, now, window.overloads)
+    proof window_rules_out(before, ruled_out, window, now.value(), members, capacity, new)
     now = now.add_int(window.length)
 
     // A long cycle rules out the same offsets again and again, and they mustn't pile up.
@@ -22,29 +35,94 @@ pub fn survey(members: [Member], capacity: Capacity, cycle: Integer, new: NewJob
     }
   }
 
+  prove every offset in 0..new.period {
+    is_in(ruled_out, offset) == new.overloads(members, capacity, offset)
+  } by {
+    one_cycle_is_enough(members, capacity, cycle.value(), new, offset)
+  }
+
   stretches_around(ruled_out, new.period)
 }
 
-// Adds the offsets at which the new job would run during an overload, which is counted from a
-// second that's `phase` into the new job's period.
-fn rule_out(edit offsets: List<Span>, new: NewJob, phase: Offset, overload: Span) {
-  start = (phase + overload.start - new.duration + 1).floor_mod(new.period)
-  end = start + min(overload.end - overload.start + new.duration - 1, new.period)
-  add_span(edit offsets, Span { start, end: min(end, new.period) })
-  if end > new.period {
-    add_span(edit offsets, Span { start: 0, end: end - new.period })
+// Adds the offsets at which the new job would run during an overload. Those count from `from`.
+fn rule_out_all(edit offsets: List<Span>, new: NewJob, from: Integer, overloads: [Span]) {
+  proved require lie_before(offsets, new.period), every span in overloads { span.start < span.end }
+  claim lie_before(offsets, new.period) and every offset in 0..new.period {
+    is_in(offsets, offset)
+      == (is_in(old offsets, offset) or runs_during_any(new, offset, overloads, from.value()))
+  }
+
+  phase = remainder(from, new.period)
+  for at, overload in overloads {
+    invariant lie_before(offsets, new.period) and every offset in 0..new.period {
+      is_in(offsets, offset)
+        == (is_in(old offsets, offset)
+          or runs_during_any(new, offset, overloads[..at], from.value()))
+    }
+
+    start = (phase + overload.start - new.duration + 1).floor_mod(new.period)
+    width = overload.end - overload.start + new.duration - 1
+    proof phase_stands_for_time(from.value(), overload.start - new.duration + 1, new.period)
+    prove every offset in 0..new.period {
+      runs_during(new, offset, from.value() + overload.start, from.value() + overload.end)
+        == is_on_arc(offset, start, width, new.period)
+    } by {
+      offsets_make_an_arc(
+        new,
+        from.value() + overload.start,
+        from.value() + overload.end,
+        start,
+        offset,
+      )
+    }
+
+    add_arc(edit offsets, start, width, new.period)
   }
 }
 
+// Adds `width` offsets from `start` on, and goes back to 0 at the end of the period.
+fn add_arc(edit offsets: List<Span>, start: Offset, width: Int, period: Period) {
+  proved require lie_before(offsets, period), start < period, width >= 1
+  claim lie_before(offsets, period) and every offset in 0..period {
+    is_in(offsets, offset)
+      == (is_in(old offsets, offset) or is_on_arc(offset, start, width, period))
+  }
+
+  end = start + min(width, period)
+  add_span(edit offsets, Span { start, end: min(end, period) })
+  if end > period { add_span(edit offsets, Span { start: 0, end: end - period }) }
+}
+
 fn merged(spans: [Span]) -> List<Span> {
+  claim every point: Offset { is_in(result, point) == is_in(spans, point) }
+  claim every end: Offset {
+    if lie_before(spans, end) { lie_before(result, end) }
+  }
+
+  sorted = spans.sorted_by(span => span.start)
   var fewer = List<Span>()
-  for span in spans.sorted_by(span => span.start) { add_span(edit fewer, span) }
+  for at, span in sorted {
+    invariant every point: Offset { is_in(fewer, point) == is_in(sorted[..at], point) }
+    invariant every end: Offset {
+      if lie_before(sorted, end) { lie_before(fewer, end) }
+    }
+
+    add_span(edit fewer, span)
+  }
+
   fewer
 }
 
 fn stretches_around(ruled_out: [Span], period: Period) -> List<Stretch> {
+  proved require lie_before(ruled_out, period)
+  claim are_stretches_for(result, period, ruled_out)
+
+  sorted = ruled_out.sorted_by(span => span.start)
   var stretches = List<Stretch>(), done = 0
-  for span in ruled_out.sorted_by(span => span.start) {
+  for at, span in sorted {
+    invariant 0 <= done <= period and every earlier in sorted[..at] { earlier.end <= done }
+    invariant are_stretches_for(stretches, done, sorted)
+
     if done < span.start {
       add_stretch(edit stretches, Stretch { start: done, end: span.start, is_safe: true })
       done = span.start

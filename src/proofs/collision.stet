@@ -14,11 +14,11 @@ proof fn overlaps_are_collisions(jobs: [Timing], start: Int, end: Int) {
   timing.all_running_is_covering(jobs, end)
 }
 
-spec fn product_of_periods(jobs: [Timing]) -> Int {
+pub spec fn product_of_periods(jobs: [Timing]) -> Int {
   if jobs.size == 0 { 1 } else { product_of_periods(jobs[1..]) * jobs[0].period }
 }
 
-proof fn product_is_a_cycle(jobs: [Timing]) {
+pub proof fn product_is_a_cycle(jobs: [Timing]) {
   claim product_of_periods(jobs) >= 1 and folding.all_repeat_after(jobs, product_of_periods(jobs))
 
   if jobs.size == 0 { return }

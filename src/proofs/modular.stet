@@ -129,3 +129,10 @@ proof fn gcd_of_remainder(n: Int, modulus: Modulus, shared: Int) {
   divisor_is_no_larger(divisor, shared)
   add_multiple_of_multiple(x * n, modulus, y, shared)
 }
+
+pub proof fn gcd_divides(n: Int, modulus: Int, divisor: Int) {
+  require is_gcd(divisor, n, modulus)
+  claim mod(n, divisor) == 0
+
+  bezout_divides(n, modulus)
+}

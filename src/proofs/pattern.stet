@@ -21,8 +21,45 @@ pub spec fn repeats(limit: Limit, new: NewJob, cycle: Int) -> Bool {
 pub proof fn safe_is_not_breaking(limit: Limit, new: NewJob, offset: Offset) {
   claim new.is_safe(limit, offset) != new.breaks(limit, offset)
 
-  if limit is :group(group) {
-    collision.colliding_is_overlapping(group.jobs + [new.placed_at(offset)])
+  match limit {
+    :group(group) => collision.colliding_is_overlapping(group.jobs + [new.placed_at(offset)])
+    :pool(pool) => fitting_is_not_overloading(pool.members, pool.capacity, new, offset)
+  }
+}
+
+// An overload comes round again after every job has started.
+proof fn fitting_is_not_overloading(members: [Member], room: Int, new: NewJob, offset: Offset) {
+  claim new.fits_beside(members, room, offset) != new.overloads(members, room, offset)
+
+  unfold new.fits_beside(members, room, offset)
+  unfold new.overloads(members, room, offset)
+  spec placed = new.placed_at(offset)
+  spec jobs = members.map(member => member.job) + [placed]
+  spec cycle = collision.product_of_periods(jobs)
+  collision.product_is_a_cycle(jobs)
+  prove loads.all_repeat_after(members, cycle) and mod(cycle, new.period) == 0
+
+  prove every second: Second {
+    if placed.is_running(second.time) and load_at(members, second.time) > room {
+      new.overloads(members, room, offset)
+    }
+  } by {
+    timing.running_is_covering(placed, second.time)
+    loads.load_is_bounded(members, second.time)
+  }
+
+  prove every second: Second {
+    if placed.covers(second.time) and steady_load(members, second.time) > room {
+      not new.fits_beside(members, room, offset)
+    }
+  } by {
+    spec times = max(modular.max_modulus - second.time, 0)
+    spec later = Second { time: second.time + times * cycle }
+    loads.load_repeats(members, cycle, second.time, times)
+    loads.load_settles(members, later.time)
+    modular.add_multiple_of_multiple(second.time - offset, cycle, times, new.period)
+    timing.running_is_covering(placed, later.time)
+    prove placed.is_running(later.time) and load_at(members, later.time) > room
   }
 }
 
@@ -95,6 +132,51 @@ proof fn fold_carries_over(
   } by {
     folding_the_group(core, jobs, new, offset)
     folding_the_new_job(core, core_cycle, cycle, new, offset)
+  }
+}
+
+proof fn folding_the_pool(core: [Member], members: [Member], room: Int, new: NewJob, offset: Int) {
+  require pool_folding.is_fold_of(core, members, new.period)
+  claim new.overloads(core, room, offset) == new.overloads(members, room, offset)
+
+  unfold new.overloads(core, room, offset)
+  unfold new.overloads(members, room, offset)
+  prove every second: Second {
+    mod(second.time - offset, new.period) == mod(mod(second.time, new.period) - offset, new.period)
+  } by {
+    modular.add_multiple(second.time - offset, -modular.div(second.time, new.period), new.period)
+  }
+}
+
+proof fn folding_the_new_job_in_a_pool(
+  core: [Member],
+  room: Int,
+  core_cycle: Int,
+  cycle: Period,
+  new: NewJob,
+  offset: Int,
+) {
+  require loads.all_repeat_after(core, core_cycle), modular.is_gcd(cycle, core_cycle, new.period)
+
+  spec folded = NewJob { ..new, period: cycle }
+  claim new.overloads(core, room, offset) == folded.overloads(core, room, mod(offset, cycle))
+
+  prove every second: Second {
+    mod(second.time - mod(offset, cycle), cycle) == mod(second.time - offset, cycle)
+      and mod(second.time - offset, cycle) <= mod(second.time - offset, new.period)
+  } by {
+    modular.add_multiple(second.time - offset, modular.div(offset, cycle), cycle)
+    modular.mod_by_divisor(second.time - offset, new.period, cycle)
+  }
+
+  prove every second: Second {
+    if steady_load(core, second.time) > room and mod(second.time - offset, cycle) < new.duration {
+      new.overloads(core, room, offset)
+    }
+  } by {
+    spec times = folding.cycles_to_align(second.time - offset, core_cycle, new.period, cycle)
+    folding.cycles_align(second.time - offset, core_cycle, new.period, cycle)
+    loads.load_repeats(core, core_cycle, second.time, times)
   }
 }
 

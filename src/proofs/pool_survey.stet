@@ -1,0 +1,182 @@
+part of pool_survey
+
+// Started at this offset, the new job runs at some second from `start` up to `end`.
+spec fn runs_during(new: NewJob, offset: Int, start: Int, end: Int) -> Bool {
+  opaque
+  any time in start..end { mod(time - offset, new.period) < new.duration }
+}
+
+// The spans have only offsets that are ruled out, and all that an overload before `end` rules out.
+spec fn are_ruled_out_until(
+  spans: [Span],
+  end: Int,
+  members: [Member],
+  capacity: Int,
+  new: NewJob,
+) -> Bool {
+  lie_before(spans, new.period) and every offset in 0..new.period {
+    if is_in(spans, offset) {
+      new.overloads(members, capacity, offset)
+    } else {
+      every time in 0..end {
+        if mod(time - offset, new.period) < new.duration { steady_load(members, time) <= capacity }
+      }
+    }
+  }
+}
+
+spec fn is_on_arc(offset: Int, start: Int, width: Int, period: Int) -> Bool {
+  if offset >= start { offset < start + width } else { offset + period < start + width }
+}
+
+spec fn are_stretches_for(stretches: [Stretch], end: Int, ruled_out: [Span]) -> Bool {
+  follow_on(stretches, end) and every stretch in stretches {
+    every offset in stretch.start..stretch.end { is_in(ruled_out, offset) != stretch.is_safe }
+  }
+}
+
+// The offsets that run into some seconds make an arc, which may wrap around the period's end.
+proof fn offsets_make_an_arc(new: NewJob, from: Int, to: Int, start: Int, offset: Int) {
+  require from < to, start == mod(from - new.duration + 1, new.period), 0 <= offset < new.period
+
+  spec width = to - from + new.duration - 1
+  claim runs_during(new, offset, from, to) == is_on_arc(offset, start, width, new.period)
+
+  spec distance = if offset >= start { offset - start } else { offset - start + new.period }
+  unfold runs_during(new, offset, from, to)
+  spec first = from - new.duration + 1
+  modular.div_and_mod(first, new.period)
+  spec laps = modular.div(first, new.period) + if offset >= start { 0 } else { 1 }
+  spec run = first + distance
+  prove run == offset + laps * new.period
+  prove every time in from..to {
+    mod(time - offset, new.period) == mod(time - run, new.period)
+  } by {
+    modular.add_multiple(time - run, laps, new.period)
+  }
+
+  if distance < width {
+    spec time = max(from, run)
+    prove from <= time < to and mod(time - run, new.period) < new.duration by {
+      modular.div_and_mod(time - run, new.period)
+      mul_nonnegative(modular.div(time - run, new.period), new.period)
+    }
+
+    prove mod(time - offset, new.period) < new.duration
+  } else {
+    prove every time in from..to { mod(time - run, new.period) >= new.duration } by {
+      modular.mod_is(time - run, new.period, -1, time - run + new.period)
+    }
+  }
+}
+
+proof fn phase_stands_for_time(now: Int, later: Int, period: Int) {
+  require period > 0
+  claim (mod(now, period) + later).floor_mod(period) == mod(now + later, period)
+
+  modular.reduce_walk(now, 1, period, later)
+  modular.div_and_mod(now, period)
+  modular.add_multiple(mod(now, period) + later, modular.div(now, period), period)
+  unfold mod(mod(now, period) + later, period)
+}
+
+proof fn window_rules_out(
+  before: [Span],
+  after: [Span],
+  window: Window,
+  now: Int,
+  members: [Member],
+  capacity: Int,
+  new: NewJob,
+) {
+  require are_ruled_out_until(before, now, members, capacity, new),
+    window.is_right(members, capacity, now)
+  require lie_before(after, new.period)
+  require every offset in 0..new.period {
+    is_in(after, offset)
+      == (is_in(before, offset) or runs_during_any(new, offset, window.overloads, now))
+  }
+
+  claim are_ruled_out_until(after, now + window.length, members, capacity, new)
+
+  prove every offset in 0..new.period {
+    if runs_during_any(new, offset, window.overloads, now) {
+      new.overloads(members, capacity, offset)
+    }
+  } by {
+    prove every span in window.overloads {
+      if runs_during(new, offset, now + span.start, now + span.end) {
+        new.overloads(members, capacity, offset)
+      }
+    } by {
+      unfold runs_during(new, offset, now + span.start, now + span.end)
+      prove every time in now + span.start..now + span.end {
+        if mod(time - offset, new.period) < new.duration {
+          new.overloads(members, capacity, offset)
+        }
+      } by {
+        prove is_in(window.overloads, time - now)
+        overload_rules_out(members, capacity, new, offset, Second { time })
+      }
+    }
+  }
+
+  prove every offset in 0..new.period {
+    every time in now..now + window.length {
+      if mod(time - offset, new.period) < new.duration and steady_load(members, time) > capacity {
+        runs_during_any(new, offset, window.overloads, now)
+      }
+    }
+  } by {
+    prove is_in(window.overloads, time - now)
+    prove every span in window.overloads {
+      if span.start <= time - now < span.end {
+        runs_during(new, offset, now + span.start, now + span.end)
+      }
+    } by {
+      unfold runs_during(new, offset, now + span.start, now + span.end)
+    }
+  }
+}
+
+spec fn runs_during_any(new: NewJob, offset: Int, spans: [Span], from: Int) -> Bool {
+  any span in spans { runs_during(new, offset, from + span.start, from + span.end) }
+}
+
+proof fn overload_rules_out(
+  members: [Member],
+  capacity: Int,
+  new: NewJob,
+  offset: Int,
+  second: Second,
+) {
+  require steady_load(members, second.time) > capacity,
+    mod(second.time - offset, new.period) < new.duration
+  claim new.overloads(members, capacity, offset)
+}
+
+proof fn one_cycle_is_enough(
+  members: [Member],
+  capacity: Int,
+  cycle: Int,
+  new: NewJob,
+  offset: Int,
+) {
+  require cycle > 0, loads.all_repeat_after(members, cycle), mod(cycle, new.period) == 0
+  claim if every time in 0..cycle {
+    if mod(time - offset, new.period) < new.duration { steady_load(members, time) <= capacity }
+  } {
+    not new.overloads(members, capacity, offset)
+  }
+
+  unfold new.overloads(members, capacity, offset)
+  prove every second: Second {
+    steady_load(members, second.time) == steady_load(members, mod(second.time, cycle))
+      and mod(second.time - offset, new.period) == mod(mod(second.time, cycle) - offset, new.period)
+  } by {
+    spec (time, times) = (mod(second.time, cycle), modular.div(second.time, cycle))
+    modular.div_and_mod(second.time, cycle)
+    loads.load_repeats(members, cycle, time, times)
+    modular.add_multiple_of_multiple(time - offset, cycle, times, new.period)
+  }
+}
