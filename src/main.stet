@@ -12,7 +12,7 @@ import ./reading
 import ./report
 import ./schedule { Group, Limit, Mistake, Schedule, bad_time }
 import ./seconds
-import ./timing { Offset, Timing }
+import ./timing { Offset, Second, Timing }
 
 part proofs/main
 
@@ -204,6 +204,7 @@ fn place_job(existing: Schedule, options: Place) -> Outcome {
 
   limits = limits_to_keep(existing, options)
   proof avoided_jobs_are_kept_apart(existing, options, new, limits)
+  proof joined_pools_are_spared(existing, options, new, limits)
   print_placement(new, limits)
 }
 
@@ -217,9 +218,10 @@ spec fn has_answered_place(existing: Schedule, options: Place, outcome: Outcome)
         options.asks_for(existing, limits)
           and (every limit in limits { limit.is_drawn_from(existing.jobs) })
           and is_placement(printed_lines(), outcome, new, limits)
-          and every name, job in existing.jobs {
+          and (every name, job in existing.jobs {
             if options.avoids(name) { keeps_apart(new, job, limits) }
-          }
+          })
+          and spares_joined_pools(existing, options, new, limits)
       }
   }
 }
@@ -235,6 +237,32 @@ spec fn keeps_apart(new: NewJob, job: Timing, limits: [Limit]) -> Bool {
     placed = Timing { period: new.period, offset, duration: new.duration }
     if placement.is_safe(new, limits, offset) { collision.never_collide([job, placed]) }
   }
+}
+
+spec fn spares_joined_pools(
+  existing: Schedule,
+  options: Place,
+  new: NewJob,
+  limits: [Limit],
+) -> Bool {
+  opaque
+  every text in options.join { spares_pool(existing, text, new, limits) }
+}
+
+// At an offset that these limits leave, a pool that's joined holds the new job and all the members
+// that run with it.
+spec fn spares_pool(existing: Schedule, text: Text, new: NewJob, limits: [Limit]) -> Bool {
+  Join.parse(text) returns join
+    and if existing.limits.get(join.name) is some(:pool(pool)) {
+      every offset: Offset {
+        placed = Timing { period: new.period, offset, duration: new.duration }
+        every second: Second {
+          if placement.is_safe(new, limits, offset) and placed.is_running(second.time) {
+            loads.load_at(pool.members, second.time) + (join.load else 1) <= pool.capacity
+          }
+        }
+      }
+    }
 }
 
 spec fn is_placement(lines: [Text], outcome: Outcome, new: NewJob, limits: [Limit]) -> Bool {
@@ -321,6 +349,12 @@ spec fn is_joined(existing: Schedule, text: Text, joined: Limit) -> Bool {
 }
 
 fn join_all(existing: Schedule, texts: [Text]) -> List<Limit> {
+  claim if succeeds {
+    result.size == texts.size and every at, text in texts {
+      is_joined(existing, text, result[at]) and result[at].is_drawn_from(existing.jobs)
+    }
+  }
+
   var joined = List<Limit>()
   for text in texts {
     join = Join.parse(text)

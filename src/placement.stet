@@ -3,7 +3,7 @@ import ./folding
 import ./loads { Pool }
 import ./modular { mod }
 import ./pattern { NewJob, Pattern, Stretch }
-import ./pool_placement { PoolPatterns, all_patterns }
+import ./pool_placement { PoolPatterns, all_fit, all_patterns, is_left }
 import ./schedule { Limit }
 import ./timing { Offset, Period, Timing }
 
@@ -61,25 +61,68 @@ pub fn place(new: NewJob, limits: [Limit]) -> Placement {
 
   claim if result is :ruled_out_by(culprits) { are_culprits(new, limits, culprits) }
 
+  (of_groups, pools) = survey(new, limits)
+  patterns = of_groups + all_patterns(pools)
+  prove every offset: Offset {
+    all_allow(patterns, offset) == is_left(of_groups, pools, offset)
+  }
+
+  if has_safe_offset(patterns) {
+    return :possible(SafeOffsets { new, limits, cycle: common_cycle(patterns), patterns })
+  }
+
+  :ruled_out_by(blame(new, proof_only(limits), of_groups, pools))
+}
+
+// Returns the groups' patterns, and the pools'.
+fn survey(new: NewJob, limits: [Limit]) -> (List<Pattern>, List<PoolPatterns>) {
+  claim come_from(result.0, result.1, new, limits)
+  claim every offset: Offset {
+    is_safe(new, limits, offset) == is_left(result.0, result.1, offset)
+  }
+
   var of_groups = List<Pattern>(), pools = List<PoolPatterns>()
-  for limit in limits {
+  for at, limit in limits {
+    invariant come_from(of_groups, pools, new, limits)
+    invariant every offset: Offset {
+      is_safe(new, limits[..at], offset) == is_left(of_groups, pools, offset)
+    }
+
+    proof safe_in_other_words(limit, new)
     match limit {
       :group(_) => of_groups.push(Pattern.of(limit, new))
       :pool(pool) => pools.push(PoolPatterns.of(pool, new))
     }
   }
 
-  patterns = of_groups + all_patterns(pools)
-  if has_safe_offset(patterns) {
-    return :possible(SafeOffsets { new, limits, cycle: common_cycle(patterns), patterns })
-  }
+  (of_groups, pools)
+}
+
+// Returns the groups that are to blame, and then the pools.
+fn blame(
+  new: NewJob,
+  limits: ProofOnly<List<Limit>>,
+  of_groups: [Pattern],
+  pools: [PoolPatterns],
+) -> List<Limit> {
+  proved require come_from(of_groups, pools, new, limits)
+  proved require every offset: Offset { not is_left(of_groups, pools, offset) }
+  claim are_culprits(new, limits, result)
 
   // Dropping a group only frees offsets, so it can't make one of the pools' members spare.
   blamed_pools = pool_placement.cut_down(pools, of_groups)
-  blamed_groups = find_culprits(of_groups, all_patterns(blamed_pools))
-  groups = blamed_groups.map(one => one.limit)
-  proof patterns_stand_for_limits(blamed_groups, new, groups)
-  :ruled_out_by(groups + blamed_pools.map(one => Limit.pool(one.pool)))
+  kept = all_patterns(blamed_pools)
+  blamed_groups = find_culprits(of_groups, kept)
+  culprits = blamed_groups.map(one => one.limit) + blamed_pools.map(one => Limit.pool(one.pool))
+  prove stand_for(blamed_groups, blamed_pools, new, culprits)
+  proof leave_the_same(blamed_groups, blamed_pools, new, culprits)
+  proof groups_are_needed(blamed_groups, blamed_pools, kept, new, culprits)
+  proof pools_are_needed(blamed_groups, of_groups, blamed_pools, new, culprits)
+  prove every culprit in culprits {
+    any limit in limits { culprit.is_part_of(limit) }
+  }
+
+  culprits
 }
 
 // Returns the first run of safe offsets from `from` on, or none if the cycle has no more.

@@ -67,3 +67,38 @@ pub proof fn one_cycle_is_enough(members: [Member], capacity: Int, from: Int, cy
     )
   }
 }
+
+pub proof fn all_are_some(members: [Member]) {
+  claim are_some_of(members, members)
+
+  if members.size > 0 { all_are_some(members[1..]) }
+}
+
+pub proof fn one_fewer_is_some(kept: [Member], at: Int, members: [Member]) {
+  require are_some_of(kept, members), 0 <= at < kept.size
+  decreases members.size
+  claim are_some_of(kept.without(at), members)
+
+  if are_some_of(kept, members[1..]) {
+    one_fewer_is_some(kept, at, members[1..])
+  } else if at > 0 {
+    one_fewer_is_some(kept[1..], at - 1, members[1..])
+    prove kept.without(at)[1..] == kept[1..].without(at - 1)
+  } else {
+    prove kept.without(at) == kept[1..]
+  }
+}
+
+pub proof fn fewer_members_less_load(kept: [Member], members: [Member], time: Int) {
+  require are_some_of(kept, members)
+  decreases members.size
+  claim load_at(kept, time) <= load_at(members, time)
+
+  load_is_bounded(members, time)
+  if kept.size == 0 { return }
+  fewer_members_less_load(
+    if are_some_of(kept, members[1..]) { kept } else { kept[1..] },
+    members[1..],
+    time,
+  )
+}
