@@ -63,9 +63,6 @@ pub fn place(new: NewJob, limits: [Limit]) -> Placement {
 
   (of_groups, pools) = survey(new, limits)
   patterns = of_groups + all_patterns(pools)
-  prove every offset: Offset {
-    all_allow(patterns, offset) == is_left(of_groups, pools, offset)
-  }
 
   if has_safe_offset(patterns) {
     return :possible(SafeOffsets { new, limits, cycle: common_cycle(patterns), patterns })
@@ -82,12 +79,7 @@ fn survey(new: NewJob, limits: [Limit]) -> (List<Pattern>, List<PoolPatterns>) {
   }
 
   var of_groups = List<Pattern>(), pools = List<PoolPatterns>()
-  for at, limit in limits {
-    invariant come_from(of_groups, pools, new, limits)
-    invariant every offset: Offset {
-      is_safe(new, limits[..at], offset) == is_left(of_groups, pools, offset)
-    }
-
+  for limit in limits {
     proof safe_in_other_words(limit, new)
     match limit {
       :group(_) => of_groups.push(Pattern.of(limit, new))
@@ -114,13 +106,9 @@ fn blame(
   kept = all_patterns(blamed_pools)
   blamed_groups = find_culprits(of_groups, kept)
   culprits = blamed_groups.map(one => one.limit) + blamed_pools.map(one => Limit.pool(one.pool))
-  prove stand_for(blamed_groups, blamed_pools, new, culprits)
   proof leave_the_same(blamed_groups, blamed_pools, new, culprits)
   proof groups_are_needed(blamed_groups, blamed_pools, kept, new, culprits)
   proof pools_are_needed(blamed_groups, of_groups, blamed_pools, new, culprits)
-  prove every culprit in culprits {
-    any limit in limits { culprit.is_part_of(limit) }
-  }
 
   culprits
 }

@@ -29,17 +29,10 @@ pub fn fold(members: [Member], other_period: Modulus) -> List<Member> {
   claim is_fold_of(result, members, other_period)
 
   var folded = copy members, has_changed = true
-  proof fold_of_itself(members, other_period)
   while has_changed {
-    invariant is_fold_of(folded, members, other_period)
-
     has_changed = false
     for at in 0..members.size {
-      invariant is_fold_of(folded, members, other_period)
-
-      spec before = folded
       if fold_member(edit folded, at, other_period) { has_changed = true }
-      proof folds_add_up(folded, before, members, other_period)
     }
   }
 

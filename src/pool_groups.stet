@@ -105,7 +105,6 @@ fn is_found_clear(jobs: [Timing], effort: Effort, on_tick: fn()) -> Bool {
   claim if result { never_collide(jobs) }
 
   core = folding.fold(jobs, 1)
-  proof collision.colliding_is_overlapping(jobs)
   match effort {
     :plainly => existence.are_plainly_apart(core, near_future, on_tick)
     :at_any_cost => existence.any_overlap(core, on_tick) is none

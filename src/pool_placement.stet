@@ -41,7 +41,6 @@ pub fn PoolPatterns.of(pool: Pool, new: NewJob) -> PoolPatterns {
     new.breaks(whole.limit, offset) != new.fits_beside(pool.members, pool.capacity, offset)
   } by {
     pattern.safe_is_not_breaking(whole.limit, new, offset)
-    unfold new.is_safe(whole.limit, offset)
   }
 
   PoolPatterns { pool, new, patterns: [whole] }
@@ -65,11 +64,9 @@ pub fn cut_down(pools: [PoolPatterns], others: [Pattern]) -> List<PoolPatterns> 
   var blamed = copy pools
   for at in reverse 0..pools.size {
     invariant at <= blamed.size and blamed[..at] == pools[..at]
-    invariant every offset: Offset { not is_left(others, blamed, offset) }
+
+    // Each pool that has been cut down so far still needs all that's left of it.
     invariant are_needed_from(others, blamed, at)
-    invariant every index in at..blamed.size {
-      any whole in pools { blamed[index].is_part_of(whole) }
-    }
 
     cut_one(edit blamed, at, others)
   }
@@ -95,18 +92,10 @@ fn cut_one(edit pools: List<PoolPatterns>, at: Int, others: [Pattern]) {
     all_allow(rest, offset) == is_left(others, remaining, offset)
   }
 
-  prove every offset: Offset {
-    all_fit(old pools, offset) == (all_fit(remaining, offset) and one.allows(offset))
-  }
-
   if not has_safe_offset(rest) { return }
 
   part = one.without_bystanders(rest)
-  prove part.is_needed(others, remaining) by { unfold part.is_needed(others, remaining) }
   pools.insert(at, part)
-  prove every offset: Offset {
-    all_fit(pools, offset) == (all_fit(remaining, offset) and pools[at].allows(offset))
-  }
 
   proof cutting_keeps_later_ones_needed(others, old pools, at, pools)
 }
@@ -120,7 +109,8 @@ fn PoolPatterns.without_bystanders(self, others: [Pattern]) -> PoolPatterns {
   proof loads.all_are_some(@pool.members)
   for at in reverse 0..@pool.members.size {
     invariant at <= blamed.pool.members.size and blamed.is_part_of(self)
-    invariant every offset: Offset { not (all_allow(others, offset) and blamed.allows(offset)) }
+
+    // Each member that has been kept so far is still needed.
     invariant blamed.needs_members_from(others, at)
 
     var smaller = copy blamed.pool
@@ -129,10 +119,6 @@ fn PoolPatterns.without_bystanders(self, others: [Pattern]) -> PoolPatterns {
     proof loads.one_fewer_is_some(blamed.pool.members, at, @pool.members)
     proof later_members_stay_needed(blamed, trial, at, others)
     patterns = others + trial.patterns
-    prove every offset: Offset {
-      all_allow(patterns, offset)
-        == (all_allow(others, offset) and blamed.allows_without(at, offset))
-    }
 
     if not has_safe_offset(patterns) { blamed = trial }
   }

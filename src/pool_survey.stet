@@ -20,6 +20,7 @@ pub fn survey(members: [Member], capacity: Capacity, cycle: Integer, new: NewJob
 
   var ruled_out = List<Span>(), merged_size = 0, now = Integer.from_int(0)
   while now.compare(cycle) < 0 and ruled_out != [Span { start: 0, end: new.period }] {
+    // The offsets so far are just those that run into an overload before `now`.
     invariant are_ruled_out_until(ruled_out, now.value(), members, capacity, new)
 
     window = pool_sweep.watch(members, capacity, now, cycle)
@@ -53,16 +54,9 @@ fn rule_out_all(edit offsets: List<Span>, new: NewJob, from: Integer, overloads:
   }
 
   phase = remainder(from, new.period)
-  for at, overload in overloads {
-    invariant lie_before(offsets, new.period) and every offset in 0..new.period {
-      is_in(offsets, offset)
-        == (is_in(old offsets, offset)
-          or runs_during_any(new, offset, overloads[..at], from.value()))
-    }
-
+  for overload in overloads {
     start = (phase + overload.start - new.duration + 1).floor_mod(new.period)
     width = overload.end - overload.start + new.duration - 1
-    proof phase_stands_for_time(from.value(), overload.start - new.duration + 1, new.period)
     prove every offset in 0..new.period {
       runs_during(new, offset, from.value() + overload.start, from.value() + overload.end)
         == is_on_arc(offset, start, width, new.period)
@@ -103,9 +97,6 @@ fn merged(spans: [Span]) -> List<Span> {
   var fewer = List<Span>()
   for at, span in sorted {
     invariant every point: Offset { is_in(fewer, point) == is_in(sorted[..at], point) }
-    invariant every end: Offset {
-      if lie_before(sorted, end) { lie_before(fewer, end) }
-    }
 
     add_span(edit fewer, span)
   }

@@ -94,9 +94,6 @@ pub fn watch(members: [Member], capacity: Capacity, from: Integer, end: Integer)
     if now == reach { break }
     var load = 0, until = reach
     for at, member in members {
-      invariant turns.size == members.size
-        and every index, turn in turns { turn.is_right(members[index], from.value(), now) }
-      invariant now < until <= reach and every index in 0..at { until <= turns[index].end }
       invariant load == steady_load(members[..at], from.value() + now)
 
       if turns[at].end <= now {
@@ -134,13 +131,7 @@ pub fn first_steady_overload(
     every second: Second { steady_load(members, second.time) <= capacity }
   }
 
-  if loads.total_load(members) <= capacity {
-    prove every second: Second { steady_load(members, second.time) <= capacity } by {
-      loads.load_is_bounded(members, second.time)
-    }
-
-    return none
-  }
+  if loads.total_load(members) <= capacity { return none }
 
   // The load repeats, so one cycle shows all that it does.
   cycle = loads.common_cycle(members)
@@ -154,11 +145,7 @@ pub fn first_steady_overload(
 
     window = watch(members, capacity, now, stop)
     first = window.overloads.map(span => span.start).min()
-    proof window_is_clear_until(members, capacity, now.value(), window, first else window.length)
-    if first is some(start) {
-      prove is_in(window.overloads, start)
-      return now.add_int(start)
-    }
+    if first is some(start) { return now.add_int(start) }
 
     now = now.add_int(window.length)
     on_progress(now)

@@ -6,15 +6,12 @@ pub proof fn load_is_bounded(members: [Member], time: Int) {
   claim if time < 0 { load_at(members, time) == 0 }
 
   if members.size == 0 { return }
-  timing.running_is_covering(members[0].job, time)
   load_is_bounded(members[1..], time)
 }
 
 pub proof fn clear_before_zero(pool: Pool) {
   claim every second: Second {
     if second.time < 0 { not pool.is_overloaded(second.time) }
-  } by {
-    load_is_bounded(pool.members, second.time)
   }
 }
 
@@ -58,7 +55,6 @@ pub proof fn one_cycle_is_enough(members: [Member], capacity: Int, from: Int, cy
   require cycle > 0, all_repeat_after(members, cycle)
   require every time in from..from + cycle { steady_load(members, time) <= capacity }
   claim every second: Second { steady_load(members, second.time) <= capacity } by {
-    modular.div_and_mod(second.time - from, cycle)
     load_repeats(
       members,
       cycle,
@@ -83,9 +79,6 @@ pub proof fn one_fewer_is_some(kept: [Member], at: Int, members: [Member]) {
     one_fewer_is_some(kept, at, members[1..])
   } else if at > 0 {
     one_fewer_is_some(kept[1..], at - 1, members[1..])
-    prove kept.without(at)[1..] == kept[1..].without(at - 1)
-  } else {
-    prove kept.without(at) == kept[1..]
   }
 }
 
@@ -94,7 +87,6 @@ pub proof fn fewer_members_less_load(kept: [Member], members: [Member], time: In
   decreases members.size
   claim load_at(kept, time) <= load_at(members, time)
 
-  load_is_bounded(members, time)
   if kept.size == 0 { return }
   fewer_members_less_load(
     if are_some_of(kept, members[1..]) { kept } else { kept[1..] },

@@ -26,16 +26,4 @@ proof fn avoided_jobs_are_kept_apart(
 proof fn joined_pools_are_spared(existing: Schedule, options: Place, new: NewJob, limits: [Limit]) {
   require options.asks_for(existing, limits)
   claim spares_joined_pools(existing, options, new, limits)
-
-  prove every at, text in options.join { spares_pool(existing, text, new, limits) } by {
-    spec joined = limits[limits.size - options.join.size + at]
-    prove is_joined(existing, text, joined)
-    prove every offset: Offset {
-      if placement.is_safe(new, limits, offset) and joined is :pool(left) {
-        new.fits_beside(left.members, left.capacity, offset)
-      }
-    } by {
-      unfold new.is_safe(joined, offset)
-    }
-  }
 }

@@ -31,20 +31,16 @@ pub proof fn safe_is_not_breaking(limit: Limit, new: NewJob, offset: Offset) {
 proof fn fitting_is_not_overloading(members: [Member], room: Int, new: NewJob, offset: Offset) {
   claim new.fits_beside(members, room, offset) != new.overloads(members, room, offset)
 
-  unfold new.fits_beside(members, room, offset)
-  unfold new.overloads(members, room, offset)
   spec placed = new.placed_at(offset)
   spec jobs = members.map(member => member.job) + [placed]
   spec cycle = collision.product_of_periods(jobs)
   collision.product_is_a_cycle(jobs)
-  prove loads.all_repeat_after(members, cycle) and mod(cycle, new.period) == 0
 
   prove every second: Second {
     if placed.is_running(second.time) and load_at(members, second.time) > room {
       new.overloads(members, room, offset)
     }
   } by {
-    timing.running_is_covering(placed, second.time)
     loads.load_is_bounded(members, second.time)
   }
 
@@ -59,7 +55,6 @@ proof fn fitting_is_not_overloading(members: [Member], room: Int, new: NewJob, o
     loads.load_settles(members, later.time)
     modular.add_multiple_of_multiple(second.time - offset, cycle, times, new.period)
     timing.running_is_covering(placed, later.time)
-    prove placed.is_running(later.time) and load_at(members, later.time) > room
   }
 }
 
@@ -140,7 +135,6 @@ proof fn folding_the_pool(core: [Member], members: [Member], room: Int, new: New
   claim new.overloads(core, room, offset) == new.overloads(members, room, offset)
 
   unfold new.overloads(core, room, offset)
-  unfold new.overloads(members, room, offset)
   prove every second: Second {
     mod(second.time - offset, new.period) == mod(mod(second.time, new.period) - offset, new.period)
   } by {

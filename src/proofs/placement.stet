@@ -61,7 +61,6 @@ proof fn safe_in_other_words(limit: Limit, new: NewJob) {
       }
   } by {
     pattern.safe_is_not_breaking(limit, new, offset)
-    unfold new.is_safe(limit, offset)
   }
 }
 
@@ -74,16 +73,6 @@ proof fn leave_the_same(of_groups: [Pattern], pools: [PoolPatterns], new: NewJob
       new.is_safe(limits[at], offset) != one.new.breaks(one.limit, offset)
     } by {
       safe_in_other_words(limits[at], new)
-    }
-
-    prove every at in of_groups.size..limits.size {
-      new.is_safe(limits[at], offset) == pools[at - of_groups.size].allows(offset)
-    } by {
-      safe_in_other_words(limits[at], new)
-    }
-
-    prove every at, one in pools {
-      new.is_safe(limits[of_groups.size + at], offset) == one.allows(offset)
     }
   }
 }
@@ -123,7 +112,6 @@ proof fn pools_are_needed(
     spec one = pools[at - of_groups.size]
     spec rest = pools.without(at - of_groups.size)
     pool_placement.stays_needed(one, more, rest, of_groups, rest)
-    unfold one.is_needed(of_groups, rest)
     leave_the_same(of_groups, rest, new, limits.without(at))
   }
 }

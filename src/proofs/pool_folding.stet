@@ -1,28 +1,5 @@
 part of pool_folding
 
-proof fn fold_of_itself(members: [Member], period: Int) {
-  claim is_fold_of(members, members, period)
-}
-
-proof fn folds_add_up(twice: [Member], once: [Member], members: [Member], period: Int) {
-  require is_fold_of(twice, once, period), is_fold_of(once, members, period)
-  claim is_fold_of(twice, members, period)
-
-  prove every second: Second {
-    reaches_in_step(members, steady_load(twice, second.time), second.time, period)
-  } by {
-    prove reaches_in_step(once, steady_load(twice, second.time), second.time, period)
-    prove every other: Second {
-      if steady_load(once, other.time) >= steady_load(twice, second.time)
-          and mod(other.time, period) == mod(second.time, period) {
-        reaches_in_step(members, steady_load(twice, second.time), second.time, period)
-      }
-    } by {
-      prove reaches_in_step(members, steady_load(once, other.time), other.time, period)
-    }
-  }
-}
-
 proof fn load_of_one_and_others(members: [Member], at: Int, time: Int) {
   require 0 <= at < members.size
   claim steady_load(members, time)
@@ -63,12 +40,8 @@ proof fn fold_one(
     reaches_in_step(members, steady_load(next, second.time), second.time, other_period)
   } by {
     spec times = folding.cycles_to_align(second.time - job.offset, cycle, job.period, shared)
-    spec other = Second { time: second.time + times * cycle }
     folding.cycles_align(second.time - job.offset, cycle, job.period, shared)
     loads.load_repeats(members.without(at), cycle, second.time, times)
     modular.add_multiple_of_multiple(second.time, cycle, times, other_period)
-    load_of_one_and_others(members, at, other.time)
-    load_of_one_and_others(next, at, second.time)
-    prove steady_load(members, other.time) == steady_load(next, second.time)
   }
 }

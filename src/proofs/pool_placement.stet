@@ -63,25 +63,6 @@ proof fn groups_stand_for_pool(
     new.breaks(one.limit, offset) != collision.never_collide(groups[at] + [placed])
   } by {
     pattern.safe_is_not_breaking(one.limit, new, offset)
-    unfold new.is_safe(one.limit, offset)
-  }
-
-  prove all_allow(patterns, offset)
-    == every jobs in groups { collision.never_collide(jobs + [placed]) }
-  fitting_is_not_colliding(groups, pool, new, offset)
-}
-
-proof fn fitting_is_not_colliding(groups: [List<Timing>], pool: Pool, new: NewJob, offset: Offset) {
-  require pool_groups.are_groups_for(groups, pool.members, pool.capacity)
-  claim new.fits_beside(pool.members, pool.capacity, offset)
-    == every jobs in groups { collision.never_collide(jobs + [new.placed_at(offset)]) }
-
-  unfold new.fits_beside(pool.members, pool.capacity, offset)
-  prove every jobs in groups {
-    every second: Second {
-      timing.all_running(jobs + [new.placed_at(offset)], second.time)
-        == (timing.all_running(jobs, second.time) and new.placed_at(offset).is_running(second.time))
-    }
   }
 }
 
@@ -90,8 +71,6 @@ proof fn fewer_members_fit(new: NewJob, fewer: [Member], members: [Member], room
   claim every offset: Offset {
     if new.fits_beside(members, room, offset) { new.fits_beside(fewer, room, offset) }
   } by {
-    unfold new.fits_beside(members, room, offset)
-    unfold new.fits_beside(fewer, room, offset)
     prove every second: Second {
       loads.load_at(fewer, second.time) <= loads.load_at(members, second.time)
     } by {
@@ -121,15 +100,9 @@ proof fn later_members_stay_needed(
       all_allow(others, offset) and smaller.allows_without(at, offset)
     }
   } by {
-    spec spared = members.without(at + 1)
     prove any offset: Offset {
       all_allow(others, offset) and one.allows_without(at + 1, offset)
     }
-
-    prove spared.without(dropped) == smaller.pool.members.without(at)
-    loads.all_are_some(spared)
-    loads.one_fewer_is_some(spared, dropped, spared)
-    fewer_members_fit(one.new, spared.without(dropped), spared, one.pool.capacity)
   }
 }
 
@@ -146,9 +119,6 @@ pub proof fn stays_needed(
   }
 
   claim one.is_needed(fewer_others, fewer_pools)
-
-  unfold one.is_needed(others, pools)
-  unfold one.is_needed(fewer_others, fewer_pools)
 }
 
 proof fn dropping_keeps_later_ones_needed(others: [Pattern], pools: [PoolPatterns], dropped: Int) {
@@ -157,7 +127,6 @@ proof fn dropping_keeps_later_ones_needed(others: [Pattern], pools: [PoolPattern
 
   spec fewer = pools.without(dropped)
   prove every at in dropped..fewer.size { fewer[at].is_needed(others, fewer.without(at)) } by {
-    prove fewer.without(at) == pools.without(at + 1).without(dropped)
     stays_needed(pools[at + 1], others, pools.without(at + 1), others, fewer.without(at))
   }
 }
@@ -180,9 +149,7 @@ proof fn cutting_keeps_later_ones_needed(
     pools[cut].pool.members,
     pools[cut].pool.capacity,
   )
-  prove next.without(cut) == pools.without(cut)
   prove every at in cut + 1..next.size { next[at].is_needed(others, next.without(at)) } by {
-    prove next.without(at) == pools.without(at).with_item_at(cut, next[cut])
     stays_needed(pools[at], others, pools.without(at), others, next.without(at))
   }
 }

@@ -43,12 +43,9 @@ proof fn offsets_make_an_arc(new: NewJob, from: Int, to: Int, start: Int, offset
   claim runs_during(new, offset, from, to) == is_on_arc(offset, start, width, new.period)
 
   spec distance = if offset >= start { offset - start } else { offset - start + new.period }
-  unfold runs_during(new, offset, from, to)
   spec first = from - new.duration + 1
-  modular.div_and_mod(first, new.period)
   spec laps = modular.div(first, new.period) + if offset >= start { 0 } else { 1 }
   spec run = first + distance
-  prove run == offset + laps * new.period
   prove every time in from..to {
     mod(time - offset, new.period) == mod(time - run, new.period)
   } by {
@@ -57,27 +54,8 @@ proof fn offsets_make_an_arc(new: NewJob, from: Int, to: Int, start: Int, offset
 
   if distance < width {
     spec time = max(from, run)
-    prove from <= time < to and mod(time - run, new.period) < new.duration by {
-      modular.div_and_mod(time - run, new.period)
-      mul_nonnegative(modular.div(time - run, new.period), new.period)
-    }
-
-    prove mod(time - offset, new.period) < new.duration
-  } else {
-    prove every time in from..to { mod(time - run, new.period) >= new.duration } by {
-      modular.mod_is(time - run, new.period, -1, time - run + new.period)
-    }
+    prove from <= time < to and mod(time - run, new.period) < new.duration
   }
-}
-
-proof fn phase_stands_for_time(now: Int, later: Int, period: Int) {
-  require period > 0
-  claim (mod(now, period) + later).floor_mod(period) == mod(now + later, period)
-
-  modular.reduce_walk(now, 1, period, later)
-  modular.div_and_mod(now, period)
-  modular.add_multiple(mod(now, period) + later, modular.div(now, period), period)
-  unfold mod(mod(now, period) + later, period)
 }
 
 proof fn window_rules_out(
@@ -98,61 +76,10 @@ proof fn window_rules_out(
   }
 
   claim are_ruled_out_until(after, now + window.length, members, capacity, new)
-
-  prove every offset in 0..new.period {
-    if runs_during_any(new, offset, window.overloads, now) {
-      new.overloads(members, capacity, offset)
-    }
-  } by {
-    prove every span in window.overloads {
-      if runs_during(new, offset, now + span.start, now + span.end) {
-        new.overloads(members, capacity, offset)
-      }
-    } by {
-      unfold runs_during(new, offset, now + span.start, now + span.end)
-      prove every time in now + span.start..now + span.end {
-        if mod(time - offset, new.period) < new.duration {
-          new.overloads(members, capacity, offset)
-        }
-      } by {
-        prove is_in(window.overloads, time - now)
-        overload_rules_out(members, capacity, new, offset, Second { time })
-      }
-    }
-  }
-
-  prove every offset in 0..new.period {
-    every time in now..now + window.length {
-      if mod(time - offset, new.period) < new.duration and steady_load(members, time) > capacity {
-        runs_during_any(new, offset, window.overloads, now)
-      }
-    }
-  } by {
-    prove is_in(window.overloads, time - now)
-    prove every span in window.overloads {
-      if span.start <= time - now < span.end {
-        runs_during(new, offset, now + span.start, now + span.end)
-      }
-    } by {
-      unfold runs_during(new, offset, now + span.start, now + span.end)
-    }
-  }
 }
 
 spec fn runs_during_any(new: NewJob, offset: Int, spans: [Span], from: Int) -> Bool {
   any span in spans { runs_during(new, offset, from + span.start, from + span.end) }
-}
-
-proof fn overload_rules_out(
-  members: [Member],
-  capacity: Int,
-  new: NewJob,
-  offset: Int,
-  second: Second,
-) {
-  require steady_load(members, second.time) > capacity,
-    mod(second.time - offset, new.period) < new.duration
-  claim new.overloads(members, capacity, offset)
 }
 
 proof fn one_cycle_is_enough(
@@ -169,13 +96,11 @@ proof fn one_cycle_is_enough(
     not new.overloads(members, capacity, offset)
   }
 
-  unfold new.overloads(members, capacity, offset)
   prove every second: Second {
     steady_load(members, second.time) == steady_load(members, mod(second.time, cycle))
       and mod(second.time - offset, new.period) == mod(mod(second.time, cycle) - offset, new.period)
   } by {
     spec (time, times) = (mod(second.time, cycle), modular.div(second.time, cycle))
-    modular.div_and_mod(second.time, cycle)
     loads.load_repeats(members, cycle, time, times)
     modular.add_multiple_of_multiple(time - offset, cycle, times, new.period)
   }

@@ -13,8 +13,6 @@ proof fn turn_is_right(job: Timing, from: Int, now: Int, elapsed: Int) {
     mod(time - job.offset, job.period) == elapsed + time - from - now
   } by {
     modular.reduce_walk(from - job.offset, 1, job.period, now)
-    prove mod(from + now - job.offset, job.period) == elapsed
-    timing.phase_advances(job, from + now, time - from - now)
   }
 }
 
@@ -23,31 +21,9 @@ proof fn load_holds(members: [Member], turns: [Turn], from: Int, now: Int, until
   require every at, turn in turns { turn.is_right(members[at], from, now) and until <= turn.end }
   claim every time in from + now..from + until {
     steady_load(members, time) == steady_load(members, from + now)
-  } by {
-    prove every at, member in members {
-      member.job.covers(time) == member.job.covers(from + now)
-    } by {
-      prove turns[at].is_right(member, from, now)
-    }
   }
 }
 
 spec fn is_steadily_clear(members: [Member], capacity: Int, from: Int, to: Int) -> Bool {
   every time in from..to { steady_load(members, time) <= capacity }
-}
-
-proof fn window_is_clear_until(
-  members: [Member],
-  capacity: Int,
-  from: Int,
-  window: Window,
-  end: Int,
-) {
-  require window.is_right(members, capacity, from), end <= window.length
-  require every span in window.overloads { end <= span.start }
-  claim is_steadily_clear(members, capacity, from, from + end)
-
-  prove every time in from..from + end { steady_load(members, time) <= capacity } by {
-    prove not is_in(window.overloads, time - from)
-  }
 }
