@@ -52,4 +52,6 @@
   In a tie, `--avoid` and `--avoid-together` come as they were typed, and then `--join`.
 - `place` doesn't report collisions or overloads among the existing jobs.
 - When several sets of jobs each rule out every offset, `place` names one of them. It has none to
-  spare, but may not be the smallest. A pool is only blamed if the other options leave an offset.
+  spare, but may not be the smallest. A pool is only blamed if the jobs and groups that were asked
+  about leave an offset by themselves.
+- The safe offsets repeat after the time in their heading, and may repeat sooner.

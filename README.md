@@ -1,8 +1,8 @@
 # collide
 
-Finds when a group of repeating jobs first all run at once, however far away that is, or shows that
-they never will. For a new job, it lists the start offsets that stay clear forever, or names the
-jobs that leave none.
+Finds when a group of repeating jobs first all run at once, or first overload a resource that they
+share, however far away that is, or shows that they never will. For a new job, it lists the start
+offsets that stay clear forever, or names the jobs that leave none.
 
 `stet release -o out/collide` builds it. The examples take `out/` to be on your PATH.
 
@@ -11,20 +11,36 @@ jobs that leave none.
     job backup   every 1d   from 2h  for 45m    # period, first start, duration
     job compact  every 6h   from 3h  for 1h
     group disk: backup compact                  # these must never all run at once
+    pool db holds 10: backup 6, compact         # these share a resource, such as 10 connections
 
 A time is whole seconds, up to 10^18, written as `5400`, `90m` or `1h30m`. The units are `y` (365
 days), `d`, `h`, `m` and `s`. Offsets and answers count from a time zero of your choice. A job that
 ends just as another starts doesn't collide with it. The file is only ever read, and `-` stands for
 standard input.
 
-## Checking the groups
+A pool lists its members with commas between them. Each is a job and its load, which is 1 if it's
+left out. The pool is overloaded at any second when its running members' loads add up to more than
+it holds. Exactly full is fine, and a job that never stops counts once. Capacities and loads are
+whole numbers from 1 to 1000000000, and a member may be heavier than its pool. A job may be in
+several groups and pools, but no two groups or pools may have the same name.
+
+## Checking the groups and pools
 
     $ collide check examples/ops.txt
     disk: clear forever
     database: backup + sync + report collide at second 93600 (1d2h), for 1m30s
     keys: rotate + renew collide at second 7464960000 (236y260d), for 1s
 
-With `--within 100y`, only collisions in the first hundred years count.
+    $ collide check examples/pools.txt
+    db: load 11 of 10 at second 93600 (1d2h), for at least 1m30s, from backup + sync + report
+    disk: clear forever
+    net: clear forever
+
+A pool's line gives its earliest overloaded second, and names every member that's running then. "For
+at least" is how long those runs keep it overloaded by themselves, counting no later start. If the
+ones that never stop are enough, the line says `forever`.
+
+With `--within 100y`, only collisions and overloads in the first hundred years count.
 
 ## Placing a new job
 
@@ -44,13 +60,23 @@ Both ends of a range are safe. These options can be repeated and mixed:
 | `--avoid backup,sync` | while either of them does, just as with `--avoid backup --avoid sync` |
 | `--avoid-together backup,sync` | while both of them do, though it may overlap one alone |
 | `--join database` | while all of that group's jobs do |
+| `--join db:3` | while that pool is overloaded, counting a load of 3 for the new job |
+| `--join db` | the same, with a load of 1 |
 | none | while any job does |
 
-When no offset is safe, a job from `--avoid` is blamed on a line of its own. The jobs of one
-`--avoid-together` or `--join` share a line, as in `backup + sync`.
+A pool's overloads at other times don't matter. A pool can be joined only once, with a load that it
+could hold, and a group takes no load.
 
-The exit code is 0 if every group is clear or some offset is safe, 1 if not, and 2 for a mistake in
-the schedule or the command. It's 101 if the answer couldn't be written.
+When no offset is safe, a job from `--avoid` is blamed on a line of its own. The jobs of one
+`--avoid-together`, or of a joined group, share a line, as in `backup + sync`. Pools come last, in
+the order joined, each with only the members that it takes:
+
+    $ collide place examples/pools.txt --every 1h --for 45m --join db
+    No offset is safe. They're all ruled out by:
+      db: backup, report
+
+The exit code is 0 if every group and pool is clear or some offset is safe, 1 if not, and 2 for a
+mistake in the schedule or the command. It's 101 if the answer couldn't be written.
 
 ## How long it takes
 
@@ -66,6 +92,19 @@ overlaps that a group has within the new job's period, even if the answer is sho
 job can take several seconds if the group has a job that runs every few seconds. It can take over a
 minute if the group has dozens of jobs that run most of the time, even with round periods.
 
+Two kinds of pool are quick, with either command:
+
+- Forty jobs whose periods divide a week, none under a minute, take a few seconds at most, whatever
+  the capacity. Most such pools take a tenth of a second.
+- A handful of jobs take about as long as the groups that the pool stands for would, even if the
+  first overload is centuries away. So does a pool such as "two of these twenty at a time".
+
+Harder pools may be slow, but never get a guess. If a pool stands for more than 10,000 groups, or
+has more than 100 members, it's followed through every start and end until its jobs repeat together.
+For forty jobs with periods from a minute up to a month and a year, that can take half a minute, and
+with unrelated periods longer than you can wait. `check` has the same note and `--within` as for a
+group. To blame a pool, `place` does its work again for each member.
+
 ## What's proved
 
 The proofs start from the schedule and the options once they've been read, and end at the printed
@@ -74,12 +113,15 @@ an answer.
 
 For `check`:
 
-- Each group gets one line, under its own name.
+- Each group and each pool gets one line, under its own name.
 - At the second printed for a collision, every job that the line names is running, and at no earlier
   second are they all.
-- A group that's called clear forever really is. One that's called clear for a while is clear for
-  all of `--within`.
-- The exit code is 1 if any group collides in the time that you asked about, and otherwise 0.
+- At the second printed for an overload, the pool is overloaded, and at no earlier second is it. The
+  line names just the members that are running then, in the pool's order, and gives their total.
+- A group or a pool that's called clear forever really is. One that's called clear for a while is
+  clear for all of `--within`.
+- The exit code is 1 if any group collides or any pool is overloaded in the time that you asked
+  about, and otherwise 0.
 
 For `place`:
 
@@ -87,17 +129,19 @@ For `place`:
   of them, it takes in every job.
 - At a printed offset, the new job never runs at the same time as any job that's named after
   `--avoid`, however the names are split between commas and options.
+- At a printed offset, no joined pool is ever overloaded while the new job runs, counting its load.
 - Every printed offset stays clear forever, with the other jobs where they are. That includes both
   ends of a range, and its repeats after the time in the heading, up to the largest offset that a
   schedule takes. No safe offset is left out.
 - "Every offset is safe." is printed only when that's so.
-- When no offset is safe, the groups that are printed are among those you asked about, they rule out
-  every offset by themselves, and none of them could be left off the list.
+- When no offset is safe, the groups and pools that are printed are among those you asked about, and
+  a pool's line has only its own members, in its order. With the pools cut down to those, the lines
+  rule out every offset by themselves, and no line or member of a pool could be left off.
 - The exit code is 0 if some offset is safe, and otherwise 1.
 
 For both:
 
-- The names in a group stand for the schedule's jobs of those names.
+- The names in a group or a pool stand for the schedule's jobs of those names.
 - No group collides at the second at which one of its jobs stops running. Two jobs whose runs at most
   touch keep any group that they're both in clear, whatever their periods. Two whose runs do more
   than touch collide with each other.
@@ -106,18 +150,22 @@ For both:
 ## What's only tested
 
 - Reading the schedule, the command line and times such as `1h30m`. That includes taking in every
-  line of the file, and accepting every valid request.
+  line of the file, reading capacities and loads, accepting every valid request, and refusing a pool
+  that's joined twice.
 - Times that are printed in units, such as `(1d2h)`, `for 1m30s` or `for the first 100y`, and the
   words "and never stop". The proofs read only the numbers that are in plain seconds.
+- How long an overload lasts, and whether that's forever.
+- The order of the blamed lines, and that a pool has only one of them.
 - That ranges come in order and are as long as they can be, that the time in their heading divides
   the new job's period, and that "Every offset is safe." is printed whenever it could be.
 - The note that `check` prints during a long search, and that `--within` cuts such a search short.
-- That the search ends without a crash.
+- That the search ends without a crash, and how long it takes.
 - That the exit code isn't 0 if the output couldn't be written.
 
 The tests compare the searches, and both commands' whole output on random schedules, with a model
 that watches the clock a second at a time. test/large.py compares the built program with other
-methods on up to 60 jobs, and test/long_searches.py waits for its note on hard groups.
+methods on up to 60 jobs, test/pools.py does so for both kinds of quick pool, and
+test/long_searches.py waits for its note on hard groups and pools.
 
 ## What's checked as it runs
 
@@ -131,3 +179,8 @@ src/sweep.stet and src/sieve.stet. src/folding.stet and src/existence.stet decid
 at all, and src/pattern.stet and src/placement.stet use that to place a job. src/report.stet words
 the answers, and src/reading.stet says what they mean to a reader, for the claims in src/main.stet.
 Lemmas are in src/proofs/.
+
+src/loads.stet says what "overloaded" means. src/overload.stet finds a first overload, either by
+following the load in src/pool_sweep.stet, or by splitting the pool into groups in
+src/pool_groups.stet. src/pool_folding.stet shortens a pool's cycle, src/pool_survey.stet turns a
+sweep into offsets, and src/pool_placement.stet picks the members to blame.

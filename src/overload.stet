@@ -47,7 +47,7 @@ pub fn first_overload(pool: Pool, horizon: Int?, on_progress: fn(Integer)) -> Ve
 
 fn overload_at(pool: Pool, time: Integer) -> Verdict { :collides(time, pool.overload_length(time)) }
 
-// A test that takes a fraction of a second at most, and settles most clear pools.
+// A test that settles most clear pools. It's only quick on a short cycle, so it skips any other.
 fn is_plainly_clear(pool: Pool) -> Bool {
   claim if result { pool.is_clear_forever() }
 

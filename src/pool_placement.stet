@@ -1,13 +1,12 @@
 // Which offsets a pool leaves for a new job, and which of its members are to blame if none is safe.
-import ./collision
 import ./loads { Member, Pool }
 import ./pattern { NewJob, Pattern }
-import ./placement { all_allow, allow_none, has_safe_offset }
+import ./placement { all_allow, has_safe_offset }
 import ./pool_folding
 import ./pool_groups
 import ./pool_sweep
 import ./schedule { Group }
-import ./timing { Offset, Second, Timing }
+import ./timing { Offset, Timing }
 
 part proofs/pool_placement
 
@@ -74,6 +73,7 @@ pub fn cut_down(pools: [PoolPatterns], others: [Pattern]) -> List<PoolPatterns> 
   blamed
 }
 
+// Drops the pool at this position if the rest can do without it, and otherwise its spare members.
 fn cut_one(edit pools: List<PoolPatterns>, at: Int, others: [Pattern]) {
   proved require 0 <= at < pools.size, are_needed_from(others, pools, at + 1)
   proved require every offset: Offset { not is_left(others, pools, offset) }
@@ -96,7 +96,6 @@ fn cut_one(edit pools: List<PoolPatterns>, at: Int, others: [Pattern]) {
 
   part = one.without_bystanders(rest)
   pools.insert(at, part)
-
   proof cutting_keeps_later_ones_needed(others, old pools, at, pools)
 }
 
@@ -119,7 +118,6 @@ fn PoolPatterns.without_bystanders(self, others: [Pattern]) -> PoolPatterns {
     proof loads.one_fewer_is_some(blamed.pool.members, at, @pool.members)
     proof later_members_stay_needed(blamed, trial, at, others)
     patterns = others + trial.patterns
-
     if not has_safe_offset(patterns) { blamed = trial }
   }
 

@@ -8,6 +8,7 @@ import ./timing { Offset, Period, Second }
 
 part proofs/pool_survey
 
+// The members repeat after `cycle`, and so does the new job.
 pub fn survey(members: [Member], capacity: Capacity, cycle: Integer, new: NewJob) -> List<Stretch> {
   proved require cycle.value() > 0,
     loads.all_repeat_after(members, cycle.value()),
