@@ -1,4 +1,5 @@
 // Which offsets a pool leaves for a new job, and which of its members are to blame if none is safe.
+import ./collision
 import ./loads { Member, Pool }
 import ./pattern { NewJob, Pattern }
 import ./placement { all_allow, has_safe_offset }
@@ -6,7 +7,7 @@ import ./pool_folding
 import ./pool_groups
 import ./pool_sweep
 import ./schedule { Group }
-import ./timing { Offset, Timing }
+import ./timing { Offset, Second, Timing }
 
 part proofs/pool_placement
 

@@ -1,7 +1,5 @@
 part of pool_placement
 
-import ../collision
-
 pub spec fn PoolPatterns.allows(self, offset: Offset) -> Bool {
   @new.fits_beside(@pool.members, @pool.capacity, offset)
 }
@@ -73,7 +71,7 @@ proof fn fewer_members_fit(new: NewJob, fewer: [Member], members: [Member], room
   claim every offset: Offset {
     if new.fits_beside(members, room, offset) { new.fits_beside(fewer, room, offset) }
   } by {
-    prove every second: timing.Second {
+    prove every second: Second {
       loads.load_at(fewer, second.time) <= loads.load_at(members, second.time)
     } by {
       loads.fewer_members_less_load(fewer, members, second.time)
