@@ -1,6 +1,10 @@
 # Notes
 
 ## Open questions about the spec
+- **What should `--pick` print when the whole minute isn't safe?** The ticket rounds the middle down
+  to a minute, but in a narrow range that can collide: `90 to 110` would give 60. Rule 5 outranks
+  it, so just then the middle is printed, to the second: 100. A minute that's safe is always used,
+  even if it lies in an earlier range than the widest.
 - **Does a job run before its offset?** Taken as no: the offset is its first start, counted from a
   time zero that all jobs share, and it may be longer than the period.
 - **Which groups is a new job in?** The spec doesn't say, so the command line does. If it names
@@ -11,7 +15,8 @@
 2. A reported collision is the earliest one, however far away it is.
 3. A group that's reported clear never has all its jobs running at once.
 4. A job that ends just as another starts doesn't collide with it.
-5. A suggested offset stays clear forever, with the existing jobs left where they are.
+5. A suggested offset, whether it's listed or picked, stays clear forever, with the existing jobs
+   left where they are.
 6. No safe offset is left out of the list.
 7. When no offset is safe, the jobs that are named rule them all out by themselves, with each pool
    cut down to the members on its line. No line, and no member of a pool, could be left off.
@@ -26,6 +31,7 @@
 12. A reported overload is the earliest, and names just the members that are running then.
 13. At a suggested offset, no joined pool is ever overloaded while the new job runs, counting the
     new job's load. An overload at any other time rules no offset out.
+14. `--pick` never changes `place`'s exit code, or who is blamed.
 
 ## Other rules
 - A job whose duration is at least its period never stops once it starts. It doesn't collide with
@@ -55,3 +61,5 @@
   spare, but may not be the smallest. A pool is only blamed if the jobs and groups that were asked
   about leave an offset by themselves.
 - The safe offsets repeat after the time in their heading, and may repeat sooner.
+- For `--pick`, a middle that falls between two seconds is the earlier one. The time in the heading
+  is taken off a middle before ties are settled, and ties are settled before it's rounded.
