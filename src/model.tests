@@ -116,3 +116,19 @@ pub fn fits_beside(pool: Pool, new: Timing) -> Bool {
 
   true
 }
+
+// What --pick prints, given all the safe offsets below `cycle`. Middles are in half seconds.
+pub fn picked_offset(safe: [Int], cycle: Int) -> Int {
+  if safe.size == cycle { return 0 }
+
+  var ranges = List<(Int, Int)>()
+  for first in safe.filter(offset => not safe.has((offset + cycle - 1) % cycle)) {
+    var last = first
+    while safe.has((last + 1) % cycle) { last += 1 }
+    ranges.push((last - first + 1, (first + last) % (2 * cycle)))
+  }
+
+  (_, middle) = ranges.min_by(((width, halves)) => (-width, halves)) else panic("none is safe")
+  on_the_minute = middle / 120 * 60
+  if safe.has(on_the_minute) { on_the_minute } else { middle / 2 }
+}
