@@ -7,6 +7,7 @@ import ./collision { Verdict }
 import ./loads { Load, Pool }
 import ./overload
 import ./pattern { NewJob }
+import ./pick
 import ./placement { SafeOffsets }
 import ./reading
 import ./report
@@ -42,6 +43,8 @@ data Place {
   duration: Text,  // how long it runs
   avoid: List<Avoid>,
   join: List<Text>,  // become one more member of this group or pool, with load 1 or as in db:3
+  // print one offset: the middle of the widest range, rounded down to a minute if that's safe
+  pick: Bool,
 }
 
 // Each holds the names of jobs, with commas between them.
@@ -205,7 +208,7 @@ fn place_job(existing: Schedule, options: Place) -> Outcome {
   limits = limits_to_keep(existing, options)
   proof avoided_jobs_are_kept_apart(existing, options, new, limits)
   proof joined_pools_are_spared(existing, options, new, limits)
-  print_placement(new, limits)
+  print_placement(new, limits, options.pick)
 }
 
 spec fn has_answered_place(existing: Schedule, options: Place, outcome: Outcome) -> Bool {
@@ -217,7 +220,7 @@ spec fn has_answered_place(existing: Schedule, options: Place, outcome: Outcome)
       and any limits: List<Limit> {
         options.asks_for(existing, limits)
           and (every limit in limits { limit.is_drawn_from(existing.jobs) })
-          and is_placement(printed_lines(), outcome, new, limits)
+          and is_placement(printed_lines(), outcome, new, limits, options.pick)
           and (every name, job in existing.jobs {
             if options.avoids(name) { keeps_apart(new, job, limits) }
           })
@@ -265,20 +268,27 @@ spec fn spares_pool(existing: Schedule, text: Text, new: NewJob, limits: [Limit]
     }
 }
 
-spec fn is_placement(lines: [Text], outcome: Outcome, new: NewJob, limits: [Limit]) -> Bool {
+spec fn is_placement(
+  lines: [Text],
+  outcome: Outcome,
+  new: NewJob,
+  limits: [Limit],
+  should_pick: Bool,
+) -> Bool {
   match outcome {
+    :clear if should_pick => reading.picks_offset(lines, new, limits)
     :clear => reading.offers_safe_offsets(lines, new, limits)
       and any offset: Offset { placement.is_safe(new, limits, offset) }
     :conflict => reading.names_culprits(lines, new, limits)
   }
 }
 
-fn print_placement(new: NewJob, limits: [Limit]) -> Outcome {
-  claim is_placement(printed_lines(), result, new, limits)
+fn print_placement(new: NewJob, limits: [Limit], should_pick: Bool) -> Outcome {
+  claim is_placement(printed_lines(), result, new, limits, should_pick)
 
   match placement.place(new, limits) {
     :possible(offsets) => {
-      print_offsets(offsets)
+      if should_pick { print_pick(offsets) } else { print_offsets(offsets) }
       :clear
     }
     :ruled_out_by(culprits) => {
@@ -399,6 +409,12 @@ fn Avoid.name_lists(self) -> List<List<Str>> {
     :each_of(names) => names.split(',').map(name => [name])
     :together(names) => [names.split(',').list()]
   }
+}
+
+fn print_pick(offsets: SafeOffsets) {
+  claim reading.picks_offset(printed_lines(), offsets.new, offsets.limits)
+
+  Console.print(report.start(pick.best_offset(offsets)))
 }
 
 // The list may be very long, so it's printed as it's found.

@@ -505,6 +505,74 @@ test "place refuses a bad --join" with scenarios {
   })
 }
 
+const four_jobs = """
+  job backup every 1d from 2h for 45m
+  job compact every 6h from 3h for 1h
+  job sync every 15m from 0s for 1m30s
+  job report every 7d from 1d2h for 20m
+  """
+
+test "--pick prints one offset in place of the list" with scenarios {
+  with_tool(() => {
+    expect run_command("place - --every 1h --for 10m --avoid backup,sync --pick", input: four_jobs)
+      == printed(0, ["Start at second 2880 (48m)."])
+    expect run_command(
+      "place - --every 1d --for 30m --join db:3 --avoid compact --pick",
+      input: four_jobs + "\npool db holds 10: backup 6, sync, report 4",
+    ) == printed(0, ["Start at second 22500 (6h15m)."])
+
+    input = """
+      job poll every 1h from 0s for 5m
+      job flush every 1h from 15m for 5m
+      job index every 1h from 50m for 2m10s
+      """
+    expect run_command("place - --every 1d --for 3m --pick", input: input)
+      == printed(0, ["Start at second 1980 (33m)."])
+  })
+}
+
+test "--pick joins the ranges around midnight, and takes the earliest of a tie" with scenarios {
+  with_tool(() => {
+    expect run_command(
+      "place - --every 1d --for 30m --pick",
+      input: "job export every 1d from 10h for 1h\njob vacuum every 1d from 19h for 1h",
+    ) == printed(0, ["Start at second 9900 (2h45m)."])
+    expect run_command(
+      "place - --every 1d --for 1h --pick",
+      input: "job morning every 1d from 8h for 1h\njob evening every 1d from 20h for 1h",
+    ) == printed(0, ["Start at second 7200 (2h)."])
+  })
+}
+
+test "--pick doesn't round an offset into a collision" with scenarios {
+  with_tool(() => {
+    expect run_command("place ops.txt --every 1d --for 810 --avoid sync --pick")
+      == printed(0, ["Start at second 90 (1m30s)."])
+  })
+}
+
+test "--pick gives 0 if every offset is safe, and the blame if none is" with scenarios {
+  with_tool(() => {
+    request = "place - --every 1h --for 10m"
+    expect run_command("{request} --avoid-together backup,compact --pick", input: four_jobs)
+      == printed(0, ["Start at second 0 (0s)."])
+    expect run_command("{request} --pick", input: four_jobs)
+      == printed(1, ["No offset is safe. They're all ruled out by:", "  compact"])
+  })
+}
+
+test "--pick takes no value, and check refuses it" with scenarios {
+  with_tool(() => {
+    expect run_command("place --pick ops.txt --every 1h --for 10m --avoid backup,sync")
+      == printed(0, ["Start at second 2880 (48m)."])
+
+    answer = run_command(
+      each("check ops.txt --pick", "place ops.txt --every 1h --for 10m --avoid sync --pick=true")
+    )
+    expect answer.exit_code == 2 and answer.stdout == "" and answer.stderr.contains("--pick")
+  })
+}
+
 // The remaining tests go from a random schedule's text to the whole output, and compare that with
 // the model. They cover the reading and the wording, which the proofs leave out.
 
@@ -623,9 +691,13 @@ fn Sample.safe_offsets(self, new: NewJob, groups: [List<Int>]) -> List<Int> {
   })
 }
 
+fn heading_cycle(answer: CommandResult) -> Int {
+  answer.stdout.words().get(6)?.to_int() else panic("the heading has no cycle")
+}
+
 // Any cycle will do, as long as the safe offsets do repeat after it.
 fn expect_offsets(answer: CommandResult, safe: [Int], period: Int) {
-  cycle = answer.stdout.words().get(6)?.to_int() else panic("the heading has no cycle")
+  cycle = heading_cycle(answer)
   expect period % cycle == 0 and safe.all(offset => safe.has((offset + cycle) % period))
 
   var stdout = "Safe offsets in seconds, repeating every {cycle} ({seconds.format(cycle)}):\n"
@@ -638,6 +710,18 @@ fn expect_offsets(answer: CommandResult, safe: [Int], period: Int) {
   }
 
   expect answer == CommandResult { exit_code: 0, stdout }
+}
+
+// `listed` is the answer without --pick. Its heading gives the cycle.
+fn expect_pick(picked: CommandResult, listed: CommandResult, safe: [Int]) {
+  if safe.is_empty() {
+    expect picked == listed
+    return
+  }
+
+  cycle = if listed.stdout == "Every offset is safe.\n" { 1 } else { heading_cycle(listed) }
+  offset = model.picked_offset(safe.filter(one => one < cycle), cycle)
+  expect picked == printed(0, ["Start at second {offset} ({seconds.format(offset)})."])
 }
 
 fn expect_culprits(answer: CommandResult, sample: Sample, new: NewJob, asked: [List<Int>]) {
@@ -693,6 +777,8 @@ test "place's whole output is the model's, for any mix of options" (seed: u64) w
     } else {
       expect_offsets(answer, safe, new.period)
     }
+
+    expect_pick(run_command("{command} --pick", input: input), answer, safe)
   })
 }
 
@@ -775,6 +861,8 @@ test "place's whole output is the model's, when pools are joined" (seed: u64) wi
     } else {
       expect_offsets(answer, safe, new.period)
     }
+
+    expect_pick(run_command("{command} --pick", input: input), answer, safe)
   })
 }
 

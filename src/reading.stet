@@ -86,6 +86,18 @@ pub spec fn offers_safe_offsets(lines: [Text], new: NewJob, limits: [Limit]) -> 
   }
 }
 
+pub spec fn states_start(line: [u8], offset: Int) -> Bool {
+  opaque
+  "Start at second {offset} (".bytes.is_prefix_of(line)
+}
+
+// There's one line, and the offset in it is safe.
+pub spec fn picks_offset(lines: [Text], new: NewJob, limits: [Limit]) -> Bool {
+  lines.size == 1 and any offset: Offset {
+    states_start(lines[0], offset) and is_safe(new, limits, offset)
+  }
+}
+
 pub spec fn culprit_line(culprit: Limit) -> [u8] {
   match culprit {
     :group(group) => group.names.join(" + ")

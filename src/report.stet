@@ -60,6 +60,12 @@ pub fn offsets(stretch: Stretch) -> Text {
   "  {first} to {last} ({seconds.format(first)} to {seconds.format(last)})"
 }
 
+pub fn start(offset: Int) -> Text {
+  claim reading.states_start(result, offset)
+
+  "Start at second {offset} ({seconds.format(offset)})."
+}
+
 pub fn ruled_out(culprits: [Limit]) -> Text {
   claim reading.blames(result, culprits)
 

@@ -33,6 +33,8 @@ expect_exit 0 "$PROGRAM" check - --within 30m < jobs
 cp jobs original
 expect_exit 0 "$PROGRAM" place jobs --every 1h --for 10 --avoid a
 expect_text out '30 to 50'
+expect_exit 0 "$PROGRAM" place jobs --every 1h --for 10 --avoid a --pick
+expect_text out 'Start at second 40 (40s).'
 expect_exit 1 "$PROGRAM" place jobs --every 1h --for 10
 expect_text out 'No offset is safe'
 cmp jobs original  # Existing jobs are never moved.
@@ -53,3 +55,4 @@ expect_exit 0 "$PROGRAM" place --help
 expect_text out 'never run at the same time as any one of them'
 expect_text out 'never run while all of them are running'
 expect_text out 'group or pool'
+expect_text out 'the middle of the widest range'
