@@ -125,7 +125,24 @@ def test_largest_numbers():
     assert code == 0 and [line.split()[0] for line in output.splitlines()[1:]] == [str(most - 1)]
 
 
+def test_picking():
+    def pick(jobs, period):
+        code, output = run(jobs, "place", "--every", period, "--for", 1, "--pick")
+        assert code == 0, (code, jobs)
+        return int(re.fullmatch(r"Start at second (\d+) \(\w+\)\.\n", output)[1])
+
+    # A year has half a million ranges here, each from 5 to 59 seconds past a minute. The yearly job
+    # narrows the first, so the second wins, and its whole minute isn't safe.
+    year = 365 * DAY
+    assert pick([(60, 0, 5), (year, 10, 1)], year) == 92
+
+    # The only range starts at the last second of the longest cycle, and carries on from 0.
+    most = 10**18
+    assert pick([(most, most - 2, 1)], most) == (most // 2 - 2) // 60 * 60
+
+
 test_distant_collisions()
 test_weekly_schedules()
 test_placing()
 test_largest_numbers()
+test_picking()
