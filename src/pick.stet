@@ -1,13 +1,65 @@
 // Chooses one of the safe offsets, with as much slack as there is on both sides of it.
-import ./placement { SafeOffsets }
+import ./modular { mod }
+import ./pattern { NewJob }
+import ./placement { SafeOffsets, is_safe }
+import ./schedule { Limit }
 import ./timing { Offset, Period }
+
+// The offsets from `first` to `last`, where `last` may lie in the next cycle.
+spec data Span { first: Int, last: Int }
+
+spec fn Span.is_safe(self, new: NewJob, limits: [Limit], cycle: Period) -> Bool {
+  0 <= @first < cycle and @first <= @last < @first + cycle and every offset in 0..cycle {
+    if @first <= offset <= @last or offset + cycle <= @last { is_safe(new, limits, offset) }
+  }
+}
+
+spec fn Span.halfway(self, cycle: Period) -> Int {
+  halfway = (@first + @last) / 2
+  if halfway >= cycle { halfway - cycle } else { halfway }
+}
+
+spec fn Span.is_as_good_as(self, other: Span, cycle: Period) -> Bool {
+  @last - @first > other.last - other.first
+    or (@last - @first == other.last - other.first and @halfway(cycle) <= other.halfway(cycle))
+}
+
+spec fn Span.is_best(self, new: NewJob, limits: [Limit], cycle: Period) -> Bool {
+  @is_safe(new, limits, cycle) and every other: Span {
+    if other.is_safe(new, limits, cycle) { @is_as_good_as(other, cycle) }
+  }
+}
+
+// This is the offset to suggest. Any cycle after which the safe offsets repeat gives the same one.
+pub spec fn is_pick(new: NewJob, limits: [Limit], picked: Offset) -> Bool {
+  opaque
+
+  if every offset: Offset { is_safe(new, limits, offset) } { return picked == 0 }
+  any cycle: Period {
+    (every offset: Offset {
+      is_safe(new, limits, offset) == is_safe(new, limits, mod(offset, cycle))
+    })
+      and any best: Span {
+        middle = best.halfway(cycle)
+        best.is_best(new, limits, cycle)
+          and picked
+            == if is_safe(new, limits, middle / 60 * 60) { middle / 60 * 60 } else { middle }
+      }
+  }
+}
 
 const minute = 60
 
 // Safe offsets in a row. If they reach the end of the cycle, they may carry on from 0.
 data Range { first: Offset, width: Period }
 
-fn Range.middle(self, cycle: Period) -> Offset { (@first + (@width - 1) / 2) % cycle }
+spec fn Range.span(self) -> Span { Span { first: @first, last: @first + @width - 1 } }
+
+fn Range.middle(self, cycle: Period) -> Offset {
+  claim if @first < cycle and @width <= cycle { result == @span().halfway(cycle) }
+
+  (@first + (@width - 1) / 2) % cycle
+}
 
 fn Range.beats(self, other: Range, cycle: Period) -> Bool {
   @width > other.width or (@width == other.width and @middle(cycle) < other.middle(cycle))
@@ -15,6 +67,9 @@ fn Range.beats(self, other: Range, cycle: Period) -> Bool {
 
 // Returns the middle of the widest range, rounded down to a whole minute if that's safe too.
 pub fn best_offset(offsets: SafeOffsets) -> Offset {
+  claim is_pick(offsets.new, offsets.limits, result)
+  claim is_safe(offsets.new, offsets.limits, result)
+
   widest = widest_range(offsets)
   if widest.width == offsets.cycle { return 0 }  // Every offset is safe.
 
@@ -25,10 +80,31 @@ pub fn best_offset(offsets: SafeOffsets) -> Offset {
 
 // There may be very many ranges, so only the best so far is kept.
 fn widest_range(offsets: SafeOffsets) -> Range {
+  claim result.span().is_safe(offsets.new, offsets.limits, offsets.cycle)
+  claim (result.width == offsets.cycle)
+    == every offset: Offset { is_safe(offsets.new, offsets.limits, offset) }
+  claim if result.width < offsets.cycle {
+    result.span().is_best(offsets.new, offsets.limits, offsets.cycle)
+  }
+
   opening = offsets.next(0) else panic("some offset is safe")
   carried_over = if opening.start == 0 { opening.end } else { 0 }
   var best = Range { first: opening.start, width: opening.end - opening.start }, from = opening.end
   while offsets.next(from) is some(run) {
+    invariant opening.end <= from <= offsets.cycle
+    invariant from == offsets.cycle or not is_safe(offsets.new, offsets.limits, from)
+    invariant best.span().is_safe(offsets.new, offsets.limits, offsets.cycle)
+    invariant (best.width == offsets.cycle) == (carried_over == offsets.cycle)
+
+    // No range that starts before `from` is better.
+    invariant every other: Span {
+      if best.width < offsets.cycle
+          and other.first < from
+          and other.is_safe(offsets.new, offsets.limits, offsets.cycle) {
+        best.span().is_as_good_as(other, offsets.cycle)
+      }
+    }
+
     end = if run.end == offsets.cycle { run.end + carried_over } else { run.end }
     range = Range { first: run.start, width: end - run.start }
     if range.beats(best, offsets.cycle) { best = range }

@@ -125,7 +125,8 @@ pub fn SafeOffsets.next(self, from: Offset) -> Stretch? {
   claim every offset in from..(result?.start else @cycle) { not is_safe(@new, @limits, offset) }
   claim if result is some(run) {
     from <= run.start < run.end <= @cycle
-      and every offset in run.start..run.end { is_safe(@new, @limits, offset) }
+      and (every offset in run.start..run.end { is_safe(@new, @limits, offset) })
+      and (run.end == @cycle or not is_safe(@new, @limits, run.end))
   }
 
   start = skip(@patterns, from, @cycle, over_safe: false)
