@@ -33,7 +33,7 @@ proof fn fold_one(
   } by {
     modular.mod_by_divisor(second.time - job.offset, job.period, shared)
     load_of_one_and_others(members, at, second.time)
-    load_of_one_and_others(next, at, second.time)
+    load_of_one_and_others(next, at, second.time)  // The others' load is the same in both.
   }
 
   prove every second: Second {

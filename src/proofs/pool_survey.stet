@@ -49,7 +49,7 @@ proof fn offsets_make_an_arc(new: NewJob, from: Int, to: Int, start: Int, offset
   prove every time in from..to {
     mod(time - offset, new.period) == mod(time - run, new.period)
   } by {
-    modular.add_multiple(time - run, laps, new.period)
+    modular.add_multiple(time - run, laps, new.period)  // `run` is whole periods from `offset`.
   }
 
   if distance < width {
