@@ -2,7 +2,7 @@
 
 Finds when a group of repeating jobs first all run at once, or first overload a resource that they
 share, however far away that is, or shows that they never will. For a new job, it lists the start
-offsets that stay clear forever, or names the jobs that leave none.
+offsets that stay clear forever, or picks one of them, or names the jobs that leave none.
 
 `stet release -o out/collide` builds it. The examples take `out/` to be on your PATH.
 
@@ -78,6 +78,25 @@ the order joined, each with only the members that it takes:
 The exit code is 0 if every group and pool is clear or some offset is safe, 1 if not, and 2 for a
 mistake in the schedule or the command. It's 101 if the answer couldn't be written.
 
+## Picking one offset
+
+With `--pick`, `place` prints one line in place of the heading and the list. It works with any of
+the options above, or with none.
+
+    $ collide place examples/ops.txt --every 1h --for 10m --avoid backup,sync --pick
+    Start at second 2880 (48m).
+
+That's the middle of the widest range, rounded down to a whole minute, so that the new job has slack
+on both sides. The offsets repeat, so a range that reaches the last second before the time in the
+heading counts as one with a range that starts at 0. A middle at or past that time has it taken off.
+If ranges are equally wide, the earliest middle wins.
+
+A picked offset is always safe. If the new job couldn't start at the whole minute, the middle isn't
+rounded, so `90 to 110` gives 100 and not 60. That only happens if no range is two minutes wide.
+
+If every offset is safe, the line is `Start at second 0 (0s).` If none is, `--pick` changes nothing.
+It goes through the same ranges as the list does, and takes no longer.
+
 ## How long it takes
 
 Dozens of jobs with periods in round minutes, hours or days usually take a second or less. But the
@@ -132,12 +151,15 @@ For `place`:
 - At a printed offset, no joined pool is ever overloaded while the new job runs, counting its load.
 - Every printed offset stays clear forever, with the other jobs where they are. That includes both
   ends of a range, and its repeats after the time in the heading, up to the largest offset that a
-  schedule takes. No safe offset is left out.
+  schedule takes. No safe offset is left out of the list.
+- With `--pick`, if any offset is safe, there's one line, and its offset stays clear forever too.
+  It's 0 if every offset is safe. Otherwise it's the middle of the widest range, or the earliest
+  such middle, rounded down to a whole minute just when that minute is safe.
 - "Every offset is safe." is printed only when that's so.
 - When no offset is safe, the groups and pools that are printed are among those you asked about, and
   a pool's line has only its own members, in its order. With the pools cut down to those, the lines
   rule out every offset by themselves, and no line or member of a pool could be left off.
-- The exit code is 0 if some offset is safe, and otherwise 1.
+- The exit code is 0 if some offset is safe, and otherwise 1, with or without `--pick`.
 
 For both:
 
@@ -155,7 +177,8 @@ For both:
 - Times that are printed in units, such as `(1d2h)`, `for 1m30s` or `for the first 100y`, and the
   words "and never stop". The proofs read only the numbers that are in plain seconds.
 - How long an overload lasts, and whether that's forever.
-- The order of the blamed lines, and that a pool has only one of them.
+- The order of the blamed lines, that a pool has only one of them, and that they're the same lines
+  with `--pick` as without.
 - That ranges come in order and are as long as they can be, that the time in their heading divides
   the new job's period, and that "Every offset is safe." is printed whenever it could be.
 - The note that `check` prints during a long search, and that `--within` cuts such a search short.
@@ -176,9 +199,9 @@ test/long_searches.py waits for its note on hard groups and pools.
 
 src/timing.stet says what "running" means. src/collision.stet finds a first overlap, by turns of
 src/sweep.stet and src/sieve.stet. src/folding.stet and src/existence.stet decide whether there's one
-at all, and src/pattern.stet and src/placement.stet use that to place a job. src/report.stet words
-the answers, and src/reading.stet says what they mean to a reader, for the claims in src/main.stet.
-Lemmas are in src/proofs/.
+at all, and src/pattern.stet and src/placement.stet use that to place a job. src/pick.stet chooses
+one of the safe offsets. src/report.stet words the answers, and src/reading.stet says what they mean
+to a reader, for the claims in src/main.stet. Lemmas are in src/proofs/.
 
 src/loads.stet says what "overloaded" means. src/overload.stet finds a first overload, either by
 following the load in src/pool_sweep.stet, or by splitting the pool into groups in
