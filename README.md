@@ -128,15 +128,18 @@ group. To blame a pool, `place` does its work again for each member.
 
 The proofs start from the schedule and the options once they've been read, and end at the printed
 lines and the exit code. They hold for any jobs and any distance in time, whenever the command gives
-an answer.
+an answer. Of the times in a line, only those in plain seconds are proved: in `2880 (48m)`, that's
+the 2880.
+
+A job that runs for its whole period or longer is taken never to stop. It counts once in a pool, and
+doesn't collide with itself. That goes for the new job too.
 
 For `check`:
 
 - Each group and each pool gets one line, under its own name.
-- At the second printed for a collision, every job that the line names is running, and at no earlier
-  second are they all.
-- At the second printed for an overload, the pool is overloaded, and at no earlier second is it. The
-  line names just the members that are running then, in the pool's order, and gives their total.
+- The second printed for a collision is the first at which all the jobs on its line are running.
+- The second printed for an overload is the first at which the pool is overloaded. The line names
+  just the members that are running then, in the pool's order, and gives their total.
 - A group or a pool that's called clear forever really is. One that's called clear for a while is
   clear for all of `--within`.
 - The exit code is 1 if any group collides or any pool is overloaded in the time that you asked
@@ -150,32 +153,34 @@ For `place`:
   `--avoid`, however the names are split between commas and options.
 - At a printed offset, no joined pool is ever overloaded while the new job runs, counting its load.
 - Every printed offset stays clear forever, with the other jobs where they are. That includes both
-  ends of a range, and its repeats after the time in the heading, up to the largest offset that a
-  schedule takes. No safe offset is left out of the list.
+  ends of a range, and its repeats after the time in the heading, up to 10^18 seconds. No safe
+  offset is left out of the list.
 - With `--pick`, if any offset is safe, there's one line, and its offset stays clear forever too.
-  It's 0 if every offset is safe. Otherwise it's the middle of the widest range, or the earliest
-  such middle, rounded down to a whole minute just when that minute is safe.
+  It's 0 if every offset is safe. Otherwise it's the middle of the widest range, and the earliest
+  middle wins a tie. It's rounded down to a whole minute if that minute is safe. No slack is
+  promised, since that minute may be at the very start of the range, or in an earlier one.
 - "Every offset is safe." is printed only when that's so.
-- When no offset is safe, the groups and pools that are printed are among those you asked about, and
-  a pool's line has only its own members, in its order. With the pools cut down to those, the lines
-  rule out every offset by themselves, and no line or member of a pool could be left off.
+- When no offset is safe, only jobs, groups and pools that you asked about are blamed. A pool's line
+  has only its own members, in its order.
+- What's blamed rules out every offset by itself, counting only the members that each pool's line
+  names. It wouldn't if any line, or any of those members, were left off.
 - The exit code is 0 if some offset is safe, and otherwise 1, with or without `--pick`.
 
 For both:
 
 - The names in a group or a pool stand for the schedule's jobs of those names.
 - No group collides at the second at which one of its jobs stops running. Two jobs whose runs at most
-  touch keep any group that they're both in clear, whatever their periods. Two whose runs do more
-  than touch collide with each other.
+  touch keep any group that they're both in clear, whatever their periods. If two jobs' runs
+  ever share a second, a group of just those two collides.
 - If the schedule, a time or a name is refused, no answer is printed, and the exit code is 2.
 
 ## What's only tested
 
 - Reading the schedule, the command line and times such as `1h30m`. That includes taking in every
-  line of the file, reading capacities and loads, accepting every valid request, and refusing a pool
-  that's joined twice.
+  line of the file, reading capacities and loads, accepting every valid request, and refusing bad
+  ones, such as an unknown option or a pool that's joined twice.
 - Times that are printed in units, such as `(1d2h)`, `for 1m30s` or `for the first 100y`, and the
-  words "and never stop". The proofs read only the numbers that are in plain seconds.
+  words "and never stop".
 - How long an overload lasts, and whether that's forever.
 - The order of the blamed lines, that a pool has only one of them, and that they're the same lines
   with `--pick` as without.
