@@ -54,3 +54,75 @@ The tickets, README.md or NOTES.md allow each of these, but they could hurt a us
 4. **Runs of one job that overlap count once.** A job `every 1h from 0 for 90m` with a load of 6 is
    `clear forever` in a pool that holds 10, though two real copies would take 12. Likewise `place`
    takes `--every 1h --for 3h` without a word.
+
+## 2027-01-06, a second review, at 596e513
+
+I found no wrong answer and no panic. There's one more bug, also about speed. The times are from a
+release build, with up to four runs at once on four cores.
+
+### What I tried
+- 4,000 small schedules that I solved a second at a time, and then stretched and shifted to times of
+  up to 10^18, with loads of up to 10^9. `check`'s whole output agreed, as did `place` at the edges
+  of its ranges, and every pick was safe.
+- 1,260 timed runs with an overlap planted at a known second: groups of 8 to 36 jobs with periods in
+  whole minutes, and pools of 3 to 7 with periods from 10 seconds to a year. None took over 3
+  seconds, and `check` never missed the overlap or named a later one.
+- Pools of up to 100 that hold nearly all their members, which took 5 s at most. Blaming 288 jobs
+  that fill a day took 0.2 s, and 1,440 took 22 s.
+- `--within` at the very second of a collision or an overload, names that look like keywords,
+  options or loads, and files cut short.
+- 1,200 placements in groups where pairs of jobs share an odd period. Four took over 3 seconds, and
+  I built the bug's inputs from those. So it's rare, even among such groups.
+
+### Bug: a small group can take minutes when pairs of its jobs share a drifting period
+
+    pairs() {  # two jobs for each period, ten minutes apart
+      length=$1; shift
+      for period; do
+        echo "job x$period every $period from 0 for $length"
+        echo "job y$period every $period from 10m for $length"
+      done
+    }
+    grouped() { awk '{ print; names = names " " $2 } END { print "group g:" names }'; }
+
+    { echo "job a every 1d from 0 for 2h"
+      echo "job b every 15h from 0 for 1h"
+      pairs 30m 1d1s 23h59m59s 12h1s
+    } | grouped | collide place - --every 10h --for 10m --join g
+
+- **Right:** the one range `3600 to 35400`, repeating every 36000, within seconds. The three odd
+  periods share no factor with each other or the rest, so the answer is the same as for `a` and `b`
+  alone. The program gives it in 0.003 s if each pair is written as the one job that it amounts to,
+  `from 10m for 20m`. None of README.md's slow cases fits: this group first overlaps at second 600,
+  and all its overlaps fall in one hour of the new job's period.
+- **Seen:** nothing in 420 s, when I stopped it. With six jobs, by `pairs 4h 7d1s 6d23h59m59s`, that
+  same answer comes after 58 s of silence. It takes as long if those six are a pool that holds 6.
+
+`check` does the same on a clear group:
+
+    { echo "job a every 1d from 2h30m for 3h"
+      echo "job b every 15h from 1h for 3h"
+      echo "job c every 10h from 30m for 1h"
+      pairs 30m 1d1s 23h59m59s 12h1s
+    } | grouped | collide check -
+
+- **Right:** `g: clear forever`, within seconds. `a`, `b` and `c` repeat every five days and never
+  all run at once, as the program says in 0.003 s of those three alone.
+- **Seen:** the note that it's still searching, and no answer in 540 s, when I stopped it. With
+  seven jobs, by `pairs 4h 7d1s 6d23h59m59s`, the right answer takes 25 s.
+
+### For the owner to decide
+The tickets, README.md or NOTES.md allow each of these, but they could hurt a user.
+
+1. **A damaged pool line can be called clear, with no warning.** Let `a` and `b` overlap.
+   `pool p holds 10: a 6, b 5` is overloaded, but if the file is cut just after `b`, with no line
+   end, it's `clear forever` and the exit code is 0. So is `pool p holds 1: a#1, b`, where a comment
+   starts in the middle of a word. So is `pool p holds 1: 2 1`, with the comma forgotten between two
+   overlapping jobs named `2` and `1`.
+2. **A time that's cut short is read as seconds.** If `job a every 1h from 0 for 45m` ends the file
+   and loses its `m`, then `place --every 1h --for 10m --pick` suggests 25m, in the middle of the
+   real run. Nothing remarks on the missing line end.
+3. **One more member can take a pool from 0.04 s to 389 s.** In a pool that holds 2, put `rotate` and
+   `renew` from examples/ops.txt, and for each i from 0 to 37, a job `every 1m from i for 1`. `check`
+   finds the overload at 236y260d at once. Add i = 38, and the same answer takes 389 s. README.md
+   gives the limit as 10,000 groups, but a user can't easily tell that "two of these 41" is past it.
