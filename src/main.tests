@@ -32,18 +32,19 @@ test "check reports each group" with scenarios {
     ])
     expect run_command(
       "check -",
-      input: "job a every 1 from 0 for 1\njob b every 2 from 5 for 3\ngroup g: a b",
+      input: "job a every 1 from 0 for 1\njob b every 2 from 5 for 3\ngroup g: a b\n",
     ) == printed(1, ["g: a + b collide at second 5 (5s), and never stop"])
   })
 }
 
 test "check exits with 1 if any group collides, wherever it's listed" with scenarios {
   with_tool(() => {
-    var input = "job a every 2 from 0 for 1\njob b every 2 from 1 for 1\njob c every 3 from 1 for 1"
+    var input =
+      "job a every 2 from 0 for 1\njob b every 2 from 1 for 1\njob c every 3 from 1 for 1\n"
     var stdout = ""
     collisions = [each(false, true), each(false, true), each(false, true)]
     for at, collides in collisions {
-      input.add(if collides { "\ngroup g{at}: a c" } else { "\ngroup g{at}: a b" })
+      input.add(if collides { "group g{at}: a c\n" } else { "group g{at}: a b\n" })
       verdict = if collides { "a + c collide at second 4 (4s), for 1s" } else { "clear forever" }
       stdout.add("g{at}: {verdict}\n")
     }
@@ -93,12 +94,12 @@ test "a slow search says once how far it's clear" with Clock = FakeClock { step:
 
 test "check refuses what it can't read" with scenarios {
   with_tool(() => {
-    write_file("binary", [u8(255)])
+    write_file("binary", [u8(255), '\n'])
     expect run_command("check binary") == refused("the schedule isn't UTF-8")
     expect run_command("check x") == refused("\"x\": no such file or folder")
     expect run_command("check -", input: "")
       == refused("the schedule has no groups or pools to check")
-    expect run_command("check -", input: "group g: a")
+    expect run_command("check -", input: "group g: a\n")
       == refused("line 1: there's no job named 'a'")
     expect run_command("check ops.txt --within 0")
       == refused("--within '0' has to be at least one second")
@@ -140,7 +141,7 @@ test "a list after --avoid means each job in it" with scenarios {
 
 test "the shortest cycles aren't taken to mean that every offset is safe" with scenarios {
   with_tool(() => {
-    input = "job a every 2 from 1 for 1"
+    input = "job a every 2 from 1 for 1\n"
     expect run_command("place - --every 2 --for 1", input: input)
       == printed(0, ["Safe offsets in seconds, repeating every 2 (2s):", "  0 (0s)"])
     expect run_command("place - --every 1 --for 1", input: input)
@@ -192,7 +193,7 @@ test "--avoid-together is blamed on one line, in its turn" with scenarios {
     expect run_command("place - --every 20 --for 13 --avoid-together a,b", input: staggered)
       == printed(1, [heading, "  a + b"])
 
-    input = staggered + "job c every 20 from 12 for 12"
+    input = staggered + "job c every 20 from 12 for 12\n"
     expect run_command("place - --every 20 --for 1 --avoid-together a,b --avoid c", input: input)
       == printed(1, [heading, "  a + b", "  c"])
     expect run_command("place - --every 20 --for 1 --avoid c --avoid-together a,b", input: input)
@@ -231,6 +232,7 @@ test "all three options count when they're mixed, and other jobs don't" with sce
       job f every 60 from 45 for 10
       job z every 60 from 55 for 5
       group g: e f
+
       """
     options = "--avoid a,b,a --avoid-together c,d --join g"
     expect run_command("place - --every 60 --for 2 {options}", input: input) == printed(0, [
@@ -263,7 +265,7 @@ test "place names the jobs that rule out every offset" with scenarios {
       == printed(1, [heading, "  rotate + renew"])
     expect run_command(
       "place - --every 4 --for 1",
-      input: "job a every 2 from 0 for 1\njob b every 2 from 1 for 1",
+      input: "job a every 2 from 0 for 1\njob b every 2 from 1 for 1\n",
     ) == printed(1, [heading, "  a", "  b"])
   })
 }
@@ -323,6 +325,7 @@ test "an overload names all that's running, and how long those runs keep it up" 
       pool stuck holds 3: daemon 2, agent 2, a
       pool relay holds 2: daemon 2, a, next
       pool small holds 4: late 5
+
       """
     expect run_command("check -", input: input) == printed(1, [
       "many: load 4 of 2 at second 10 (10s), for at least 15s, from blip + c + b + a",
@@ -345,6 +348,7 @@ test "a small pool's overload is found a million years away, up to the horizon" 
       job u every 1d3h46m31s from 15m for 2s
       pool far holds 2: p, q, r, s, u
       pool later holds 2: p, q, r
+
       """
     expect run_command("check - --within 298460020032000", input: input) == printed(1, [
       "far: load 3 of 2 at second 31127306291180 (987040y148d17h46m20s), for at least 1s, from q + r + u",
@@ -394,10 +398,11 @@ const forty_jobs = """
   job j38 every 10m from 1m for 2m
   job j39 every 4h from 2h58m for 32m
   job j40 every 5m from 2m for 1m
+
   """
 
 fn pool_of_forty(name: Str, capacity: Int) -> Text {
-  "\npool {name} holds {capacity}: {List.filled_by(40, at => "j{at + 1}").join(", ")}"
+  "pool {name} holds {capacity}: {List.filled_by(40, at => "j{at + 1}").join(", ")}\n"
 }
 
 test "a pool of forty jobs is checked" with scenarios {
@@ -437,6 +442,7 @@ test "pools mix with the other options, and count only while the new job runs" w
       job f every 1m from 52s for 4s
       pool cpu holds 5: a 3, b 3, c
       pool net holds 2: e, f
+
       """
     request = "place - --every 60 --for 4 --join cpu:2 --avoid d --join net"
     expect run_command(request, input: input) == printed(0, [
@@ -459,6 +465,7 @@ test "a pool is blamed after the others, with only the members that it takes" wi
       job idle every 1m from 10s for 2s
       job d every 1m from 50s for 5s
       pool cpu holds 4: c 2, idle, a 2, b 2
+
       """
     expect run_command("place - --every 60 --for 16 --join cpu --avoid d", input: input)
       == printed(1, ["No offset is safe. They're all ruled out by:", "  d", "  cpu: c, a, b"])
@@ -468,7 +475,7 @@ test "a pool is blamed after the others, with only the members that it takes" wi
 test "pools are blamed in the order joined" with scenarios {
   with_tool(() => {
     input = "job a every 8 from 0 for 2\njob b every 4 from 2 for 2\njob c every 8 from 4 for 2\n"
-      + "pool p holds 1: c, a\npool q holds 1: b\npool spare holds 1: b"
+      + "pool p holds 1: c, a\npool q holds 1: b\npool spare holds 1: b\n"
     request = "place - --every 8 --for 1"
     heading = "No offset is safe. They're all ruled out by:"
     expect run_command("{request} --join p --join q --join spare", input: input)
@@ -510,6 +517,7 @@ const four_jobs = """
   job compact every 6h from 3h for 1h
   job sync every 15m from 0s for 1m30s
   job report every 7d from 1d2h for 20m
+
   """
 
 test "--pick prints one offset in place of the list" with scenarios {
@@ -518,13 +526,14 @@ test "--pick prints one offset in place of the list" with scenarios {
       == printed(0, ["Start at second 2880 (48m)."])
     expect run_command(
       "place - --every 1d --for 30m --join db:3 --avoid compact --pick",
-      input: four_jobs + "\npool db holds 10: backup 6, sync, report 4",
+      input: four_jobs + "pool db holds 10: backup 6, sync, report 4\n",
     ) == printed(0, ["Start at second 22500 (6h15m)."])
 
     input = """
       job poll every 1h from 0s for 5m
       job flush every 1h from 15m for 5m
       job index every 1h from 50m for 2m10s
+
       """
     expect run_command("place - --every 1d --for 3m --pick", input: input)
       == printed(0, ["Start at second 1980 (33m)."])
@@ -535,11 +544,11 @@ test "--pick joins the ranges around midnight, and takes the earliest of a tie" 
   with_tool(() => {
     expect run_command(
       "place - --every 1d --for 30m --pick",
-      input: "job export every 1d from 10h for 1h\njob vacuum every 1d from 19h for 1h",
+      input: "job export every 1d from 10h for 1h\njob vacuum every 1d from 19h for 1h\n",
     ) == printed(0, ["Start at second 9900 (2h45m)."])
     expect run_command(
       "place - --every 1d --for 1h --pick",
-      input: "job morning every 1d from 8h for 1h\njob evening every 1d from 20h for 1h",
+      input: "job morning every 1d from 8h for 1h\njob evening every 1d from 20h for 1h\n",
     ) == printed(0, ["Start at second 7200 (2h)."])
   })
 }
@@ -615,7 +624,7 @@ fn Sample.file(self, edit rng: random.Rng) -> Text {
     lines.insert(rng.below(lines.size + 1), line)
   }
 
-  lines.join("\n")
+  lines.join("\n") + "\n"
 }
 
 test "check's whole output is the model's" (seed: u64) with scenarios {

@@ -1,7 +1,7 @@
 import random
 import ./model { job }
 
-const sample = "\u{feff}# Nightly\r\ngroup disk: b a\n\njob a every 1d from 2h for 45m # é\n\tjob b every 60 from 0 for 5\npool db holds 7: b 3, a"
+const sample = "\u{feff}# Nightly\r\ngroup disk: b a\n\njob a every 1d from 2h for 45m # é\n\tjob b every 60 from 0 for 5\npool db holds 7: b 3, a\n"
 
 fn Schedule.group_named(self, name: Str) -> Group {
   :group(group) = @limit_named(name) else panic("it's a pool")
@@ -9,7 +9,7 @@ fn Schedule.group_named(self, name: Str) -> Group {
 }
 
 fn mistake(line: Str) -> Text {
-  _ = parse("job a every 9 from 0 for 1\ngroup g: a\n{line}") catch e {
+  _ = parse("job a every 9 from 0 for 1\ngroup g: a\n{line}\n") catch e {
     return e.message.strip_prefix("line 3: ") else "the wrong line"
   }
 
@@ -53,6 +53,7 @@ test "a pool keeps its place among the groups, and its members' order" {
     job a every 2 from 0 for 1
     job 7 every 3 from 0 for 1
     job c:d every 4 from 0 for 1
+
     """)
   expect schedule.limits.keys() == ["first", "a", "last"]
   expect schedule.limits.get("a") == :pool(Pool {
@@ -87,7 +88,7 @@ test "a capacity or a load is a whole number from 1 to a billion" {
 test "a pool can't share its name with a group or another pool" {
   expect mistake("pool g holds 1: a") == "there's already a group named 'g'"
   second = each("group p: a", "pool p holds 2: a")
-  expect parse("job a every 9 from 0 for 1\npool p holds 1: a\n{second}") fails Mistake {
+  expect parse("job a every 9 from 0 for 1\npool p holds 1: a\n{second}\n") fails Mistake {
     message: "line 3: there's already a pool named 'p'",
   }
 }

@@ -21,7 +21,8 @@ def run(jobs, command, *options):
     lines = [f"job j{i} every {p} from {o} for {d}" for i, (p, o, d) in enumerate(jobs)]
     lines.append("group g: " + " ".join(f"j{i}" for i in range(len(jobs))))
     arguments = [os.environ["PROGRAM"], command, "-", *map(str, options)]
-    done = subprocess.run(arguments, input="\n".join(lines), text=True, capture_output=True)
+    schedule = "\n".join(lines) + "\n"
+    done = subprocess.run(arguments, input=schedule, text=True, capture_output=True)
     return done.returncode, done.stdout
 
 

@@ -28,7 +28,7 @@ def expect_answer_or_note(jobs, capacity=None):
         stderr=subprocess.STDOUT,
         text=True,
     ) as search:
-        search.stdin.write("\n".join(lines))
+        search.stdin.write("\n".join(lines) + "\n")
         search.stdin.close()
         has_spoken = select.select([search.stdout], [], [], PATIENCE)[0]
         said = search.stdout.readline() if has_spoken else "nothing"

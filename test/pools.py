@@ -23,7 +23,7 @@ def run(members, capacity, command, *options):
     loads = ", ".join(f"j{i} {member[3]}" for i, member in enumerate(members))
     done = subprocess.run(
         [os.environ["PROGRAM"], command, "-", *map(str, options)],
-        input="\n".join(lines) + f"\npool p holds {capacity}: {loads}",
+        input="\n".join(lines) + f"\npool p holds {capacity}: {loads}\n",
         text=True,
         capture_output=True,
         timeout=PATIENCE,
