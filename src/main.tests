@@ -115,6 +115,24 @@ test "a comment that ends in a lone CR doesn't hide the group after it" with sce
   })
 }
 
+fn refused_as_cut(line: Int) -> CommandResult {
+  refused(
+    "line {line}: there's no line end, so the schedule may have been cut short."
+      + " Add one if it's whole"
+  )
+}
+
+const overlapping = "job a every 1h from 0 for 10m\njob b every 1h from 5m for 10m\n"
+
+test "a schedule that has lost a load or a unit from its end is refused" with scenarios {
+  with_tool(() => {
+    write_file("jobs.txt", overlapping + "pool p holds 10: a 6, b")
+    expect run_command("check jobs.txt") == refused_as_cut(3)
+    expect run_command("place - --every 1h --for 10m --pick", input: "job a every 1h from 0 for 45")
+      == refused_as_cut(1)
+  })
+}
+
 test "place lists the safe offsets" with scenarios {
   with_tool(() => {
     expect run_command("place ops.txt --every 1h --for 10m --avoid backup --avoid sync")
