@@ -115,6 +115,10 @@ fn run(command: Command) -> Outcome {
 }
 
 fn load(file: cli.FileOrDash) -> Schedule {
+  claim if succeeds {
+    any io.Reader.read_all(_, _) returned bytes { reading.has_whole_lines(bytes) }
+  }
+
   bytes = io.reader_or_stdin(file.path()).read_all()
   schedule.parse(bytes.utf8() else fail Mistake { message: "the schedule isn't UTF-8" })
 }

@@ -665,6 +665,29 @@ test "check's whole output is the model's" (seed: u64) with scenarios {
   with_tool(() => { expect run_command("check -", input: input) == expected })
 }
 
+// A cut may fall in a word, a comment or a character, or between a CR and its LF.
+test "a schedule that's cut anywhere but between lines gets no answer" (seed: u64) with scenarios {
+  var rng = random.new(seed), whole = List<u8>()
+  sample = Sample(edit rng)
+  pool = pool_line(sample.pick_pool("p", edit rng))
+  for line in (sample.file(edit rng) + pool).lines() {
+    whole.extend(line + ["\n", "\r\n", " # ✓✓✓\n", "\n  \n"][rng.below(4)])
+  }
+
+  cut = whole[..1 + rng.below(whole.size)]
+  command = ["check", "place --every 60 --for 1", "place --every 60 --for 1 --pick"][rng.below(3)]
+  is_piped = rng.below(2) == 0
+  with_tool(() => {
+    write_file("cut.txt", cut)
+    answer = run_command(if is_piped { "{command} -" } else { "{command} cut.txt" }, input: cut)
+    if cut.ends_with("\n") {
+      expect not answer.stderr.contains("line end")
+    } else {
+      expect answer == refused_as_cut(cut.split('\n').count())
+    }
+  })
+}
+
 // The members are some of the sample's jobs, in any order.
 fn Sample.pick_pool(self, name: Str, edit rng: random.Rng) -> Pool {
   var members =

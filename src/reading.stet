@@ -1,5 +1,5 @@
-// What the printed answers say to someone who reads them. Only claims use this, and it shares
-// nothing with the code that writes them.
+// What the schedule and the printed answers say to someone who reads them. Only claims use this,
+// and it shares nothing with the code that parses or writes them.
 import ./collision { no_collision_before }
 import ./loads { Pool, load_at, running_members }
 import ./modular { mod }
@@ -10,6 +10,11 @@ import ./schedule { Group, Limit }
 import ./timing { Offset, Period, Second, all_running }
 
 part proofs/reading
+
+// No line was cut short, since each byte is a line end or has one somewhere after it.
+pub spec fn has_whole_lines(file: [u8]) -> Bool {
+  every at in 0..file.size { file[at..].has('\n') }
+}
 
 // The line says one of three things about the group or the pool, and it's true.
 pub spec fn is_true_verdict(line: [u8], name: [u8], limit: Limit, horizon: Int?) -> Bool {
