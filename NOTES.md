@@ -32,6 +32,7 @@
 13. At a suggested offset, no joined pool is ever overloaded while the new job runs, counting the
     new job's load. An overload at any other time rules no offset out.
 14. `--pick` never changes `place`'s exit code, or who is blamed.
+15. A schedule with no final line end never gets an answer.
 
 ## Other rules
 - A job whose duration is at least its period never stops once it starts. It doesn't collide with
@@ -46,6 +47,8 @@
   collides when that job first starts.
 - Lines end in LF or CR LF. Any other line break in the middle of a line, such as a lone CR, is
   refused, even in a comment.
+- A missing final line end is reported before any other mistake in the schedule. Only a file of no
+  bytes is empty, so one with just spaces or a byte-order mark needs a line end too.
 - A name is one word with no `#`. A job's has no comma, and a group's or a pool's no colon. Case
   matters. A group or a pool may have the same name as a job.
 - A capacity or a load is written in digits alone, with no sign or unit. A comma with no member

@@ -18,6 +18,9 @@ days), `d`, `h`, `m` and `s`. Offsets and answers count from a time zero of your
 ends just as another starts doesn't collide with it. The file is only ever read, and `-` stands for
 standard input.
 
+Every line has to end in LF or CR LF, even the last. A schedule that stops in the middle of a line
+is refused, since it may have been cut short. A cut exactly between two lines can't be noticed.
+
 A pool lists its members with commas between them. Each is a job and its load, which is 1 if it's
 left out. The pool is overloaded at any second when its running members' loads add up to more than
 it holds. Exactly full is fine, and a job that never stops counts once. Capacities and loads are
@@ -172,6 +175,7 @@ For both:
 - No group collides at the second at which one of its jobs stops running. Two jobs whose runs at most
   touch keep any group that they're both in clear, whatever their periods. If two jobs' runs
   ever share a second, a group of just those two collides.
+- A schedule whose last line has no line end gets no answer.
 - If the schedule, a time or a name is refused, no answer is printed, and the exit code is 2.
 
 ## What's only tested

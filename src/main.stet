@@ -120,6 +120,9 @@ fn load(file: cli.FileOrDash) -> Schedule {
   }
 
   bytes = io.reader_or_stdin(file.path()).read_all()
+
+  // This comes first, since a cut in the middle of a character also spoils the UTF-8.
+  schedule.check_last_line(bytes)
   schedule.parse(bytes.utf8() else fail Mistake { message: "the schedule isn't UTF-8" })
 }
 

@@ -55,6 +55,15 @@ pub type Schedule {
 
 pub data Mistake { message: Text }
 
+// What's left of a line that was cut short may still make sense, as `for 45` does for `for 45m`.
+pub fn check_last_line(file: [u8]) fails Mistake {
+  if file.is_empty() or file.ends_with("\n") { return }
+  fail Mistake {
+    message: "line {file.count(byte => byte == '\n') + 1}: there's no line end,"
+      + " so the schedule may have been cut short. Add one if it's whole",
+  }
+}
+
 pub fn parse(text: Str) -> Schedule fails Mistake {
   var schedule = Schedule {}
   lines = text.trim_prefix("\u{feff}").lines()
