@@ -133,6 +133,13 @@ test "a schedule that has lost a load or a unit from its end is refused" with sc
   })
 }
 
+test "a # inside a word doesn't drop the members after it" with scenarios {
+  with_tool(() => {
+    expect run_command("check -", input: overlapping + "pool p holds 1: a#1, b\n")
+      == refused("line 3: there's a '#' inside a word. A comment needs white space before it")
+  })
+}
+
 test "place lists the safe offsets" with scenarios {
   with_tool(() => {
     expect run_command("place ops.txt --every 1h --for 10m --avoid backup --avoid sync")
