@@ -16,6 +16,19 @@ pub spec fn has_whole_lines(file: [u8]) -> Bool {
   every at in 0..file.size { file[at..].has('\n') }
 }
 
+pub spec fn starts_comment(line: [u8], at: Int) -> Bool {
+  0 <= at < line.size and line[at] == '#' and (at == 0 or line[at - 1].is_space())
+}
+
+// Each # starts a comment, or is in one.
+pub spec fn has_no_stray_hash(line: [u8]) -> Bool {
+  every at, byte in line {
+    if byte == '#' {
+      any start in 0..=at { starts_comment(line, start) }
+    }
+  }
+}
+
 // The line says one of three things about the group or the pool, and it's true.
 pub spec fn is_true_verdict(line: [u8], name: [u8], limit: Limit, horizon: Int?) -> Bool {
   opaque

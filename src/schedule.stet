@@ -6,6 +6,7 @@
 import ./collision { Verdict }
 import ./loads { Load, Member, Pool }
 import ./overload
+import ./reading
 import ./seconds
 import ./timing { Timing }
 
@@ -65,6 +66,10 @@ pub fn check_last_line(file: [u8]) fails Mistake {
 }
 
 pub fn parse(text: Str) -> Schedule fails Mistake {
+  claim if succeeds {
+    every line in text.trim_prefix("\u{feff}").lines() { reading.has_no_stray_hash(line) }
+  }
+
   var schedule = Schedule {}
   lines = text.trim_prefix("\u{feff}").lines()
 

@@ -99,6 +99,27 @@ test "a damaged file is read or refused" (position: u8, byte: u8) {
   _ = parse(bytes.utf8_lossy()) catch e { expect e.message.starts_with("line ") }
 }
 
+fn outcome(text: Str) -> Text {
+  schedule = parse(text) catch e { return e.message }
+  "{schedule.jobs} {schedule.limits}"
+}
+
+test "wherever a # is put, it hides only what a reader would take for a comment" {
+  lines = sample.lines()
+  number = each(0..lines.size)
+  line = lines[number].char_list()
+  at = each(0..=line.size)
+  before = line[..at].map(c => "{c}").join("")
+  above = lines[..number].map(one => "{one}\n").join("")
+  below = lines[number + 1..].map(one => "{one}\n").join("")
+  marked = "{above}{before}#{lines[number][before.size..]}\n{below}"
+  if at == 0 or line[at - 1].is_space() or before.has('#') {
+    expect outcome(marked) == outcome("{above}{before}\n{below}")
+  } else {
+    expect outcome(marked).starts_with("line {number + 1}: there's a '#' inside a word")
+  }
+}
+
 // Each of these ends a line in some editor. Only the first two have to be accepted.
 const line_ends = ["\n", "\r\n", "\r", "\u{b}", "\u{c}", "\u{85}", "\u{2028}", "\u{2029}"]
 
