@@ -32,7 +32,8 @@
 13. At a suggested offset, no joined pool is ever overloaded while the new job runs, counting the
     new job's load. An overload at any other time rules no offset out.
 14. `--pick` never changes `place`'s exit code, or who is blamed.
-15. A schedule with no final line end never gets an answer.
+15. A schedule with no final line end, or with a `#` inside a word outside a comment, never gets an
+    answer.
 
 ## Other rules
 - A job whose duration is at least its period never stops once it starts. It doesn't collide with
@@ -49,6 +50,8 @@
   refused, even in a comment.
 - A missing final line end is reported before any other mistake in the schedule. Only a file of no
   bytes is empty, so one with just spaces or a byte-order mark needs a line end too.
+- A space or a tab separates words, and may come before a comment. A no-break space, a comma or a
+  colon before a `#` doesn't make it a comment.
 - A name is one word with no `#`. A job's has no comma, and a group's or a pool's no colon. Case
   matters. A group or a pool may have the same name as a job.
 - A capacity or a load is written in digits alone, with no sign or unit. A comma with no member

@@ -18,6 +18,9 @@ days), `d`, `h`, `m` and `s`. Offsets and answers count from a time zero of your
 ends just as another starts doesn't collide with it. The file is only ever read, and `-` stands for
 standard input.
 
+A `#` starts a comment at the start of a line or after white space. Outside a comment, any other `#`
+is refused.
+
 Every line has to end in LF or CR LF, even the last. A schedule that stops in the middle of a line
 is refused, since it may have been cut short. A cut exactly between two lines can't be noticed.
 
@@ -176,6 +179,7 @@ For both:
   touch keep any group that they're both in clear, whatever their periods. If two jobs' runs
   ever share a second, a group of just those two collides.
 - A schedule whose last line has no line end gets no answer.
+- Nor does one with a `#` inside a word, outside a comment.
 - If the schedule, a time or a name is refused, no answer is printed, and the exit code is 2.
 
 ## What's only tested

@@ -90,12 +90,23 @@ fn is_line_break(c: Char) -> Bool {
   c is '\r' | '\u{b}' | '\u{c}' | '\u{85}' | '\u{2028}' | '\u{2029}'
 }
 
+fn without_comment(line: Str) -> Str {
+  claim if succeeds { reading.has_no_stray_hash(line) }
+
+  (content, comment) = line.cut('#')
+  if comment is not none and content.bytes.last() is some(before) and not before.is_space() {
+    fail Mistake { message: "there's a '#' inside a word. A comment needs white space before it" }
+  }
+
+  content
+}
+
 fn Schedule.add_line(edit self, line: Str, wants_limits: Bool) {
   if line.trim().char_list().any(is_line_break) {
     fail Mistake { message: "there's a line break other than LF or CR LF" }
   }
 
-  content = line.cut('#').0
+  content = without_comment(line)
   keyword = content.words().first() else return
   if (keyword is "group" | "pool") != wants_limits { return }
   if content.char_list().any(c => c != '\t' and c.is_unsafe_to_print()) {

@@ -136,7 +136,7 @@ test "every line that an editor shows is read, or else the file is refused" (see
   for line in lines {
     end = if rng.below(4) == 0 { rng.below(line_ends.size) } else { rng.below(2) }
     if end >= 2 { has_odd_end = true }
-    text.add(line + ["", "#", " # a note"][rng.below(3)] + line_ends[end])
+    text.add(line + ["", "\t#", " # a note"][rng.below(3)] + line_ends[end])
   }
 
   schedule = parse(text) catch _ {
