@@ -585,6 +585,19 @@ test "--pick doesn't round an offset into a collision" with scenarios {
   })
 }
 
+test "--pick doesn't round an offset to where it has no slack" with scenarios {
+  with_tool(() => {
+    request = "place - --every 5m --for 10 --pick"
+    input = "job a every 5m from 165 for 195\njob b every 5m from 70 for 10\n"
+    expect run_command(request, input: input) == printed(0, ["Start at second 117 (1m57s)."])
+    expect run_command(request, input: "job a every 5m from 188 for 172\n")
+      == printed(0, ["Start at second 119 (1m59s)."])
+
+    noted = "#Busy most of the time, see note#4\njob a every 5m from 160 for 250 #was a#1\n"
+    expect run_command(request, input: noted) == printed(0, ["Start at second 120 (2m)."])
+  })
+}
+
 test "--pick gives 0 if every offset is safe, and the blame if none is" with scenarios {
   with_tool(() => {
     request = "place - --every 1h --for 10m"
