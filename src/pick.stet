@@ -30,21 +30,41 @@ spec fn Span.is_best(self, new: NewJob, limits: [Limit], cycle: Period) -> Bool 
   }
 }
 
+// The offset is in the span, with at least half as much of it on each side as its middle has.
+spec fn Span.leaves_slack(self, offset: Offset, cycle: Period) -> Bool {
+  middle = (@first + @last) / 2
+  at = if offset < @first { offset + cycle } else { offset }
+  offset < cycle and 2 * (at - @first) >= middle - @first and 2 * (@last - at) >= @last - middle
+}
+
+spec fn repeat_after(new: NewJob, limits: [Limit], cycle: Period) -> Bool {
+  every offset: Offset {
+    is_safe(new, limits, offset) == is_safe(new, limits, mod(offset, cycle))
+  }
+}
+
+// However it was rounded, the offset lets the new job start a little early or late.
+pub spec fn has_slack(new: NewJob, limits: [Limit], picked: Offset) -> Bool {
+  opaque
+
+  (every offset: Offset { is_safe(new, limits, offset) }) or any cycle: Period {
+    repeat_after(new, limits, cycle) and any best: Span {
+      best.is_best(new, limits, cycle) and best.leaves_slack(picked, cycle)
+    }
+  }
+}
+
 // This is the offset to suggest. Any cycle after which the safe offsets repeat gives the same one.
 pub spec fn is_pick(new: NewJob, limits: [Limit], picked: Offset) -> Bool {
   opaque
 
   if every offset: Offset { is_safe(new, limits, offset) } { return picked == 0 }
   any cycle: Period {
-    (every offset: Offset {
-      is_safe(new, limits, offset) == is_safe(new, limits, mod(offset, cycle))
-    })
-      and any best: Span {
-        middle = best.halfway(cycle)
-        best.is_best(new, limits, cycle)
-          and picked
-            == if is_safe(new, limits, middle / 60 * 60) { middle / 60 * 60 } else { middle }
-      }
+    repeat_after(new, limits, cycle) and any best: Span {
+      middle = best.halfway(cycle)
+      best.is_best(new, limits, cycle)
+        and picked == if is_safe(new, limits, middle / 60 * 60) { middle / 60 * 60 } else { middle }
+    }
   }
 }
 
@@ -69,6 +89,7 @@ fn Range.beats(self, other: Range, cycle: Period) -> Bool {
 pub fn best_offset(offsets: SafeOffsets) -> Offset {
   claim is_pick(offsets.new, offsets.limits, result)
   claim is_safe(offsets.new, offsets.limits, result)
+  claim has_slack(offsets.new, offsets.limits, result)
 
   widest = widest_range(offsets)
   if widest.width == offsets.cycle { return 0 }  // Every offset is safe.

@@ -4,7 +4,7 @@ import ./collision { no_collision_before }
 import ./loads { Pool, load_at, running_members }
 import ./modular { mod }
 import ./pattern { NewJob }
-import ./pick { is_pick }
+import ./pick { has_slack, is_pick }
 import ./placement { is_safe }
 import ./schedule { Group, Limit }
 import ./timing { Offset, Period, Second, all_running }
@@ -110,10 +110,13 @@ pub spec fn states_start(line: [u8], offset: Int) -> Bool {
   "Start at second {offset} (".bytes.is_prefix_of(line)
 }
 
-// There's one line, and the offset in it is both the one to pick and safe.
+// There's one line, and the offset in it is the one to pick, is safe and has slack.
 pub spec fn picks_offset(lines: [Text], new: NewJob, limits: [Limit]) -> Bool {
   lines.size == 1 and any offset: Offset {
-    states_start(lines[0], offset) and is_pick(new, limits, offset) and is_safe(new, limits, offset)
+    states_start(lines[0], offset)
+      and is_pick(new, limits, offset)
+      and is_safe(new, limits, offset)
+      and has_slack(new, limits, offset)
   }
 }
 
