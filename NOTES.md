@@ -1,10 +1,6 @@
 # Notes
 
 ## Open questions about the spec
-- **What should `--pick` print when the whole minute isn't safe?** The ticket rounds the middle down
-  to a minute, but in a narrow range that can collide: `90 to 110` would give 60. Rule 5 outranks
-  it, so just then the middle is printed, to the second: 100. A minute that's safe is always used,
-  even if it lies in an earlier range than the widest.
 - **Does a job run before its offset?** Taken as no: the offset is its first start, counted from a
   time zero that all jobs share, and it may be longer than the period.
 - **Which groups is a new job in?** The spec doesn't say, so the command line does. If it names
@@ -34,6 +30,8 @@
 14. `--pick` never changes `place`'s exit code, or who is blamed.
 15. A schedule with no final line end, or with a `#` inside a word outside a comment, never gets an
     answer.
+16. A picked offset lies in the widest range, and keeps at least half of the middle's slack on each
+    side.
 
 ## Other rules
 - A job whose duration is at least its period never stops once it starts. It doesn't collide with
@@ -69,3 +67,5 @@
 - The safe offsets repeat after the time in their heading, and may repeat sooner.
 - For `--pick`, a middle that falls between two seconds is the earlier one. The time in the heading
   is taken off a middle before ties are settled, and ties are settled before it's rounded.
+- `--pick` only ever rounds to an earlier place in the range. If `30 to 59` joins `0 to 2` in a
+  cycle of 60, it picks 46, since 0 comes after the middle there.

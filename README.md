@@ -97,8 +97,9 @@ on both sides. The offsets repeat, so a range that reaches the last second befor
 heading counts as one with a range that starts at 0. A middle at or past that time has it taken off.
 If ranges are equally wide, the earliest middle wins.
 
-A picked offset is always safe. If the new job couldn't start at the whole minute, the middle isn't
-rounded, so `90 to 110` gives 100 and not 60. That only happens if no range is two minutes wide.
+The middle is rounded only if that minute is in the range, and is no further from the middle than
+from the range's first offset. Otherwise it's printed to the second. So `110 to 150` gives 120, and
+`111 to 149` gives 130. A range that's four minutes wide always gets a whole minute.
 
 If every offset is safe, the line is `Start at second 0 (0s).` If none is, `--pick` changes nothing.
 It goes through the same ranges as the list does, and takes no longer.
@@ -163,8 +164,9 @@ For `place`:
   offset is left out of the list.
 - With `--pick`, if any offset is safe, there's one line, and its offset stays clear forever too.
   It's 0 if every offset is safe. Otherwise it's the middle of the widest range, and the earliest
-  middle wins a tie. It's rounded down to a whole minute if that minute is safe. No slack is
-  promised, since that minute may be at the very start of the range, or in an earlier one.
+  middle wins a tie. It's rounded down to a whole minute just when the rule above allows.
+- A picked offset lies in the widest range, and keeps at least half of the middle's slack on each
+  side.
 - "Every offset is safe." is printed only when that's so.
 - When no offset is safe, only jobs, groups and pools that you asked about are blamed. A pool's line
   has only its own members, in its order.

@@ -43,7 +43,7 @@ data Place {
   duration: Text,  // how long it runs
   avoid: List<Avoid>,
   join: List<Text>,  // become one more member of this group or pool, with load 1 or as in db:3
-  // print one offset: the middle of the widest range, rounded down to a minute if that's safe
+  // print one offset: the middle of the widest range, on a whole minute if that leaves slack
   pick: Bool,
 }
 

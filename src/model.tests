@@ -121,14 +121,16 @@ pub fn fits_beside(pool: Pool, new: Timing) -> Bool {
 pub fn picked_offset(safe: [Int], cycle: Int) -> Int {
   if safe.size == cycle { return 0 }
 
-  var ranges = List<(Int, Int)>()
+  var ranges = List<(Int, Int, Int)>()
   for first in safe.filter(offset => not safe.has((offset + cycle - 1) % cycle)) {
     var last = first
     while safe.has((last + 1) % cycle) { last += 1 }
-    ranges.push((last - first + 1, (first + last) % (2 * cycle)))
+    ranges.push((last - first + 1, (first + last) % (2 * cycle), first))
   }
 
-  (_, middle) = ranges.min_by(((width, halves)) => (-width, halves)) else panic("none is safe")
-  on_the_minute = middle / 120 * 60
-  if safe.has(on_the_minute) { on_the_minute } else { middle / 2 }
+  (width, halves, first) = ranges.min_by(range => (-range.0, range.1)) else panic("none is safe")
+  widest = List.filled_by(width, at => (first + at) % cycle)
+  middle = widest.find(halves / 2) else panic("the middle is in its range")
+  minute = widest[..middle + 1].find(halves / 120 * 60) else return widest[middle]
+  widest[if middle - minute <= minute { minute } else { middle }]
 }

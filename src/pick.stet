@@ -19,6 +19,15 @@ spec fn Span.halfway(self, cycle: Period) -> Int {
   if halfway >= cycle { halfway - cycle } else { halfway }
 }
 
+// The middle's whole minute, if that's in the span and no further from the middle than from
+// `first`.
+spec fn Span.rounded_middle(self, cycle: Period) -> Int {
+  middle = @halfway(cycle)
+  rounded = middle / 60 * 60
+  from_first = if middle < @first { rounded + cycle - @first } else { rounded - @first }
+  if from_first >= 0 and middle - rounded <= from_first { rounded } else { middle }
+}
+
 spec fn Span.is_as_good_as(self, other: Span, cycle: Period) -> Bool {
   @last - @first > other.last - other.first
     or (@last - @first == other.last - other.first and @halfway(cycle) <= other.halfway(cycle))
@@ -61,9 +70,7 @@ pub spec fn is_pick(new: NewJob, limits: [Limit], picked: Offset) -> Bool {
   if every offset: Offset { is_safe(new, limits, offset) } { return picked == 0 }
   any cycle: Period {
     repeat_after(new, limits, cycle) and any best: Span {
-      middle = best.halfway(cycle)
-      best.is_best(new, limits, cycle)
-        and picked == if is_safe(new, limits, middle / 60 * 60) { middle / 60 * 60 } else { middle }
+      best.is_best(new, limits, cycle) and picked == best.rounded_middle(cycle)
     }
   }
 }
@@ -75,17 +82,21 @@ data Range { first: Offset, width: Period }
 
 spec fn Range.span(self) -> Span { Span { first: @first, last: @first + @width - 1 } }
 
+// How far the middle is from the first offset.
+fn Range.slack(self) -> Int { (@width - 1) / 2 }
+
 fn Range.middle(self, cycle: Period) -> Offset {
   claim if @first < cycle and @width <= cycle { result == @span().halfway(cycle) }
 
-  (@first + (@width - 1) / 2) % cycle
+  (@first + @slack()) % cycle
 }
 
 fn Range.beats(self, other: Range, cycle: Period) -> Bool {
   @width > other.width or (@width == other.width and @middle(cycle) < other.middle(cycle))
 }
 
-// Returns the middle of the widest range, rounded down to a whole minute if that's safe too.
+// Returns the middle of the widest range, rounded down to a whole minute if that keeps at least
+// half of its slack.
 pub fn best_offset(offsets: SafeOffsets) -> Offset {
   claim is_pick(offsets.new, offsets.limits, result)
   claim is_safe(offsets.new, offsets.limits, result)
@@ -95,8 +106,8 @@ pub fn best_offset(offsets: SafeOffsets) -> Offset {
   if widest.width == offsets.cycle { return 0 }  // Every offset is safe.
 
   middle = widest.middle(offsets.cycle)
-  rounded = middle - middle % minute
-  if offsets.has(rounded) { rounded } else { middle }
+  past_minute = middle % minute
+  if 2 * past_minute <= widest.slack() { middle - past_minute } else { middle }
 }
 
 // There may be very many ranges, so only the best so far is kept.

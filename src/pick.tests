@@ -23,7 +23,6 @@ fn pick_from(cycle: Int, ranges: [(Int, Int)]) -> Int {
 test "the widest range's middle is rounded down to a minute" {
   expect pick_from(3600, [(2790, 3000)]) == 2880
   expect pick_from(3600, [(100, 300), (1000, 1201), (2000, 2200)]) == 1080
-  expect pick_from(3600, [(60, 179)]) == 60
   expect pick_from(3600, [(60, 180)]) == 120
 }
 
@@ -57,8 +56,21 @@ test "a minute that isn't safe gives way to the middle itself" {
   expect pick_from(3600, [(0, 5), (3570, 3599)]) == 3587
 }
 
-test "a minute that's safe is used, even in another range" {
-  expect pick_from(900, [(60, 60), (90, 110)]) == 60
+test "a minute in another range isn't used" { expect pick_from(900, [(60, 60), (90, 110)]) == 100 }
+
+test "a minute is used only if it's no further from the middle than from the range's start" {
+  expect pick_from(300, [(110, 150)]) == 120
+  expect pick_from(300, [(111, 149)]) == 130
+  expect pick_from(300, [(60, each(178, 179))]) == 119
+}
+
+test "a joined range's slack is counted across the cycle's end" {
+  expect pick_from(3600, [(0, 30), (3590, 3599)]) == 0
+  expect pick_from(3600, [(0, 31), (3591, 3599)]) == 11
+}
+
+test "a minute that's only in the range after the middle isn't used" {
+  expect pick_from(60, [(0, 2), (30, 59)]) == 46
 }
 
 test "0 is picked if every offset is safe" { expect pick_from(3600, [(0, 3599)]) == 0 }

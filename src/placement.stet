@@ -113,13 +113,6 @@ fn blame(
   culprits
 }
 
-pub fn SafeOffsets.has(self, offset: Offset) -> Bool {
-  require offset < @cycle
-  claim result == is_safe(@new, @limits, offset)
-
-  stretch_at(@patterns, offset, @cycle).is_safe
-}
-
 // Returns the first run of safe offsets from `from` on, or none if the cycle has no more.
 pub fn SafeOffsets.next(self, from: Offset) -> Stretch? {
   claim every offset in from..(result?.start else @cycle) { not is_safe(@new, @limits, offset) }
