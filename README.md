@@ -118,12 +118,17 @@ overlaps that a group has within the new job's period, even if the answer is sho
 job can take several seconds if the group has a job that runs every few seconds. It can take over a
 minute if the group has dozens of jobs that run most of the time, even with round periods.
 
-Two kinds of pool are quick, with either command:
+Each million ranges in the list take about a second, with or without `--pick`, however many jobs or
+groups have a say in them.
+
+Three kinds of pool are quick, with either command:
 
 - Forty jobs whose periods divide a week, none under a minute, take a few seconds at most, whatever
   the capacity. Most such pools take a tenth of a second.
 - A handful of jobs take about as long as the groups that the pool stands for would, even if the
   first overload is centuries away. So does a pool such as "two of these twenty at a time".
+- Twenty jobs with round periods from a minute to a year take a few seconds, whatever the capacity,
+  even if the new job is yearly. Members that run every few seconds make that many times slower.
 
 Harder pools may be slow, but never get a guess. If a pool stands for more than 10,000 groups, or
 has more than 100 members, it's followed through every start and end until its jobs repeat together.
@@ -202,7 +207,7 @@ For both:
 
 The tests compare the searches, and both commands' whole output on random schedules, with a model
 that watches the clock a second at a time. test/large.py compares the built program with other
-methods on up to 60 jobs, test/pools.py does so for both kinds of quick pool, and
+methods on up to 60 jobs, test/pools.py and test/rare_jobs.py do so for the quick pools, and
 test/long_searches.py waits for its note on hard groups and pools.
 
 ## What's checked as it runs
@@ -214,9 +219,10 @@ test/long_searches.py waits for its note on hard groups and pools.
 
 src/timing.stet says what "running" means. src/collision.stet finds a first overlap, by turns of
 src/sweep.stet and src/sieve.stet. src/folding.stet and src/existence.stet decide whether there's one
-at all, and src/pattern.stet and src/placement.stet use that to place a job. src/pick.stet chooses
-one of the safe offsets. src/report.stet words the answers, and src/reading.stet says what they mean
-to a reader, for the claims in src/main.stet. Lemmas are in src/proofs/.
+at all, and src/pattern.stet and src/placement.stet use that to place a job. src/layers.stet merges
+the patterns, and src/pick.stet chooses one of the safe offsets. src/report.stet words the answers,
+and src/reading.stet says what they mean to a reader, for the claims in src/main.stet. Lemmas are in
+src/proofs/.
 
 src/loads.stet says what "overloaded" means. src/overload.stet finds a first overload, either by
 following the load in src/pool_sweep.stet, or by splitting the pool into groups in

@@ -6,6 +6,7 @@ import ./loads { Member, Pool, load_at, steady_load }
 import ./modular { Modulus, mod }
 import ./pool_folding
 import ./pool_survey
+import ./pool_sweep { Span, is_in, lie_before }
 import ./schedule { Group, Limit }
 import ./timing { Offset, Period, Second, Timing, all_cover }
 
@@ -172,14 +173,16 @@ fn probe(jobs: [Timing], new: NewJob, start: Offset, width: Modulus) -> Probe {
   :known(Stretch { start, end: min(start + phase + length, new.period), is_safe: false })
 }
 
-// Returns the stretch that begins at `start`, cut off at `end`.
-pub fn Pattern.stretch_at(self, start: Offset, end: Offset) -> Stretch {
-  proved require start < end
-  claim result.start == start and result.end <= end and result.is_right_for(@limit, @new)
+// Returns the offsets that are ruled out in the first cycle.
+pub fn Pattern.ruled_out(self) -> List<Span> {
+  claim lie_before(result, @cycle)
+  claim every offset: Offset {
+    is_in(result, mod(offset, @cycle)) == @new.breaks(@limit, offset)
+  } by {
+    some_stretch_has(@stretches, @cycle, mod(offset, @cycle))
+  }
 
-  phase = start % @cycle
-  found = @stretches[@stretches.partition_point(stretch => stretch.end <= phase)]
-  until = if @cycle == 1 { end } else { min(start + found.end - phase, end) }
-  proof stretch_repeats(found, @cycle, @limit, @new, start, until)
-  Stretch { start, end: until, is_safe: found.is_safe }
+  @stretches
+    .filter(stretch => not stretch.is_safe)
+    .map(stretch => Span { start: stretch.start, end: stretch.end })
 }

@@ -5,19 +5,22 @@ fn pattern_of(jobs: [Timing], period: Int, duration: Int) -> Pattern {
   Pattern.of(:group(Group { names: [], jobs }), NewJob { period, duration })
 }
 
+fn Pattern.allows(self, offset: Int) -> Bool {
+  not @ruled_out().any(span => span.start <= offset % @cycle < span.end)
+}
+
 test "an offset is safe exactly when the model says so" (group: SmallGroup, new: SmallJob) {
   jobs = model.timings(group)
   found = pattern_of(jobs, new.period, new.duration)
   for offset in 0..2 * new.period {
-    expect found.stretch_at(offset, offset + 1).is_safe
-      == model.is_safe(jobs, new.period, offset, new.duration)
+    expect found.allows(offset) == model.is_safe(jobs, new.period, offset, new.duration)
   }
 }
 
 test "the new job may start as another ends, and end as it starts" {
   found = pattern_of([job(60, 0, 10)], 3600, 5)
   expect found.cycle == 60
-  expect found.stretch_at(70, 3600) == Stretch { start: 70, end: 116, is_safe: true }
+  expect found.ruled_out() == [Span { start: 0, end: 10 }, Span { start: 56, end: 60 }]
 }
 
 test "the longest period isn't tried an offset at a time" {
@@ -37,8 +40,7 @@ test "an offset is safe beside a pool exactly when the model says so" (seed: u64
   found = Pattern.of(:pool(pool), new)
   expect new.period % found.cycle == 0
   for offset in 0..2 * new.period {
-    expect found.stretch_at(offset, offset + 1).is_safe
-      == model.fits_beside(pool, job(new.period, offset, new.duration))
+    expect found.allows(offset) == model.fits_beside(pool, job(new.period, offset, new.duration))
   }
 }
 

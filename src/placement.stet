@@ -1,5 +1,6 @@
 // Finds the offsets that keep a new job clear of groups and pools, or those that leave it none.
 import ./folding
+import ./layers { Layer, all_leave, cycles_repeat, merge }
 import ./loads { Pool }
 import ./modular { mod }
 import ./pattern { NewJob, Pattern, Stretch }
@@ -40,11 +41,9 @@ pub type SafeOffsets {
   pub readonly limits: List<Limit>,
   // The safe offsets repeat after this long.
   pub readonly cycle: Period,
-  patterns: List<Pattern>,
+  layers: List<Layer>,
 }
-  claim every offset: Offset {
-    is_safe(@new, @limits, offset) == all_allow(@patterns, offset)
-  }
+  claim every offset: Offset { is_safe(@new, @limits, offset) == all_leave(@layers, offset) }
   claim every offset: Offset {
     is_safe(@new, @limits, offset) == is_safe(@new, @limits, mod(offset, @cycle))
   }
@@ -62,10 +61,10 @@ pub fn place(new: NewJob, limits: [Limit]) -> Placement {
   claim if result is :ruled_out_by(culprits) { are_culprits(new, limits, culprits) }
 
   (of_groups, pools) = survey(new, limits)
-  patterns = of_groups + all_patterns(pools)
+  layers = merge(of_groups + all_patterns(pools))
 
-  if has_safe_offset(patterns) {
-    return :possible(SafeOffsets { new, limits, cycle: common_cycle(patterns), patterns })
+  if leave_an_offset(layers) {
+    return :possible(SafeOffsets { new, limits, cycle: common_cycle(layers), layers })
   }
 
   :ruled_out_by(blame(new, proof_only(limits), of_groups, pools))
@@ -122,20 +121,20 @@ pub fn SafeOffsets.next(self, from: Offset) -> Stretch? {
       and (run.end == @cycle or not is_safe(@new, @limits, run.end))
   }
 
-  start = skip(@patterns, from, @cycle, over_safe: false)
+  start = skip(@layers, from, @cycle, over_safe: false)
   if start >= @cycle { return none }
-  Stretch { start, end: skip(@patterns, start, @cycle, over_safe: true), is_safe: true }
+  Stretch { start, end: skip(@layers, start, @cycle, over_safe: true), is_safe: true }
 }
 
 // Moves from `from` toward `end` over safe offsets, or else over those that are ruled out.
-fn skip(patterns: [Pattern], from: Offset, end: Offset, over_safe: Bool) -> Offset {
+fn skip(layers: [Layer], from: Offset, end: Offset, over_safe: Bool) -> Offset {
   claim from <= result <= max(from, end)
-  claim every offset in from..result { all_allow(patterns, offset) == over_safe }
-  claim result >= end or all_allow(patterns, result) != over_safe
+  claim every offset in from..result { all_leave(layers, offset) == over_safe }
+  claim result >= end or all_leave(layers, result) != over_safe
 
   var at = from
   while at < end {
-    stretch = stretch_at(patterns, at, end)
+    stretch = stretch_at(layers, at, end)
     if stretch.is_safe != over_safe { break }
     at = stretch.end
   }
@@ -143,14 +142,14 @@ fn skip(patterns: [Pattern], from: Offset, end: Offset, over_safe: Bool) -> Offs
   at
 }
 
-fn stretch_at(patterns: [Pattern], start: Offset, end: Offset) -> Stretch {
+fn stretch_at(layers: [Layer], start: Offset, end: Offset) -> Stretch {
   proved require start < end
   claim start < result.end <= end
-  claim every offset in start..result.end { all_allow(patterns, offset) == result.is_safe }
+  claim every offset in start..result.end { all_leave(layers, offset) == result.is_safe }
 
   var safe_until = end, ruled_out_until = start
-  for one in patterns {
-    stretch = one.stretch_at(start, end)
+  for layer in layers {
+    stretch = layer.stretch_at(start, end)
     if stretch.is_safe {
       safe_until = min(safe_until, stretch.end)
     } else {
@@ -165,37 +164,40 @@ fn stretch_at(patterns: [Pattern], start: Offset, end: Offset) -> Stretch {
   Stretch { start, end: safe_until, is_safe: true }
 }
 
-fn common_cycle(patterns: [Pattern]) -> Period {
+fn common_cycle(layers: [Layer]) -> Period {
   claim every offset: Offset {
-    all_allow(patterns, offset) == all_allow(patterns, mod(offset, result))
+    all_leave(layers, offset) == all_leave(layers, mod(offset, result))
   }
 
-  cycles = patterns.map(one => Timing { period: one.cycle, offset: 0, duration: 1 })
+  cycles = layers.map(layer => Timing { period: layer.cycle, offset: 0, duration: 1 })
   cycle =
     folding.common_cycle(cycles, 1).to_int() else panic("each cycle divides the new job's period")
-  proof patterns_repeat(patterns, cycle)
+  proof cycles_repeat(layers, cycle)
   cycle
 }
 
-fn leave_no_offset(patterns: [Pattern]) -> Bool {
-  claim result == allow_none(patterns)
+fn leave_no_offset(layers: [Layer]) -> Bool {
+  claim result == every offset: Offset { not all_leave(layers, offset) }
 
-  cycle = common_cycle(patterns)
-  skip(patterns, 0, cycle, over_safe: false) == cycle
+  cycle = common_cycle(layers)
+  skip(layers, 0, cycle, over_safe: false) == cycle
+}
+
+fn leave_an_offset(layers: [Layer]) -> Bool {
+  claim result == any offset: Offset { all_leave(layers, offset) }
+
+  // If the short cycles leave nothing, that's best seen before they're repeated along a long one.
+  for count in 1..layers.size {
+    if leave_no_offset(layers[..count]) { return false }
+  }
+
+  not leave_no_offset(layers)
 }
 
 pub fn has_safe_offset(patterns: [Pattern]) -> Bool {
   claim result != allow_none(patterns)
 
-  // If the short cycles leave nothing, that's best seen before they're repeated along a long one.
-  sorted = patterns.sorted_by(one => one.cycle)
-  for count in 1..sorted.size {
-    if sorted[count].cycle > sorted[count - 1].cycle and leave_no_offset(sorted[..count]) {
-      return false
-    }
-  }
-
-  not leave_no_offset(sorted)
+  leave_an_offset(merge(patterns))
 }
 
 // Returns the patterns that it takes to rule out what `kept` leave, preferring short cycles.
@@ -206,7 +208,7 @@ fn find_culprits(patterns: [Pattern], kept: [Pattern]) -> List<Pattern> {
 
   suspects = kept + patterns.sorted_by(one => one.cycle)
   var count = kept.size
-  while count < suspects.size and not leave_no_offset(suspects[..count]) { count += 1 }
+  while count < suspects.size and has_safe_offset(suspects[..count]) { count += 1 }
   var culprits = without_bystanders(suspects[..count], kept.size)
   culprits.split_off(kept.size)
 }
@@ -226,7 +228,7 @@ fn without_bystanders(patterns: [Pattern], first: Size) -> List<Pattern> {
     proof later_ones_stay_needed(culprits, at)
     var others = copy culprits
     _ = others.remove(at)
-    if leave_no_offset(others) { culprits = others }
+    if not has_safe_offset(others) { culprits = others }
   }
 
   culprits

@@ -105,7 +105,7 @@ fn merged(spans: [Span]) -> List<Span> {
   fewer
 }
 
-fn stretches_around(ruled_out: [Span], period: Period) -> List<Stretch> {
+pub fn stretches_around(ruled_out: [Span], period: Period) -> List<Stretch> {
   proved require lie_before(ruled_out, period)
   claim are_stretches_for(result, period, ruled_out)
 

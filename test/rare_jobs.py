@@ -28,10 +28,7 @@ def place(jobs, capacity, period, *options):
     ).stdout
 
 
-def running_seconds(job, cycle):
-    period, offset, duration = job
-    bits = ((1 << duration) - 1) << offset
-    bits = (bits | bits >> period) & ((1 << period) - 1)
+def repeated(bits, period, cycle):
     while period < cycle:
         bits |= bits << period
         period *= 2
@@ -40,10 +37,13 @@ def running_seconds(job, cycle):
 
 def ruled_out(jobs, capacity, period):
     """A bit for each offset at which the new job would meet `capacity` of the jobs at once."""
-    cycle = math.lcm(period, *(job[0] for job in jobs))
-    at_least = [(1 << cycle) - 1] + [0] * capacity
-    for job in jobs:
-        running = running_seconds(job, cycle)
+    cycle, at_least = 1, [1] + [0] * capacity
+    for every, offset, duration in sorted(jobs) + [(period, 0, 0)]:
+        if cycle % every:
+            at_least = [repeated(bits, cycle, math.lcm(cycle, every)) for bits in at_least]
+            cycle = math.lcm(cycle, every)
+        run = ((1 << duration) - 1) << offset
+        running = repeated(run | run >> every, every, cycle)
         for count in range(capacity, 0, -1):
             at_least[count] |= at_least[count - 1] & running
     full, offsets, mask = 0, 0, (1 << period) - 1

@@ -8,6 +8,16 @@ pub spec fn follow_on(stretches: [Stretch], end: Int) -> Bool {
   }
 }
 
+pub proof fn some_stretch_has(stretches: [Stretch], end: Int, point: Int) {
+  require follow_on(stretches, end), 0 <= point < end
+  claim any stretch in stretches { stretch.start <= point < stretch.end }
+
+  spec last = stretches[stretches.size - 1]
+  if point < last.start {
+    some_stretch_has(stretches[..stretches.size - 1], last.start, point)
+  }
+}
+
 spec fn describe(stretches: [Stretch], end: Int, limit: Limit, new: NewJob) -> Bool {
   follow_on(stretches, end) and every stretch in stretches { stretch.is_right_for(limit, new) }
 }
@@ -172,21 +182,4 @@ proof fn folding_the_new_job_in_a_pool(
     folding.cycles_align(second.time - offset, core_cycle, new.period, cycle)
     loads.load_repeats(core, core_cycle, second.time, times)
   }
-}
-
-proof fn stretch_repeats(
-  stretch: Stretch,
-  cycle: Period,
-  limit: Limit,
-  new: NewJob,
-  start: Offset,
-  end: Offset,
-) {
-  spec phase = start % cycle
-
-  require stretch.is_right_for(limit, new), repeats(limit, new, cycle)
-  require stretch.start <= phase < stretch.end, cycle == 1 or end <= start + stretch.end - phase
-  require stretch.end <= cycle
-
-  claim every offset in start..end { new.breaks(limit, offset) != stretch.is_safe }
 }

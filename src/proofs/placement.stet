@@ -115,21 +115,3 @@ proof fn pools_are_needed(
     leave_the_same(of_groups, rest, new, limits.without(at))
   }
 }
-
-proof fn patterns_repeat(patterns: [Pattern], cycle: Int) {
-  require cycle >= 1, every one in patterns { mod(cycle, one.cycle) == 0 }
-  claim every offset: Offset {
-    all_allow(patterns, offset) == all_allow(patterns, mod(offset, cycle))
-  } by {
-    prove every one in patterns {
-      mod(offset, one.cycle) == mod(mod(offset, cycle), one.cycle)
-    } by {
-      modular.add_multiple_of_multiple(
-        mod(offset, cycle),
-        cycle,
-        modular.div(offset, cycle),
-        one.cycle,
-      )
-    }
-  }
-}
