@@ -3,13 +3,16 @@
 
 A job is (period, offset, duration).
 """
+import math
 import os
+import random
 import subprocess
 
 HOUR = 3600
 DAY = 86_400
 PATIENCE = 20  # Each answer is due in a few seconds. The rest is for a busy machine.
 PLACE = ["place", "--every", "10h", "--for", "10m", "--join", "g"]
+rng = random.Random(5)
 
 
 def run(jobs, command, capacity=None):
@@ -50,5 +53,56 @@ def test_checking():
         assert run(jobs, ["check"]) == run(jobs, ["check"], len(jobs) - 1) == "g: clear forever\n"
 
 
+def drifting_periods(count):
+    """They share no factor with each other, or with any round period."""
+    periods = []
+    while len(periods) < count:
+        period = rng.choice([HOUR, DAY // 2, DAY, 7 * DAY]) + rng.randint(-30, 30)
+        if math.gcd(period, math.prod(periods) * 210) == 1:
+            periods.append(period)
+    return periods
+
+
+def meeting_jobs(drifting):
+    """Two or three jobs with this period or multiples of it, which overlap for at least a minute.
+
+    Runs may be long enough to overlap at both ends.
+    """
+    meeting, jobs = rng.randrange(drifting), []
+    for times in rng.choice([[1, 1], [1, 1, 1], [1, 2], [2, 3], [2, 2], [1, 1, 7]]):
+        period = times * drifting
+        duration = 60 + int(drifting * rng.choice([0.02, 0.05, 0.6]))
+        jobs.append((period, (meeting - rng.randint(0, duration - 60)) % period, duration))
+    return jobs
+
+
+def test_drifting_jobs_that_meet_change_no_answer():
+    """They meet at every phase of the other jobs in the end, so those alone decide."""
+    for _ in range(30):
+        extra = [job for period in drifting_periods(3) for job in meeting_jobs(period)]
+        jobs = MEETING + extra
+        rng.shuffle(jobs)
+        assert run(jobs, PLACE, rng.choice([None, len(jobs)])) == run(MEETING, PLACE), jobs
+
+        jobs = NEVER_MEETING + extra
+        rng.shuffle(jobs)
+        capacity = rng.choice([None, len(jobs) - 1])
+        assert run(jobs, ["check"], capacity) == "g: clear forever\n", jobs
+        answer = run(jobs, ["check", "--within", "1000000000y"], capacity)
+        assert answer == "g: clear for the first 1000000000y\n", jobs
+
+
+def test_a_pair_collides_like_the_one_job_that_it_amounts_to():
+    """Each pair's long runs overlap for half a minute at most, so the collision is far away."""
+    for _ in range(10):
+        singles = [(p, p + rng.randrange(p), rng.randint(10, 30)) for p in drifting_periods(5)]
+        jobs = [(p, o, p // 3) for p, o, _ in singles]
+        jobs += [(p, o + d - p // 3, p // 3) for p, o, d in singles]
+        expected = run(singles, ["check"]).partition(" at ")[2]
+        assert expected and run(jobs, ["check"]).endswith(expected), jobs
+
+
 test_placing()
 test_checking()
+test_drifting_jobs_that_meet_change_no_answer()
+test_a_pair_collides_like_the_one_job_that_it_amounts_to()
