@@ -1,6 +1,7 @@
 // Finds the first second at which all of a group's jobs are running.
 import big { Integer }
 import ./existence { never_overlap }
+import ./families
 import ./folding
 import ./modular
 import ./sieve { Search, Sieve }
@@ -53,12 +54,15 @@ pub fn first_collision(jobs: [Timing], horizon: Int?, on_progress: fn(Integer)) 
     return :clear_forever
   }
 
+  smaller = families.fold(core, 1)
+    else return if horizon is some(given) { :clear_until(given) } else { :clear_forever }
+
   end = Integer.from_int(horizon else near_future)
   near = skip_to_collision(jobs, end, on_progress)
   if near.compare(end) < 0 { return collision_at(jobs, near) }
   if horizon is some(given) { return :clear_until(given) }
 
-  if existence.any_overlap(core, () => on_progress(end)) is none { return :clear_forever }
+  if existence.any_overlap(smaller, () => on_progress(end)) is none { return :clear_forever }
   collision_at(jobs, skip_to_collision(jobs, none, on_progress))
 }
 

@@ -1,6 +1,7 @@
 // Which start offsets one group or pool leaves for a new job.
 import ./collision { never_collide }
 import ./existence
+import ./families
 import ./folding
 import ./loads { Member, Pool, load_at, steady_load }
 import ./modular { Modulus, mod }
@@ -99,7 +100,11 @@ fn survey_group(group: Group, new: NewJob) -> (Period, List<Stretch>) {
   core_cycle = folding.common_cycle(core, 1)
   cycle = modular.gcd(core_cycle, new.period)
   proof fold_carries_over(core, core_cycle.value(), cycle, group.jobs, new)
-  (cycle, survey(core, NewJob { ..new, period: cycle }))
+
+  // The cycle shows in the answer, so it's settled before the families are folded for speed.
+  smaller = families.fold(core, cycle)
+    else return (cycle, [Stretch { start: 0, end: cycle, is_safe: true }])
+  (cycle, survey(smaller, NewJob { ..new, period: cycle }))
 }
 
 fn survey_pool(pool: Pool, new: NewJob) -> (Period, List<Stretch>) {

@@ -3,6 +3,7 @@
 import big { Integer }
 import ./collision { Verdict, near_future, never_collide, no_collision_before }
 import ./existence
+import ./families
 import ./folding
 import ./loads { Capacity, Member, Pool, load_at }
 import ./modular { max_modulus }
@@ -76,17 +77,18 @@ pub fn first_collision(
 
   if unsettled.is_empty() { return :never_at_all }
 
+  suspects = without_clear(unsettled, :by_families, () => on_progress(start))
   end = Integer.from_int(horizon else max(near_future, from))
-  if search_between(unsettled, start, end, on_progress) is some(time) { return :at(time) }
+  if search_between(suspects, start, end, on_progress) is some(time) { return :at(time) }
   if horizon is some(given) { return :not_before(given) }
 
-  colliding = without_clear(unsettled, :at_any_cost, () => on_progress(end))
+  colliding = without_clear(suspects, :at_any_cost, () => on_progress(end))
   if colliding.is_empty() { return :never_at_all }
   :at(search_between(colliding, end, none, on_progress) else panic("only an end stops the search"))
 }
 
 // How hard to try to show that a group never collides.
-type Effort = plainly | at_any_cost
+type Effort = plainly | by_families | at_any_cost
 
 fn without_clear(groups: [List<Timing>], effort: Effort, on_tick: fn()) -> List<List<Timing>> {
   claim every jobs in result { groups.has(jobs) }
@@ -107,7 +109,8 @@ fn is_found_clear(jobs: [Timing], effort: Effort, on_tick: fn()) -> Bool {
   core = folding.fold(jobs, 1)
   match effort {
     :plainly => existence.are_plainly_apart(core, near_future, on_tick)
-    :at_any_cost => existence.any_overlap(core, on_tick) is none
+    :by_families => families.fold(core, 1) is none
+    :at_any_cost => existence.any_overlap(families.fold(core, 1) else return true, on_tick) is none
   }
 }
 

@@ -1,0 +1,107 @@
+// Folds jobs that share a factor of their periods together, where src/folding.stet takes them one
+// at a time.
+//
+// Two jobs that run every 1d1s keep in step with each other, so neither can be folded. But their
+// overlaps drift past the other jobs just as one job's runs would. A family is all the jobs whose
+// periods have some factor, and it's replaced by jobs that stand for its overlaps.
+import big { Integer }
+import ./existence { never_overlap }
+import ./folding { all_repeat_after, is_fold_of, overlap_in_step }
+import ./loads { Member }
+import ./modular { Modulus, mod }
+import ./pattern { NewJob, Stretch }
+import ./pool_survey
+import ./timing { Period, Second, Timing, all_cover }
+
+part proofs/families
+
+// Folds each family as far as it goes, but keeps the factors that it shares with `other_period`.
+// Returns none if some family's jobs never overlap.
+pub fn fold(jobs: [Timing], other_period: Modulus) -> List<Timing>? {
+  claim if result is some(folded) {
+    is_fold_of(folded, jobs, other_period)
+  } else {
+    never_overlap(jobs)
+  }
+
+  var folded = copy jobs
+  loop {
+    before = copy folded
+    for factor in shared_factors(before) { folded = try fold_family(folded, factor, other_period) }
+
+    if folded == before { return folded }
+
+    // The factors that a family gave up may have been all that another job shared.
+    folded = folding.fold(folded, other_period)
+  }
+}
+
+// Returns what each two periods have in common. The largest comes first, since it has the smallest
+// family.
+fn shared_factors(jobs: [Timing]) -> List<Period> {
+  var factors = Set<Period>()
+  for at, job in jobs {
+    for earlier in jobs[..at] { factors.add(job.period.gcd(earlier.period)) }
+  }
+
+  factors.keys().sorted_by(factor => -factor)
+}
+
+fn fold_family(jobs: [Timing], factor: Period, other_period: Modulus) -> List<Timing>? {
+  claim if result is some(folded) {
+    is_fold_of(folded, jobs, other_period)
+  } else {
+    never_overlap(jobs)
+  }
+
+  family = jobs.filter(job => job.period % factor == 0)
+  cycle = short_cycle(family) else return copy jobs
+  others = jobs.filter(job => job.period % factor != 0)
+  other_cycle = folding.common_cycle(others, other_period)
+  shared = modular.gcd(other_cycle, cycle)
+  if shared == cycle { return copy jobs }
+
+  stand_ins = try wrap_overlaps(family, cycle, shared)
+  if stand_ins.size > family.size { return copy jobs }  // More jobs could slow the search down.
+  others + stand_ins
+}
+
+// A sweep through this many runs takes some microseconds for each job.
+const max_runs = 1000
+
+// Returns the time after which the jobs repeat together, unless they run too often in it.
+fn short_cycle(jobs: [Timing]) -> Period? {
+  claim if result is some(cycle) { all_repeat_after(jobs, cycle) }
+
+  cycle = try Period.of(try folding.common_cycle(jobs, 1).to_int())
+  if jobs.sum(job => i128(cycle / job.period)) <= max_runs { cycle } else { none }
+}
+
+// Wraps the jobs' overlaps around a period that divides their cycle. Returns jobs with that period
+// that overlap at just those seconds, or none if there are none.
+fn wrap_overlaps(jobs: [Timing], cycle: Period, period: Period) -> List<Timing>? {
+  proved require jobs.size > 0, all_repeat_after(jobs, cycle), mod(cycle, period) == 0
+  claim every second: Second {
+    overlap_in_step(jobs, second.time, period)
+      == (result is some(stand_ins) and all_cover(stand_ins, second.time))
+  }
+
+  // A job of one second that's placed beside them is ruled out just where they overlap.
+  members = jobs.map(job => Member { name: "", job, load: 1 })
+  probe = NewJob { period, duration: 1 }
+  stretches = pool_survey.survey(members, jobs.size - 1, Integer.from_int(cycle), probe)
+
+  // One job runs from the first overlap to the last, and each gap has one that rests just then.
+  first = try stretches.first_where(stretch => not stretch.is_safe)
+  last = try stretches.last_where(stretch => not stretch.is_safe)
+  gaps = stretches.filter(stretch => stretch.is_safe and first.start < stretch.start < last.start)
+  var stand_ins = gaps.map(gap => {
+    Timing { period, offset: gap.end, duration: period - (gap.end - gap.start) }
+  })
+
+  if last.end - first.start < period {
+    stand_ins.push(Timing { period, offset: first.start, duration: last.end - first.start })
+  }
+
+  stand_ins
+}
