@@ -81,16 +81,17 @@ pub fn skip_to_collision(jobs: [Timing], end: Integer?, on_progress: fn(Integer)
   claim result.value() >= 0 and no_collision_before(jobs, result.value())
   claim all_running(jobs, result.value()) or (end is some(last) and result.value() >= last.value())
 
-  sieves = List.filled_by(jobs.size, at => Sieve.for_starts(jobs, at))
+  merged = families.merge(jobs)
+  sieves = List.filled_by(merged.size, at => Sieve.for_starts(merged, at))
   start = last_start(jobs)
   var from = Integer.from_int(start), reach = Integer.from_int(1), rounds = 1
   loop {
     // Both searches only ever move `from` over clear time, so the first overlap it meets is
     // earliest.
-    invariant is_clear_between(jobs, start, from.value())
+    invariant is_clear_between(merged, start, from.value())
 
-    from = sweep.skip_clear_time(jobs, from, rounds)
-    if overlap_at(jobs, from) or (end is some(last) and from.compare(last) >= 0) {
+    from = sweep.skip_clear_time(merged, from, rounds)
+    if overlap_at(merged, from) or (end is some(last) and from.compare(last) >= 0) {
       proof overlaps_are_collisions(jobs, start, from.value())
       return from
     }
@@ -98,8 +99,8 @@ pub fn skip_to_collision(jobs: [Timing], end: Integer?, on_progress: fn(Integer)
     on_progress(from)
     var search = Search { goal: :earliest, limit: from.add(reach) }
     if end is some(last) and last.compare(search.limit) < 0 { search.limit = last }
-    lower_to_first_start(proof_only(jobs), sieves, from, edit search, () => on_progress(from))
-    rounds = search.tried * sweep_steps_per_progression / jobs.size
+    lower_to_first_start(proof_only(merged), sieves, from, edit search, () => on_progress(from))
+    rounds = search.tried * sweep_steps_per_progression / merged.size
     from = search.limit
     reach = reach.mul_int(4)
   }

@@ -66,6 +66,25 @@ fn fold_family(jobs: [Timing], factor: Period, other_period: Modulus) -> List<Ti
   others + stand_ins
 }
 
+// Returns jobs that overlap at just the same seconds, and fewer of them if some share a period.
+pub fn merge(jobs: [Timing]) -> List<Timing> {
+  claim every second: Second {
+    all_cover(result, second.time) == all_cover(jobs, second.time)
+  }
+
+  var merged = copy jobs
+  for period in Set.of(jobs.map(job => job.period)) {
+    family = merged.filter(job => job.period == period)
+    if family.size < 2 { continue }
+    stand_ins = wrap_overlaps(family, period, period) else continue
+    if stand_ins.size < family.size {
+      merged = merged.filter(job => job.period != period) + stand_ins
+    }
+  }
+
+  merged
+}
+
 // A sweep through this many runs takes some microseconds for each job.
 const max_runs = 1000
 

@@ -46,3 +46,17 @@ test "a new job can't tell the folded jobs from the real ones" (seed: u64) {
       == (folded.map(core => model.is_safe(core, period, offset, 1)) else true)
   }
 }
+
+test "a pair is merged into the one job that it amounts to" {
+  expect merge([job(101, 95, 30), job(60, 0, 5), job(101, 5, 30)])
+    == [job(60, 0, 5), job(101, 5, 19)]
+}
+
+test "merged jobs overlap at just the same seconds" (seed: u64) {
+  var rng = random.new(seed)
+  jobs = random_jobs(edit rng)
+  merged = merge(jobs)
+  for time in 420..2 * 420 {
+    expect model.are_all_running(merged, time) == model.are_all_running(jobs, time)
+  }
+}

@@ -53,6 +53,12 @@ def test_checking():
         assert run(jobs, ["check"]) == run(jobs, ["check"], len(jobs) - 1) == "g: clear forever\n"
 
 
+def test_a_pool_that_is_overloaded_millions_of_years_away():
+    """The second is the earliest for any two of the round jobs, with each pair as one job."""
+    answer = run(NEVER_MEETING + THREE_PAIRS, ["check"], 7)
+    assert answer.startswith("g: load 8 of 7 at second 210530482835399 "), answer
+
+
 def drifting_periods(count):
     """They share no factor with each other, or with any round period."""
     periods = []
@@ -104,5 +110,6 @@ def test_a_pair_collides_like_the_one_job_that_it_amounts_to():
 
 test_placing()
 test_checking()
+test_a_pool_that_is_overloaded_millions_of_years_away()
 test_drifting_jobs_that_meet_change_no_answer()
 test_a_pair_collides_like_the_one_job_that_it_amounts_to()
