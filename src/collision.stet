@@ -54,8 +54,10 @@ pub fn first_collision(jobs: [Timing], horizon: Int?, on_progress: fn(Integer)) 
     return :clear_forever
   }
 
-  smaller = families.fold(core, 1)
-    else return if horizon is some(given) { :clear_until(given) } else { :clear_forever }
+  smaller = families.fold(core, 1) else {
+    proof colliding_is_overlapping(jobs)
+    return if horizon is some(given) { :clear_until(given) } else { :clear_forever }
+  }
 
   end = Integer.from_int(horizon else near_future)
   near = skip_to_collision(jobs, end, on_progress)

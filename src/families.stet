@@ -7,11 +7,11 @@
 import big { Integer }
 import ./existence { never_overlap }
 import ./folding { all_repeat_after, is_fold_of, overlap_in_step }
-import ./loads { Member }
+import ./loads { Member, steady_load }
 import ./modular { Modulus, mod }
-import ./pattern { NewJob, Stretch }
+import ./pattern { NewJob, Stretch, follow_on }
 import ./pool_survey
-import ./timing { Period, Second, Timing, all_cover }
+import ./timing { Offset, Period, Second, Timing, all_cover }
 
 part proofs/families
 
@@ -63,6 +63,7 @@ fn fold_family(jobs: [Timing], factor: Period, other_period: Modulus) -> List<Ti
 
   stand_ins = try wrap_overlaps(family, cycle, shared)
   if stand_ins.size > family.size { return copy jobs }  // More jobs could slow the search down.
+  proof families_align(family, cycle, others, other_cycle.value(), shared, other_period)
   others + stand_ins
 }
 
@@ -74,9 +75,14 @@ pub fn merge(jobs: [Timing]) -> List<Timing> {
 
   var merged = copy jobs
   for period in Set.of(jobs.map(job => job.period)) {
+    invariant every second: Second {
+      all_cover(merged, second.time) == all_cover(jobs, second.time)
+    }
+
     family = merged.filter(job => job.period == period)
     if family.size < 2 { continue }
     stand_ins = wrap_overlaps(family, period, period) else continue
+    proof whole_cycles_change_nothing(family, period)
     if stand_ins.size < family.size {
       merged = merged.filter(job => job.period != period) + stand_ins
     }
@@ -110,17 +116,63 @@ fn wrap_overlaps(jobs: [Timing], cycle: Period, period: Period) -> List<Timing>?
   probe = NewJob { period, duration: 1 }
   stretches = pool_survey.survey(members, jobs.size - 1, Integer.from_int(cycle), probe)
 
-  // One job runs from the first overlap to the last, and each gap has one that rests just then.
+  prove every second: Second {
+    overlap_in_step(jobs, second.time, period)
+      == probe.overloads(members, jobs.size - 1, mod(second.time, period))
+  } by {
+    overlaps_are_overloads(jobs, members, probe, second.time)
+  }
+
+  prove every second: Second {
+    overlap_in_step(jobs, second.time, period) == is_ruled_out(stretches, mod(second.time, period))
+  } by {
+    pattern.some_stretch_has(stretches, period, mod(second.time, period))
+  }
+
+  jobs_that_rule_out(stretches, period)
+}
+
+// Returns jobs that all run just in the stretches that are ruled out. One runs from the first of
+// those to the last, and each gap has one that rests just then.
+fn jobs_that_rule_out(stretches: [Stretch], period: Period) -> List<Timing>? {
+  proved require follow_on(stretches, period)
+  claim every second: Second {
+    is_ruled_out(stretches, mod(second.time, period))
+      == (result is some(jobs) and all_cover(jobs, second.time))
+  } by {
+    pattern.some_stretch_has(stretches, period, mod(second.time, period))
+  }
+
+  proof stretches_are_in_order(stretches, period)
   first = try stretches.first_where(stretch => not stretch.is_safe)
   last = try stretches.last_where(stretch => not stretch.is_safe)
   gaps = stretches.filter(stretch => stretch.is_safe and first.start < stretch.start < last.start)
-  var stand_ins = gaps.map(gap => {
-    Timing { period, offset: gap.end, duration: period - (gap.end - gap.start) }
-  })
-
-  if last.end - first.start < period {
-    stand_ins.push(Timing { period, offset: first.start, duration: last.end - first.start })
+  var jobs = gaps.map(gap => resting_between(gap.start, gap.end, period))
+  if first.start > 0 or last.end < period {
+    jobs.push(running_between(first.start, last.end, period))
   }
 
-  stand_ins
+  jobs
+}
+
+fn running_between(start: Offset, end: Offset, period: Period) -> Timing {
+  proved require start < end <= period
+  claim every second: Second {
+    result.covers(second.time) == (start <= mod(second.time, period) < end)
+  } by {
+    phase_from_remainder(second.time, start, period)
+  }
+
+  Timing { period, offset: start, duration: end - start }
+}
+
+fn resting_between(start: Offset, end: Offset, period: Period) -> Timing {
+  proved require 0 < start < end <= period
+  claim every second: Second {
+    result.covers(second.time) != (start <= mod(second.time, period) < end)
+  } by {
+    phase_from_remainder(second.time, end, period)
+  }
+
+  Timing { period, offset: end, duration: period - (end - start) }
 }

@@ -102,9 +102,19 @@ fn survey_group(group: Group, new: NewJob) -> (Period, List<Stretch>) {
   proof fold_carries_over(core, core_cycle.value(), cycle, group.jobs, new)
 
   // The cycle shows in the answer, so it's settled before the families are folded for speed.
-  smaller = families.fold(core, cycle)
-    else return (cycle, [Stretch { start: 0, end: cycle, is_safe: true }])
-  (cycle, survey(smaller, NewJob { ..new, period: cycle }))
+  (cycle, survey_by_families(core, NewJob { ..new, period: cycle }))
+}
+
+fn survey_by_families(jobs: [Timing], new: NewJob) -> List<Stretch> {
+  claim follow_on(result, new.period) and every stretch in result { stretch.is_right(jobs, new) }
+
+  smaller = families.fold(jobs, new.period)
+    else return [Stretch { start: 0, end: new.period, is_safe: true }]
+  prove every offset: Offset { new.meets(smaller, offset) == new.meets(jobs, offset) } by {
+    folding_the_group(smaller, jobs, new, offset)
+  }
+
+  survey(smaller, new)
 }
 
 fn survey_pool(pool: Pool, new: NewJob) -> (Period, List<Stretch>) {
