@@ -116,7 +116,9 @@ fn run(command: Command) -> Outcome {
 
 fn load(file: cli.FileOrDash) -> Schedule {
   claim if succeeds {
-    any io.Reader.read_all(_, _) returned bytes { reading.has_whole_lines(bytes) }
+    any io.Reader.read_all(_, _) returned bytes {
+      reading.has_whole_lines(bytes) and any schedule.parse(text) returned _ { text.bytes == bytes }
+    }
   }
 
   bytes = io.reader_or_stdin(file.path()).read_all()
