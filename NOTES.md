@@ -39,8 +39,8 @@
 - A duration of 0 is refused, since it would quietly make all of the job's groups clear.
 - `check` refuses a schedule with no groups or pools, and `place` one with no jobs, in place of
   calling it clear.
-- With `--within`, a group or a pool is called clear forever if that's quick to see. "Clear for the
-  first …" doesn't mean that it collides or is overloaded later.
+- With `--within`, a group or a pool is called clear forever only if the first, quickest test shows
+  that. "Clear for the first …" doesn't mean that it collides or is overloaded later.
 - If `--within`, `--every` or `--for` is given twice, the last one counts.
 - A group may name jobs from further down the file, but not the same job twice. A group of one job
   collides when that job first starts.

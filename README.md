@@ -92,10 +92,10 @@ the options above, or with none.
     $ collide place examples/ops.txt --every 1h --for 10m --avoid backup,sync --pick
     Start at second 2880 (48m).
 
-That's the middle of the widest range, rounded down to a whole minute, so that the new job has slack
-on both sides. The offsets repeat, so a range that reaches the last second before the time in the
-heading counts as one with a range that starts at 0. A middle at or past that time has it taken off.
-If ranges are equally wide, the earliest middle wins.
+That's the middle of the widest range, so that the new job has slack on both sides, and it's usually
+rounded down to a whole minute. The offsets repeat, so a range that reaches the last second before
+the time in the heading counts as one with a range that starts at 0. A middle at or past that time
+has it taken off. If ranges are equally wide, the earliest middle wins.
 
 The middle is rounded only if that minute is in the range, and is no further from the middle than
 from the range's first offset. Otherwise it's printed to the second. So `110 to 150` gives 120, and
@@ -113,13 +113,21 @@ wait. So may three, if their periods are billions of years and their runs last d
 search `check` soon says how much time it has found clear, and `--within` stops it where you stop
 caring.
 
+Jobs that share a drifting period, such as two that run every `1d1s`, take about as long as one such
+job would. So do jobs on multiples of that period, if they repeat together within 1,000 runs. For a
+small group of them, `place` answers in a fraction of a second, and so does `check` if it's clear.
+But two or more different drifting periods, in pairs or not, can put the first collision very far
+away. `check` takes a few seconds to find one that's ten million years off, and may take many
+minutes at billions of years. It can take longer still if jobs overlap at both ends of their runs,
+or their periods are multiples.
+
 `place` has no such note or limit. It takes time and memory in proportion to the number of separate
 overlaps that a group has within the new job's period, even if the answer is short. Placing a yearly
 job can take several seconds if the group has a job that runs every few seconds. It can take over a
 minute if the group has dozens of jobs that run most of the time, even with round periods.
 
-Each million ranges in the list take about a second, with or without `--pick`, however many jobs or
-groups have a say in them.
+Going through the ranges takes about a second for each million, with or without `--pick`, however
+many jobs or groups have a say in them.
 
 Three kinds of pool are quick, with either command:
 
@@ -127,8 +135,9 @@ Three kinds of pool are quick, with either command:
   the capacity. Most such pools take a tenth of a second.
 - A handful of jobs take about as long as the groups that the pool stands for would, even if the
   first overload is centuries away. So does a pool such as "two of these twenty at a time".
-- Twenty jobs with round periods from a minute to a year take a few seconds, whatever the capacity,
-  even if the new job is yearly. Members that run every few seconds make that many times slower.
+- Twenty jobs that run every `1m`, `5m`, `1d`, `30d` or `1y`, for a day at most, take a few seconds
+  at any capacity, even for a yearly new job. Longer runs make more overlaps to go through: "three
+  of twenty" can take half a minute if the yearly members run for a month.
 
 Harder pools may be slow, but never get a guess. If a pool stands for more than 10,000 groups, or
 has more than 100 members, it's followed through every start and end until its jobs repeat together.
@@ -138,10 +147,10 @@ group. To blame a pool, `place` does its work again for each member.
 
 ## What's proved
 
-The proofs start from the schedule and the options once they've been read, and end at the printed
-lines and the exit code. They hold for any jobs and any distance in time, whenever the command gives
-an answer. Of the times in a line, only those in plain seconds are proved: in `2880 (48m)`, that's
-the 2880.
+Apart from two refusals below, the proofs start from the schedule and the options once they've been
+read, and end at the printed lines and the exit code. They hold for any jobs and any distance in
+time, whenever the command gives an answer. Of the times in a line, only those in plain seconds are
+proved: in `2880 (48m)`, that's the 2880.
 
 A job that runs for its whole period or longer is taken never to stop. It counts once in a pool, and
 doesn't collide with itself. That goes for the new job too.
@@ -208,7 +217,8 @@ For both:
 The tests compare the searches, and both commands' whole output on random schedules, with a model
 that watches the clock a second at a time. test/large.py compares the built program with other
 methods on up to 60 jobs, test/pools.py and test/rare_jobs.py do so for the quick pools, and
-test/long_searches.py waits for its note on hard groups and pools.
+test/long_searches.py waits for its note on hard groups and pools. test/drifting.py times groups
+whose jobs share drifting periods.
 
 ## What's checked as it runs
 
@@ -218,11 +228,12 @@ test/long_searches.py waits for its note on hard groups and pools.
 ## The code
 
 src/timing.stet says what "running" means. src/collision.stet finds a first overlap, by turns of
-src/sweep.stet and src/sieve.stet. src/folding.stet and src/existence.stet decide whether there's one
-at all, and src/pattern.stet and src/placement.stet use that to place a job. src/layers.stet merges
-the patterns, and src/pick.stet chooses one of the safe offsets. src/report.stet words the answers,
-and src/reading.stet says what they mean to a reader, for the claims in src/main.stet. Lemmas are in
-src/proofs/.
+src/sweep.stet and src/sieve.stet. src/folding.stet and src/existence.stet decide whether there's
+one at all, and src/pattern.stet and src/placement.stet use that to place a job. src/layers.stet
+merges the patterns, and src/pick.stet chooses one of the safe offsets. src/report.stet words the
+answers, and src/reading.stet says what they mean to a reader, for the claims in src/main.stet.
+src/families.stet does for jobs that share a period what src/folding.stet does for one. Lemmas are
+in src/proofs/.
 
 src/loads.stet says what "overloaded" means. src/overload.stet finds a first overload, either by
 following the load in src/pool_sweep.stet, or by splitting the pool into groups in

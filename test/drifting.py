@@ -15,7 +15,7 @@ PLACE = ["place", "--every", "10h", "--for", "10m", "--join", "g"]
 rng = random.Random(5)
 
 
-def run(jobs, command, capacity=None):
+def run(jobs, command, capacity=None, patience=PATIENCE):
     """With a capacity, g is a pool and not a group."""
     lines = [f"job j{i} every {p} from {o} for {d}" for i, (p, o, d) in enumerate(jobs)]
     names = [f"j{i}" for i in range(len(jobs))]
@@ -28,7 +28,7 @@ def run(jobs, command, capacity=None):
         input="\n".join(lines) + "\n",
         text=True,
         capture_output=True,
-        timeout=PATIENCE,
+        timeout=patience,
     ).stdout
 
 
@@ -43,7 +43,8 @@ NEVER_MEETING = [(DAY, 9000, 3 * HOUR), (15 * HOUR, HOUR, 3 * HOUR), (10 * HOUR,
 
 
 def test_placing():
-    listed = "Safe offsets in seconds, repeating every 36000 (10h):\n  3600 to 35400 (1h to 9h50m)\n"
+    listed = "Safe offsets in seconds, repeating every 36000 (10h):\n"
+    listed += "  3600 to 35400 (1h to 9h50m)\n"
     for jobs in [MEETING + THREE_PAIRS, MEETING + TWO_PAIRS]:
         assert run(jobs, PLACE) == run(jobs, PLACE, len(jobs)) == listed, jobs
 
@@ -54,8 +55,8 @@ def test_checking():
 
 
 def test_a_pool_that_is_overloaded_millions_of_years_away():
-    """The second is the earliest for any two of the round jobs, with each pair as one job."""
-    answer = run(NEVER_MEETING + THREE_PAIRS, ["check"], 7)
+    """It takes two round jobs and all the pairs. This is the slowest answer, at about 4 seconds."""
+    answer = run(NEVER_MEETING + THREE_PAIRS, ["check"], 7, patience=60)
     assert answer.startswith("g: load 8 of 7 at second 210530482835399 "), answer
 
 
