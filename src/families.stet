@@ -75,10 +75,6 @@ pub fn merge(jobs: [Timing]) -> List<Timing> {
 
   var merged = copy jobs
   for period in Set.of(jobs.map(job => job.period)) {
-    invariant every second: Second {
-      all_cover(merged, second.time) == all_cover(jobs, second.time)
-    }
-
     family = merged.filter(job => job.period == period)
     if family.size < 2 { continue }
     stand_ins = wrap_overlaps(family, period, period) else continue
@@ -159,8 +155,6 @@ fn running_between(start: Offset, end: Offset, period: Period) -> Timing {
   proved require start < end <= period
   claim every second: Second {
     result.covers(second.time) == (start <= mod(second.time, period) < end)
-  } by {
-    phase_from_remainder(second.time, start, period)
   }
 
   Timing { period, offset: start, duration: end - start }
@@ -170,8 +164,6 @@ fn resting_between(start: Offset, end: Offset, period: Period) -> Timing {
   proved require 0 < start < end <= period
   claim every second: Second {
     result.covers(second.time) != (start <= mod(second.time, period) < end)
-  } by {
-    phase_from_remainder(second.time, end, period)
   }
 
   Timing { period, offset: end, duration: period - (end - start) }

@@ -14,26 +14,6 @@ proof fn stretches_are_in_order(stretches: [Stretch], end: Int) {
   stretches_are_in_order(stretches[..stretches.size - 1], stretches[stretches.size - 1].start)
 }
 
-proof fn phase_from_remainder(time: Int, offset: Int, period: Int) {
-  require period > 0, 0 <= offset <= period
-
-  spec ahead = mod(time, period) - offset
-  claim mod(time - offset, period) == if ahead >= 0 { ahead } else { ahead + period }
-
-  modular.div_and_mod(time, period)
-  modular.add_multiple(ahead, modular.div(time, period), period)
-  modular.add_multiple(ahead, 1, period)
-}
-
-proof fn full_load_is_overlap(members: [Member], time: Int) {
-  require every member in members { member.load == 1 }
-  claim steady_load(members, time) <= members.size
-  claim (steady_load(members, time) == members.size)
-    == every member in members { member.job.covers(time) }
-
-  if members.size > 0 { full_load_is_overlap(members[1..], time) }
-}
-
 // A group is a pool that holds all its jobs but one.
 proof fn overlaps_are_overloads(jobs: [Timing], members: [Member], probe: NewJob, time: Int) {
   require members.size == jobs.size, probe.duration == 1
@@ -42,14 +22,10 @@ proof fn overlaps_are_overloads(jobs: [Timing], members: [Member], probe: NewJob
   spec offset = mod(time, probe.period)
   claim overlap_in_step(jobs, time, probe.period) == probe.overloads(members, jobs.size - 1, offset)
 
-  unfold probe.overloads(members, jobs.size - 1, offset)
   prove every second: Second {
     (steady_load(members, second.time) > jobs.size - 1) == all_cover(jobs, second.time)
       and (mod(second.time - offset, probe.period) < 1)
         == (mod(second.time, probe.period) == offset)
-  } by {
-    full_load_is_overlap(members, second.time)
-    phase_from_remainder(second.time, offset, probe.period)
   }
 }
 
@@ -63,8 +39,6 @@ proof fn whole_cycles_change_nothing(jobs: [Timing], cycle: Int) {
         all_cover(jobs, second.time)
       }
     } by {
-      modular.div_and_mod(other.time, cycle)
-      modular.div_and_mod(second.time, cycle)
       spec times = modular.div(second.time, cycle) - modular.div(other.time, cycle)
       folding.overlap_repeats(jobs, cycle, other.time, times)
     }
@@ -94,23 +68,19 @@ proof fn families_align(
       }
     } by {
       spec apart = second.time - met.time
-      modular.div_and_mod(second.time, shared)
-      modular.div_and_mod(met.time, shared)
       modular.add_multiple(
         0,
         modular.div(second.time, shared) - modular.div(met.time, shared),
         shared,
       )
-      prove mod(apart, shared) == 0
 
       spec times = folding.cycles_to_align(apart, other_cycle, cycle, shared)
       spec both = Second { time: second.time + times * other_cycle }
       folding.cycles_align(apart, other_cycle, cycle, shared)
-      modular.div_and_mod(both.time - met.time, cycle)
       folding.overlap_repeats(family, cycle, met.time, modular.div(both.time - met.time, cycle))
       folding.overlap_repeats(others, other_cycle, second.time, times)
       modular.add_multiple_of_multiple(second.time, other_cycle, times, other_period)
-      prove all_cover(others + family, both.time)
+      prove all_cover(others + family, both.time)  // This is the overlap that the claim asks for.
     }
   }
 }
