@@ -135,9 +135,9 @@ Three kinds of pool are quick, with either command:
   the capacity. Most such pools take a tenth of a second.
 - A handful of jobs take about as long as the groups that the pool stands for would, even if the
   first overload is centuries away. So does a pool such as "two of these twenty at a time".
-- Twenty jobs that run every `1m`, `5m`, `1d`, `30d` or `1y`, for a day at most, take a few seconds
-  at any capacity, even for a yearly new job. Longer runs make more overlaps to go through: "three
-  of twenty" can take half a minute if the yearly members run for a month.
+- Twenty jobs, with four each on `1m`, `5m`, `1d`, `30d` and `1y`, take a few seconds at any
+  capacity, even for a yearly new job. That's with runs of a day at most. Longer ones make more
+  overlaps, so "three of twenty" can take half a minute if the yearly members run for a month.
 
 Harder pools may be slow, but never get a guess. If a pool stands for more than 10,000 groups, or
 has more than 100 members, it's followed through every start and end until its jobs repeat together.
