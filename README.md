@@ -14,7 +14,8 @@ offsets that stay clear forever, or picks one of them, or names the jobs that le
     pool db holds 10: backup 6, compact         # these share a resource, such as 10 connections
 
 A time is whole seconds, up to 10^18, written as `5400`, `90m` or `1h30m`. The units are `y` (365
-days), `d`, `h`, `m` and `s`. Offsets and answers count from a time zero of your choice. A job that
+days), `d`, `h`, `m` and `s`. Offsets and answers count from a time zero of your choice, which all
+the jobs share. A job never runs before its offset, which may be longer than its period. A job that
 ends just as another starts doesn't collide with it. The file is only ever read, and `-` stands for
 standard input.
 
