@@ -620,6 +620,121 @@ test "--pick takes no value, and check refuses it" with scenarios {
   })
 }
 
+test "groups may come before their jobs, in a file with CR LF line ends" with scenarios {
+  with_tool(() => {
+    input = """
+      group keys: rotate renew
+      group handover: early late
+      group delayed: wide early
+      group always: agent daemon
+      group alone: late
+      job rotate every 1d from 0s for 1s
+      job renew every 1d1s from 1s for 1s
+      job early every 1m from 0s for 30s
+      job late every 1m from 30s for 30s
+      job wide every 10m from 1h39m55s for 8s
+      job daemon every 10s from 1m17s for 25s
+      job agent every 20s from 5s for 20s
+
+      """
+    expect run_command("check -", input: input.replace("\n", "\r\n")) == printed(1, [
+      "keys: rotate + renew collide at second 7464960000 (236y260d), for 1s",
+      "handover: clear forever",
+      "delayed: wide + early collide at second 6000 (1h40m), for 3s",
+      "always: agent + daemon collide at second 77 (1m17s), and never stop",
+      "alone: late collide at second 30 (30s), for 30s",
+    ])
+  })
+}
+
+test "a collision that's too far away for 128 bits is printed in full" with scenarios {
+  with_tool(() => {
+    input = """
+      job a every 1000000000000000000 from 5 for 2
+      job b every 999999999999999999 from 7 for 1
+      job c every 999999999999999989 from 0 for 3
+      group g: a b c
+
+      """
+    expect run_command("check -", input: input) == printed(1, [
+      "g: a + b + c collide at second 36363636363636362963636363636363639000000000000000005"
+        + " (1153083344864166760642959273096259481227803145y223d3h33m25s), for 1s",
+    ])
+  })
+}
+
+test "the last --within counts, and leaves out its own second" with scenarios {
+  with_tool(() => {
+    input = """
+      job a every 3m from 2m for 1s
+      job b every 5m from 3m for 1s
+      job c every 7m from 2m for 1s
+      group g: a b c
+      pool p holds 2: a, b, c
+
+      """
+    expect run_command("check - --within 1y --within 23m", input: input)
+      == printed(0, ["g: clear for the first 23m", "p: clear for the first 23m"])
+  })
+}
+
+test "a range of one offset is listed among longer ones" with scenarios {
+  with_tool(() => {
+    input = "job a every 15m from 1m40s for 3m20s\njob b every 15m from 6m for 5m40s\n"
+    expect run_command("place - --every 1d --for 1m", input: input) == printed(0, [
+      "Safe offsets in seconds, repeating every 900 (15m):",
+      "  0 to 40 (0s to 40s)",
+      "  300 (5m)",
+      "  700 to 899 (11m40s to 14m59s)",
+    ])
+  })
+}
+
+test "a new job joins a pool whose members drift" with scenarios {
+  with_tool(() => {
+    input = """
+      job rotate every 1d from 0s for 2m
+      job renew every 1d1s from 1s for 1s
+      job poll every 10m from 1m for 2m
+      job mail every 1h from 1m40s for 5m
+      pool p holds 6: rotate 2, renew 1, poll 2, mail 1
+
+      """
+    expect run_command("place - --every 1h --for 30 --join p:3", input: input) == printed(0, [
+      "Safe offsets in seconds, repeating every 3600 (1h):",
+      "  0 to 30 (0s to 30s)",
+      "  180 to 3599 (3m to 59m59s)",
+    ])
+  })
+}
+
+test "jobs and groups are blamed with the shortest cycle first, and then pools" with scenarios {
+  with_tool(() => {
+    input = """
+      job slow every 2m from 0s for 10s
+      job x every 1m from 10s for 15s
+      job y every 1m from 5s for 15s
+      job fast every 30s from 20s for 10s
+      job u every 2m from 30s for 20s
+      job v every 2m from 1m for 10s
+      job w every 2m from 1m30s for 20s
+      group g: y x
+      pool p holds 1: w, u
+      pool q holds 2: v 2
+
+      """
+    options = "--join q --avoid slow --join p --join g --avoid fast"
+    expect run_command("place - --every 2m --for 1 {options}", input: input) == printed(1, [
+      "No offset is safe. They're all ruled out by:",
+      "  fast",
+      "  y + x",
+      "  slow",
+      "  q: v",
+      "  p: w, u",
+    ])
+  })
+}
+
 // The remaining tests go from a random schedule's text to the whole output, and compare that with
 // the model. They cover the reading and the wording, which the proofs leave out.
 
