@@ -3,8 +3,10 @@ import big { Integer }
 import cli
 import io
 import system
+import ./avoid { Avoid }
 import ./collision { Verdict }
-import ./loads { Load, Pool }
+import ./joining { Join, is_joined }
+import ./loads
 import ./overload
 import ./pattern { NewJob }
 import ./pick
@@ -47,20 +49,11 @@ data Place {
   pick: Bool,
 }
 
-// Each holds the names of jobs, with commas between them.
-type Avoid =
-  | each_of(names: Text)   // jobs A,B,...: never run at the same time as any one of them
-  | together(names: Text)  // jobs A,B,...: never run while all of them are running at once
-
 Options is cli.Cli { command as "COMMAND" }
 Check is cli.Cli { within as "--within TIME" }
 
 Place is cli.Cli {
   period as "--every TIME", duration as "--for TIME", join as "--join NAME"
-}
-
-Avoid is cli.Cli {
-  each_of as "--avoid JOBS", together as "--avoid-together JOBS"
 }
 
 table Outcome | exit_code: u8 {
@@ -307,14 +300,6 @@ fn print_placement(new: NewJob, limits: [Limit], should_pick: Bool) -> Outcome {
   }
 }
 
-// The names in each group that the option asks for.
-spec fn Avoid.asked_names(self) -> [[[u8]]] {
-  match self {
-    :each_of(names) => names.parts(',').map(name => [name])
-    :together(names) => [names.parts(',')]
-  }
-}
-
 // There are just the limits that the options ask for, or with no option, a group for each job.
 spec fn Place.asks_for(self, existing: Schedule, limits: [Limit]) -> Bool {
   if @avoid.is_empty() and @join.is_empty() {
@@ -343,81 +328,8 @@ fn limits_to_keep(existing: Schedule, options: Place) -> List<Limit> {
     return existing.jobs.map((name, _) => Limit.group(existing.group_of([name])))
   }
 
-  avoided = options.avoid.flat_map(option => option.name_lists())
-  prove avoided == options.avoid.flat_map(option => option.asked_names())
-  avoided.map(names => Limit.group(existing.group_of(names))) + join_all(existing, options.join)
-}
-
-// What follows --join.
-data Join { name: Text, load: Load? }
-
-fn Join.parse(text: Str) -> Join {
-  (name, digits) = text.cut(':')
-  Join { name, load: digits.map(load => schedule.parse_load("--join {name}: the load", load)) }
-}
-
-// A group is joined as it is. In a pool, the new job's load comes off what the members may take.
-spec fn is_joined(existing: Schedule, text: Text, joined: Limit) -> Bool {
-  Join.parse(text) returns join and existing.limits.get(join.name) is some(named) and match named {
-    :group(_) => join.load is none and joined == named
-    :pool(pool) => joined is :pool(left)
-      and left.name == pool.name
-      and left.members == pool.members
-      and left.capacity + (join.load else 1) == pool.capacity
-  }
-}
-
-fn join_all(existing: Schedule, texts: [Text]) -> List<Limit> {
-  claim if succeeds {
-    result.size == texts.size and every at, text in texts {
-      is_joined(existing, text, result[at]) and result[at].is_drawn_from(existing.jobs)
-    }
-  }
-
-  var joined = List<Limit>()
-  for text in texts {
-    join = Join.parse(text)
-    limit = join.limit(existing)
-    if limit is :pool(_)
-        and joined.any(earlier => earlier is :pool(pool) and pool.name == join.name) {
-      fail Mistake { message: "the pool '{join.name}' is joined twice" }
-    }
-
-    joined.push(limit)
-  }
-
-  joined
-}
-
-fn Join.limit(self, existing: Schedule) -> Limit {
-  match existing.limit_named(@name) {
-    :group(group) => {
-      if @load is not none {
-        fail Mistake { message: "'{@name}' is a group, so it takes no load" }
-      }
-
-      :group(group)
-    }
-    :pool(pool) => {
-      load = @load else 1
-      if load > pool.capacity {
-        fail Mistake {
-          message: "the pool '{@name}' holds {pool.capacity}, so it can't take a load of {load}",
-        }
-      }
-
-      :pool(Pool { ..pool, capacity: pool.capacity - load })
-    }
-  }
-}
-
-fn Avoid.name_lists(self) -> List<List<Str>> {
-  claim result.size > 0 and result == @asked_names()
-
-  match self {
-    :each_of(names) => names.split(',').map(name => [name])
-    :together(names) => [names.split(',').list()]
-  }
+  avoided = avoid.groups(existing, options.avoid).map(group => Limit.group(group))
+  avoided + joining.join_all(existing, options.join)
 }
 
 fn print_pick(offsets: SafeOffsets) {
