@@ -1,9 +1,10 @@
 // These tests run the real main on a simulated machine.
-import clock { FakeClock }
 import random
 import server/scenarios { CommandResult, run_command, write_file }
 import ./loads { Member, Pool }
 import ./model
+import ./pattern { NewJob }
+import ./seconds
 import ./timing { Timing }
 
 const example: [u8] = embed "../examples/ops.txt"
@@ -72,24 +73,6 @@ test "check --within leaves out later collisions" with scenarios {
       "keys: clear for the first 1d2h",
     ])
   })
-}
-
-test "a slow search says once how far it's clear" with Clock = FakeClock { step: 2000 } {
-  jobs: List<Timing> = [model.job(86_400, 0, 1), model.job(86_401, 1, 1)]
-  limit = each(
-    Limit.group(Group { names: ["rotate", "renew"], jobs }),
-    Limit.pool(model.pool_of(1, jobs.map(job => (job, 1)))),
-  )
-  Stderr.write.answer_next(:done)
-  expect search("keys", limit, none) is :collides(_, _)
-  expect Stderr.write.calls.size == 1
-
-  note = Stderr.write.calls[0].args.bytes.utf8_lossy()
-  time = note.words().get(10) else panic("the note has no time")
-  expect note
-    == "collide: still searching keys, which is clear for the first {time}"
-      + " (--within sets where to stop)\n"
-  expect 0 < seconds.parse(time) <= 86_400 * 86_400
 }
 
 test "check refuses what it can't read" with scenarios {

@@ -11,6 +11,8 @@ import ./timing { Offset, Period, Second, all_running }
 
 part proofs/reading
 
+pub spec fn printed_lines() -> [Text] { Console.print.calls.map(call => call.args.t) }
+
 // No line was cut short, since each byte is a line end or has one somewhere after it.
 pub spec fn has_whole_lines(file: [u8]) -> Bool {
   every at in 0..file.size { file[at..].has('\n') }

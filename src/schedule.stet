@@ -135,15 +135,18 @@ fn Schedule.add_job(edit self, line: Str) {
   }
 
   @jobs[name] = Timing {
-    period: seconds.parse_positive(period) catch e { fail bad_time("the period", period, e) },
+    period: parse_length("the period", period),
     offset: seconds.parse(offset) catch e { fail bad_time("the offset", offset, e) },
-    duration: seconds.parse_positive(duration) catch e {
-      fail bad_time("the duration", duration, e)
-    },
+    duration: parse_length("the duration", duration),
   }
 }
 
-pub fn bad_time(role: Str, text: Str, problem: seconds.Problem) -> Mistake {
+// Reads a time of at least one second. A mistake calls it by its role, such as "the period".
+pub fn parse_length(role: Str, text: Str) -> Int {
+  seconds.parse_positive(text) catch e { fail bad_time(role, text, e) }
+}
+
+fn bad_time(role: Str, text: Str, problem: seconds.Problem) -> Mistake {
   Mistake { message: "{role} '{text}' {problem.message}" }
 }
 

@@ -1,4 +1,4 @@
-part of main
+part of place_command
 
 // Each job that's named after --avoid is a group by itself.
 proof fn avoided_jobs_are_kept_apart(

@@ -1,0 +1,113 @@
+// `collide place`: lists or picks the offsets that keep a new job clear, or says why none does.
+import cli
+import ./avoid { Avoid }
+import ./collision
+import ./joining { Join, is_joined }
+import ./loads
+import ./outcome { Outcome }
+import ./pattern { NewJob }
+import ./pick
+import ./placement { SafeOffsets }
+import ./reading { printed_lines }
+import ./report
+import ./schedule { Limit, Mistake, Schedule }
+import ./seconds
+import ./timing { Offset, Second, Timing }
+
+part specs/place_command, proofs/place_command
+
+// With no --avoid, --avoid-together or --join, the new job is kept clear of every job.
+pub data Place {
+  period: Text,    // how often the new job starts
+  duration: Text,  // how long it runs
+  avoid: List<Avoid>,
+  join: List<Text>,  // become one more member of this group or pool, with load 1 or as in db:3
+  // print one offset: the middle of the widest range, on a whole minute if that leaves slack
+  pick: Bool,
+}
+
+Place is cli.Cli {
+  period as "--every TIME", duration as "--for TIME", join as "--join NAME"
+}
+
+pub fn answer(existing: Schedule, options: Place) -> Outcome {
+  claim if succeeds {
+    has_answered_place(existing, options, result)
+  } else {
+    Console.print never called
+  }
+
+  new = NewJob {
+    period: schedule.parse_length("--every", options.period),
+    duration: schedule.parse_length("--for", options.duration),
+  }
+
+  limits = limits_to_keep(existing, options)
+  proof avoided_jobs_are_kept_apart(existing, options, new, limits)
+  proof joined_pools_are_spared(existing, options, new, limits)
+  print_placement(new, limits, options.pick)
+}
+
+fn limits_to_keep(existing: Schedule, options: Place) -> List<Limit> {
+  claim if succeeds { result.size > 0 and options.asks_for(existing, result) }
+  claim if succeeds {
+    every limit in result { limit.is_drawn_from(existing.jobs) }
+  }
+
+  if options.avoid.is_empty() and options.join.is_empty() {
+    if existing.jobs.is_empty() {
+      fail Mistake { message: "the schedule has no jobs to avoid" }
+    }
+
+    return existing.jobs.map((name, _) => Limit.group(existing.group_of([name])))
+  }
+
+  avoided = avoid.groups(existing, options.avoid).map(group => Limit.group(group))
+  avoided + joining.join_all(existing, options.join)
+}
+
+fn print_placement(new: NewJob, limits: [Limit], should_pick: Bool) -> Outcome {
+  claim is_placement(printed_lines(), result, new, limits, should_pick)
+
+  match placement.place(new, limits) {
+    :possible(offsets) => {
+      if should_pick { print_pick(offsets) } else { print_offsets(offsets) }
+      :clear
+    }
+    :ruled_out_by(culprits) => {
+      Console.print(report.ruled_out(culprits))
+      :conflict
+    }
+  }
+}
+
+fn print_pick(offsets: SafeOffsets) {
+  claim reading.picks_offset(printed_lines(), offsets.new, offsets.limits)
+
+  Console.print(report.start(pick.best_offset(offsets)))
+}
+
+// The list may be very long, so it's printed as it's found.
+fn print_offsets(offsets: SafeOffsets) {
+  claim reading.offers_safe_offsets(printed_lines(), offsets.new, offsets.limits)
+
+  if offsets.cycle == 1 {
+    Console.print("Every offset is safe.")
+    return
+  }
+
+  Console.print(report.offsets_heading(offsets.cycle))
+  var from = 0
+  while offsets.next(from) is some(stretch) {
+    invariant 0 <= from <= offsets.cycle
+
+    // The lines after the heading list just the safe offsets below `from`.
+    invariant every offset: Offset {
+      reading.lists(printed_lines()[1..], offset)
+        == (offset < from and placement.is_safe(offsets.new, offsets.limits, offset))
+    }
+
+    Console.print(report.offsets(stretch))
+    from = stretch.end
+  }
+}
