@@ -4,7 +4,7 @@ import ./modular { mod }
 import ./pattern { Pattern, Stretch, follow_on }
 import ./placement { all_allow }
 import ./pool_survey { stretches_around }
-import ./pool_sweep { Span, is_in, lie_before }
+import ./spans { Span, is_in, lie_before }
 import ./timing { Offset, Period }
 
 // The stretches cover one cycle, and then repeat.

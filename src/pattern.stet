@@ -7,7 +7,7 @@ import ./loads { Member, Pool, load_at, steady_load }
 import ./modular { Modulus, mod }
 import ./pool_folding
 import ./pool_survey
-import ./pool_sweep { Span, is_in, lie_before }
+import ./spans { Span, is_in, lie_before }
 import ./schedule { Group, Limit }
 import ./timing { Offset, Period, Second, Timing, all_cover }
 

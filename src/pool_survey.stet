@@ -3,7 +3,8 @@ import big { Integer }
 import ./loads { Capacity, Member, steady_load }
 import ./modular { mod, remainder }
 import ./pattern { NewJob, Stretch, add_stretch, follow_on }
-import ./pool_sweep { Span, Window, add_span, is_in, lie_before }
+import ./pool_sweep { Window }
+import ./spans { Span, add_arc, is_in, is_on_arc, lie_before, merged }
 import ./timing { Offset, Period, Second }
 
 part proofs/pool_survey
@@ -73,36 +74,6 @@ fn rule_out_all(edit offsets: List<Span>, new: NewJob, from: Integer, overloads:
 
     add_arc(edit offsets, start, width, new.period)
   }
-}
-
-// Adds `width` offsets from `start` on, and goes back to 0 at the end of the period.
-fn add_arc(edit offsets: List<Span>, start: Offset, width: Int, period: Period) {
-  proved require lie_before(offsets, period), start < period, width >= 1
-  claim lie_before(offsets, period) and every offset in 0..period {
-    is_in(offsets, offset)
-      == (is_in(old offsets, offset) or is_on_arc(offset, start, width, period))
-  }
-
-  end = start + min(width, period)
-  add_span(edit offsets, Span { start, end: min(end, period) })
-  if end > period { add_span(edit offsets, Span { start: 0, end: end - period }) }
-}
-
-fn merged(spans: [Span]) -> List<Span> {
-  claim every point: Offset { is_in(result, point) == is_in(spans, point) }
-  claim every end: Offset {
-    if lie_before(spans, end) { lie_before(result, end) }
-  }
-
-  sorted = spans.sorted_by(span => span.start)
-  var fewer = List<Span>()
-  for at, span in sorted {
-    invariant every point: Offset { is_in(fewer, point) == is_in(sorted[..at], point) }
-
-    add_span(edit fewer, span)
-  }
-
-  fewer
 }
 
 pub fn stretches_around(ruled_out: [Span], period: Period) -> List<Stretch> {

@@ -3,36 +3,10 @@
 import big { Integer }
 import ./loads { Capacity, Member, Pool, steady_load }
 import ./modular { Modulus, max_modulus, mod }
+import ./spans { Span, add_span, is_in, lie_before }
 import ./timing { Offset, Second, Timing }
 
 part proofs/pool_sweep
-
-// The numbers from `start` up to `end`.
-pub data Span { start: Offset, end: Offset }
-
-pub spec fn is_in(spans: [Span], point: Int) -> Bool {
-  any span in spans { span.start <= point < span.end }
-}
-
-pub spec fn lie_before(spans: [Span], end: Int) -> Bool {
-  every span in spans { span.start < span.end <= end }
-}
-
-pub fn add_span(edit spans: List<Span>, next: Span) {
-  claim every point: Offset {
-    is_in(spans, point) == (is_in(old spans, point) or next.start <= point < next.end)
-  }
-
-  claim every end: Offset {
-    if lie_before(old spans, end) and next.start < next.end <= end { lie_before(spans, end) }
-  }
-
-  if edit spans.last() is some(last) and last.start <= next.start <= last.end {
-    last.end = max(last.end, next.end)
-  } else {
-    spans.push(next)
-  }
-}
 
 // A member's load stays the same until `end`.
 data Turn { load: Int, end: Int }

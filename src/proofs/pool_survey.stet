@@ -25,10 +25,6 @@ spec fn are_ruled_out_until(
   }
 }
 
-spec fn is_on_arc(offset: Int, start: Int, width: Int, period: Int) -> Bool {
-  if offset >= start { offset < start + width } else { offset + period < start + width }
-}
-
 pub spec fn are_stretches_for(stretches: [Stretch], end: Int, ruled_out: [Span]) -> Bool {
   follow_on(stretches, end) and every stretch in stretches {
     every offset in stretch.start..stretch.end { is_in(ruled_out, offset) != stretch.is_safe }
