@@ -1,8 +1,14 @@
 // Runs of consecutive offsets or seconds, and lists of them.
+import ./modular { max_modulus }
 import ./timing { Offset, Period }
 
+// A span of offsets may carry on into the next cycle.
+pub type End = Int where 0 <= it <= 2 * max_modulus
+
 // The numbers from `start` up to `end`, which is left out.
-pub data Span { start: Offset, end: Offset }
+pub data Span { start: Offset, end: End }
+
+pub fn Span.width(self) -> Int { @end - @start }
 
 pub spec fn is_in(spans: [Span], point: Int) -> Bool {
   any span in spans { span.start <= point < span.end }
