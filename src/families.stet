@@ -4,13 +4,11 @@
 // Two jobs that run every 1d1s keep in step with each other, so neither can be folded. But their
 // overlaps drift past the other jobs just as one job's runs would. A family is all the jobs whose
 // periods have some factor, and it's replaced by jobs that stand for its overlaps.
-import big { Integer }
 import ./existence { never_overlap }
 import ./folding { all_repeat_after, is_fold_of, overlap_in_step }
-import ./loads { Member, steady_load }
 import ./modular { Modulus, mod }
-import ./pattern { NewJob, Stretch, follow_on }
-import ./pool_survey
+import ./spans { Span, are_in_order, is_in, lie_before }
+import ./sweep
 import ./timing { Offset, Period, Second, Timing, all_cover }
 
 part proofs/families
@@ -101,49 +99,40 @@ fn short_cycle(jobs: [Timing]) -> Period? {
 // Wraps the jobs' overlaps around a period that divides their cycle. Returns jobs with that period
 // that overlap at just those seconds, or none if there are none.
 fn wrap_overlaps(jobs: [Timing], cycle: Period, period: Period) -> List<Timing>? {
-  proved require jobs.size > 0, all_repeat_after(jobs, cycle), mod(cycle, period) == 0
+  proved require all_repeat_after(jobs, cycle), mod(cycle, period) == 0
   claim every second: Second {
     overlap_in_step(jobs, second.time, period)
       == (result is some(stand_ins) and all_cover(stand_ins, second.time))
   }
 
-  // A job of one second that's placed beside them is ruled out just where they overlap.
-  members = jobs.map(job => Member { name: "", job, load: 1 })
-  probe = NewJob { period, duration: 1 }
-  stretches = pool_survey.survey(members, jobs.size - 1, Integer.from_int(cycle), probe)
-
+  overlaps = sweep.overlaps_before(jobs, cycle)
+  wrapped = spans.wrapped(overlaps, period)
   prove every second: Second {
-    overlap_in_step(jobs, second.time, period)
-      == probe.overloads(members, jobs.size - 1, mod(second.time, period))
+    overlap_in_step(jobs, second.time, period) == is_in(wrapped, mod(second.time, period))
   } by {
-    overlaps_are_overloads(jobs, members, probe, second.time)
+    one_cycle_has_every_overlap(jobs, cycle, overlaps, period, second.time)
   }
 
-  prove every second: Second {
-    overlap_in_step(jobs, second.time, period) == is_ruled_out(stretches, mod(second.time, period))
-  } by {
-    pattern.some_stretch_has(stretches, period, mod(second.time, period))
-  }
-
-  jobs_that_rule_out(stretches, period)
+  jobs_that_run_in(wrapped, period)
 }
 
-// Returns jobs that all run just in the stretches that are ruled out. One runs from the first of
-// those to the last, and each gap has one that rests just then.
-fn jobs_that_rule_out(stretches: [Stretch], period: Period) -> List<Timing>? {
-  proved require follow_on(stretches, period)
+// Returns jobs that all run just in these spans. One runs from the first of them to the last, and
+// each gap has one that rests just then.
+fn jobs_that_run_in(overlaps: [Span], period: Period) -> List<Timing>? {
+  proved require lie_before(overlaps, period), are_in_order(overlaps)
   claim every second: Second {
-    is_ruled_out(stretches, mod(second.time, period))
+    is_in(overlaps, mod(second.time, period))
       == (result is some(jobs) and all_cover(jobs, second.time))
   } by {
-    pattern.some_stretch_has(stretches, period, mod(second.time, period))
+    spans.is_in_a_span_or_a_gap(overlaps, mod(second.time, period))
   }
 
-  proof stretches_are_in_order(stretches, period)
-  first = try stretches.first_where(stretch => not stretch.is_safe)
-  last = try stretches.last_where(stretch => not stretch.is_safe)
-  gaps = stretches.filter(stretch => stretch.is_safe and first.start < stretch.start < last.start)
-  var jobs = gaps.map(gap => resting_between(gap.start, gap.end, period))
+  first = try overlaps.first()
+  last = try overlaps.last()
+  var jobs = List.filled_by(overlaps.size - 1, at => {
+    resting_between(overlaps[at].end, overlaps[at + 1].start, period)
+  })
+
   if first.start > 0 or last.end < period {
     jobs.push(running_between(first.start, last.end, period))
   }

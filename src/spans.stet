@@ -1,6 +1,8 @@
 // Runs of consecutive offsets or seconds, and lists of them.
-import ./modular { max_modulus }
+import ./modular { max_modulus, mod }
 import ./timing { Offset, Period }
+
+part proofs/spans
 
 // A span of offsets may carry on into the next cycle.
 pub type End = Int where 0 <= it <= 2 * max_modulus
@@ -16,6 +18,13 @@ pub spec fn is_in(spans: [Span], point: Int) -> Bool {
 
 pub spec fn lie_before(spans: [Span], end: Int) -> Bool {
   every span in spans { span.start < span.end <= end }
+}
+
+// Each span starts after the earlier ones end, with a gap between.
+pub spec fn are_in_order(spans: [Span]) -> Bool {
+  every at, span in spans {
+    every earlier in 0..at { spans[earlier].end < span.start }
+  }
 }
 
 pub fn add_span(edit spans: List<Span>, next: Span) {
@@ -55,7 +64,7 @@ pub fn add_arc(edit offsets: List<Span>, start: Offset, width: Int, period: Peri
 pub fn merged(spans: [Span]) -> List<Span> {
   claim every point: Offset { is_in(result, point) == is_in(spans, point) }
   claim every end: Offset {
-    if lie_before(spans, end) { lie_before(result, end) }
+    if lie_before(spans, end) { lie_before(result, end) and are_in_order(result) }
   }
 
   sorted = spans.sorted_by(span => span.start)
@@ -67,4 +76,26 @@ pub fn merged(spans: [Span]) -> List<Span> {
   }
 
   fewer
+}
+
+// One of the spans has a number that leaves this remainder.
+pub spec fn wraps_to(spans: [Span], period: Int, remainder: Int) -> Bool {
+  any span in spans {
+    any point in span.start..span.end { mod(point, period) == remainder }
+  }
+}
+
+// Returns the remainders that the spans' numbers leave.
+pub fn wrapped(spans: [Span], period: Period) -> List<Span> {
+  proved require every span in spans { span.start < span.end }
+  claim lie_before(result, period) and are_in_order(result)
+  claim every offset in 0..period { is_in(result, offset) == wraps_to(spans, period, offset) }
+
+  var arcs = List<Span>()
+  for span in spans {
+    proof span_wraps_to_an_arc(span, period)
+    add_arc(edit arcs, span.start % period, span.width(), period)
+  }
+
+  merged(arcs)
 }

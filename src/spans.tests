@@ -23,3 +23,8 @@ test "an arc goes back to 0 at the end of the period, and at most once round" {
   add_arc(edit offsets, 20, 500, 60)
   expect merged(offsets) == [span(0, 60)]
 }
+
+test "wrapped spans are merged where they meet" {
+  expect wrapped([span(55, 62), span(122, 125), span(200, 201)], 60)
+    == [span(0, 5), span(20, 21), span(55, 60)]
+}

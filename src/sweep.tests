@@ -14,3 +14,12 @@ test "a sweep stops when its rounds or its reach run out" {
   expect skip_clear_time([job(max_modulus, 0, 1), job(max_modulus, 5, 1)], zero, 100)
     == Integer.from_int(max_modulus + 5)
 }
+
+test "the listed overlaps are just the model's" (group: SmallGroup) {
+  jobs = model.timings(group)
+  overlaps = overlaps_before(jobs, 200)
+  for time in 15..210 {  // Every job has started by second 15.
+    expect overlaps.any(span => span.start <= time < span.end)
+      == (time < 200 and model.are_all_running(jobs, time))
+  }
+}

@@ -1,31 +1,22 @@
 part of families
 
-spec fn is_ruled_out(stretches: [Stretch], point: Int) -> Bool {
-  any stretch in stretches { not stretch.is_safe and stretch.start <= point < stretch.end }
-}
+proof fn one_cycle_has_every_overlap(
+  jobs: [Timing],
+  cycle: Period,
+  overlaps: [Span],
+  period: Period,
+  time: Int,
+) {
+  require all_repeat_after(jobs, cycle), mod(cycle, period) == 0, lie_before(overlaps, cycle)
+  require every point in 0..cycle { is_in(overlaps, point) == all_cover(jobs, point) }
+  claim overlap_in_step(jobs, time, period) == spans.wraps_to(overlaps, period, mod(time, period))
 
-proof fn stretches_are_in_order(stretches: [Stretch], end: Int) {
-  require follow_on(stretches, end)
-  claim every at, stretch in stretches {
-    every earlier in 0..at { stretches[earlier].end <= stretch.start }
-  }
-
-  if stretches.size == 0 { return }
-  stretches_are_in_order(stretches[..stretches.size - 1], stretches[stretches.size - 1].start)
-}
-
-// A group is a pool that holds all its jobs but one.
-proof fn overlaps_are_overloads(jobs: [Timing], members: [Member], probe: NewJob, time: Int) {
-  require members.size == jobs.size, probe.duration == 1
-  require every at, member in members { member.load == 1 and member.job == jobs[at] }
-
-  spec offset = mod(time, probe.period)
-  claim overlap_in_step(jobs, time, probe.period) == probe.overloads(members, jobs.size - 1, offset)
-
-  prove every second: Second {
-    (steady_load(members, second.time) > jobs.size - 1) == all_cover(jobs, second.time)
-      and (mod(second.time - offset, probe.period) < 1)
-        == (mod(second.time, probe.period) == offset)
+  prove every other: Second {
+    if all_cover(jobs, other.time) { spans.wraps_to(overlaps, period, mod(other.time, period)) }
+  } by {
+    spec (point, times) = (mod(other.time, cycle), modular.div(other.time, cycle))
+    folding.overlap_repeats(jobs, cycle, other.time, -times)
+    modular.add_multiple_of_multiple(point, cycle, times, period)
   }
 }
 
