@@ -1,8 +1,7 @@
 // Merges patterns that have the same cycle. A pool may bring thousands of patterns but only a few
 // cycles, and a list may have millions of ranges, so each range is only looked up once per cycle.
 import ./modular { mod }
-import ./pattern { Pattern, Stretch, follow_on }
-import ./placement { all_allow }
+import ./pattern { Pattern, Stretch, all_allow, follow_on }
 import ./pool_survey { stretches_around }
 import ./spans { Span, is_in, lie_before }
 import ./timing { Offset, Period }

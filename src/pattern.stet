@@ -78,6 +78,10 @@ pub type Pattern {
 }
   claim describe(@stretches, @cycle, @limit, @new), repeats(@limit, @new, @cycle)
 
+pub spec fn all_allow(patterns: [Pattern], offset: Int) -> Bool {
+  every one in patterns { not one.new.breaks(one.limit, offset) }
+}
+
 pub fn Pattern.of(limit: Limit, new: NewJob) -> Pattern {
   claim result.limit == limit and result.new == new
 

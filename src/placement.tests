@@ -1,4 +1,5 @@
 import random
+import ./loads { Pool }
 import ./model { SmallGroup, SmallJob, job, pool_of }
 import ./schedule { Group }
 

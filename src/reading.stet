@@ -1,5 +1,6 @@
 // What the schedule and the printed answers say to someone who reads them. Only claims use this,
 // and it shares nothing with the code that parses or writes them.
+import ./blame
 import ./collision { no_collision_before }
 import ./loads { Pool, load_at, running_members }
 import ./modular { mod }
@@ -139,6 +140,6 @@ pub spec fn blames(answer: [u8], culprits: [Limit]) -> Bool {
 
 pub spec fn names_culprits(lines: [Text], new: NewJob, limits: [Limit]) -> Bool {
   lines.size == 1 and any culprits: List<Limit> {
-    blames(lines[0], culprits) and placement.are_culprits(new, limits, culprits)
+    blames(lines[0], culprits) and blame.are_culprits(new, limits, culprits)
   }
 }

@@ -1,0 +1,155 @@
+// Finds the groups, and the pools' members, that are to blame when no offset is safe.
+import ./loads { Member, Pool }
+import ./obstacle { Obstacle, all_leave, all_patterns }
+import ./pattern { NewJob, Pattern, all_allow }
+import ./placement { has_safe_offset, is_safe }
+import ./schedule { Limit }
+import ./timing { Offset, Second }
+
+part proofs/blame
+
+// The culprits are some of the limits, with the pools cut down to some of their members. They rule
+// out every offset, and it takes all of them, and each of those members.
+pub spec fn are_culprits(new: NewJob, limits: [Limit], culprits: [Limit]) -> Bool {
+  (every culprit in culprits {
+    any limit in limits { culprit.is_part_of(limit) }
+  })
+    and (every offset: Offset { not is_safe(new, culprits, offset) })
+    and every at, culprit in culprits {
+      (any offset: Offset { is_safe(new, culprits.without(at), offset) })
+        and if culprit is :pool(pool) { needs_each_member(new, pool, culprits.without(at)) }
+    }
+}
+
+pub spec fn needs_each_member(new: NewJob, pool: Pool, others: [Limit]) -> Bool {
+  every at in 0..pool.members.size {
+    any offset: Offset {
+      is_safe(new, others, offset)
+        and new.fits_beside(pool.members.without(at), pool.capacity, offset)
+    }
+  }
+}
+
+// Returns the groups that are to blame, and then the pools.
+pub fn find_culprits(
+  new: ProofOnly<NewJob>,
+  limits: ProofOnly<List<Limit>>,
+  obstacles: [Obstacle],
+) -> List<Limit> {
+  proved require every one in obstacles { one.new == new and limits.has(one.limit) }
+  proved require every offset: Offset { not all_leave(obstacles, offset) }
+  claim are_culprits(new, limits, result)
+
+  groups = obstacles.filter(one => one.limit is :group(_))
+  pools = obstacles.filter(one => one.limit is :pool(_))
+
+  // Dropping a group only frees offsets, so it can't make one of the pools' members spare.
+  of_groups = all_patterns(groups)
+  blamed_pools = cut_down(pools, of_groups)
+  of_pools = all_patterns(blamed_pools)
+  blamed_groups = cut_down(first_few(groups, of_pools), of_pools)
+
+  proof all_are_needed(blamed_groups, blamed_pools, of_groups, of_pools)
+  blamed = blamed_groups + blamed_pools
+  culprits = blamed.map(one => one.limit)
+  proof needed_ones_are_culprits(blamed, new, limits, culprits)
+  culprits
+}
+
+// Takes groups, with the shortest cycles first, until they rule out what `others` leave.
+fn first_few(groups: [Obstacle], others: [Pattern]) -> List<Obstacle> {
+  proved require every offset: Offset { not is_left(others, groups, offset) }
+  claim every offset: Offset { not is_left(others, result, offset) }
+  claim every one in result { groups.has(one) }
+
+  sorted = groups.sorted_by(one => one.patterns[0].cycle)
+  var patterns = copy others
+  for count, one in sorted {
+    invariant every offset: Offset {
+      all_allow(patterns, offset) == is_left(others, sorted[..count], offset)
+    }
+
+    if not has_safe_offset(patterns) { return copy sorted[..count] }
+    patterns.extend(one.patterns)
+  }
+
+  sorted
+}
+
+// Drops each suspect, and each member of a pool, that isn't needed to rule out what `others` leave.
+fn cut_down(suspects: [Obstacle], others: [Pattern]) -> List<Obstacle> {
+  proved require every offset: Offset { not is_left(others, suspects, offset) }
+  claim every offset: Offset { not is_left(others, result, offset) }
+  claim are_needed_from(others, result, 0)
+  claim every part in result {
+    any whole in suspects { is_part_of(part, whole) }
+  }
+
+  var blamed = copy suspects
+  for at in reverse 0..suspects.size {
+    invariant at <= blamed.size and blamed[..at] == suspects[..at]
+
+    // Each suspect that has been cut down so far still needs all that's left of it.
+    invariant are_needed_from(others, blamed, at)
+
+    cut_one(edit blamed, at, others)
+  }
+
+  blamed
+}
+
+// Drops the suspect at this position if the rest can do without it, or else its spare members.
+fn cut_one(edit suspects: List<Obstacle>, at: Int, others: [Pattern]) {
+  proved require 0 <= at < suspects.size, are_needed_from(others, suspects, at + 1)
+  proved require every offset: Offset { not is_left(others, suspects, offset) }
+  claim every offset: Offset { not is_left(others, suspects, offset) }
+  claim are_needed_from(others, suspects, at)
+  claim suspects == (old suspects).without(at)
+    or (suspects.size == (old suspects).size
+      and suspects == (old suspects).with_item_at(at, suspects[at])
+      and is_part_of(suspects[at], (old suspects)[at]))
+
+  proof dropping_keeps_later_ones_needed(others, suspects, at)
+  one = suspects.remove(at)
+  spec remaining = suspects
+  rest = others + all_patterns(suspects)
+  prove every offset: Offset {
+    all_allow(rest, offset) == is_left(others, remaining, offset)
+  }
+
+  if not has_safe_offset(rest) { return }
+
+  part = without_spare_members(one, rest)
+  suspects.insert(at, part)
+  proof cutting_keeps_later_ones_needed(others, old suspects, at, suspects)
+}
+
+fn without_spare_members(take suspect: Obstacle, others: [Pattern]) -> Obstacle {
+  proved require every offset: Offset { not (all_allow(others, offset) and suspect.allows(offset)) }
+  claim every offset: Offset { not (all_allow(others, offset) and result.allows(offset)) }
+  claim is_part_of(result, suspect) and needs_members_from(result, others, 0)
+
+  :pool(pool) = suspect.limit else return suspect
+  var blamed = copy suspect, kept = copy pool
+  proof loads.all_are_some(pool.members)
+  for at in reverse 0..pool.members.size {
+    invariant at <= kept.members.size
+      and blamed.limit == :pool(kept)
+      and is_part_of(blamed, suspect)
+
+    // Each member that has been kept so far is still needed.
+    invariant needs_members_from(blamed, others, at)
+
+    var smaller = copy kept
+    _ = smaller.members.remove(at)
+    trial = Obstacle.of(:pool(smaller), suspect.new)
+    proof loads.one_fewer_is_some(kept.members, at, pool.members)
+    proof later_members_stay_needed(blamed, trial, at, others)
+    if not has_safe_offset(others + trial.patterns) {
+      blamed = trial
+      kept = smaller
+    }
+  }
+
+  blamed
+}
