@@ -1,7 +1,8 @@
 // Finds the groups, and the pools' members, that are to blame when no offset is safe.
 import ./loads { Member, Pool }
+import ./new_job { NewJob }
 import ./obstacle { Obstacle, all_leave, all_patterns }
-import ./pattern { NewJob, Pattern, all_allow }
+import ./pattern { Pattern, all_allow }
 import ./placement { has_safe_offset, is_safe }
 import ./schedule { Limit }
 import ./timing { Offset, Second }

@@ -1,5 +1,5 @@
 import ./model { SmallGroup, SmallJob, job }
-import ./pattern { NewJob }
+import ./new_job { NewJob }
 import ./schedule { Group }
 import ./timing { Timing }
 

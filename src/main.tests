@@ -3,7 +3,7 @@ import random
 import server/scenarios { CommandResult, run_command, write_file }
 import ./loads { Member, Pool }
 import ./model
-import ./pattern { NewJob }
+import ./new_job { NewJob }
 import ./seconds
 import ./timing { Timing }
 

@@ -1,7 +1,8 @@
 // Which offsets one group or pool leaves for a new job, by whichever search suits it.
 import ./collision
 import ./loads { Pool }
-import ./pattern { NewJob, Pattern, all_allow }
+import ./new_job { NewJob }
+import ./pattern { Pattern, all_allow }
 import ./pool_folding
 import ./pool_groups
 import ./pool_sweep

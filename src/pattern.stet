@@ -1,10 +1,10 @@
 // Which start offsets one group or pool leaves for a new job.
-import ./collision { never_collide }
 import ./existence
 import ./families
 import ./folding
-import ./loads { Member, Pool, load_at, steady_load }
+import ./loads { Member, Pool, steady_load }
 import ./modular { Modulus, mod }
+import ./new_job { NewJob }
 import ./pool_folding
 import ./pool_survey
 import ./spans { Span, is_in, lie_before }
@@ -12,51 +12,6 @@ import ./schedule { Group, Limit }
 import ./timing { Offset, Period, Second, Timing, all_cover }
 
 part proofs/pattern
-
-pub data NewJob { period: Period, duration: Modulus }
-
-// Started at this offset, the new job never runs while all of a group's jobs do, or while a pool's
-// members take more than its capacity. That's what is left for them once the new job has its load.
-pub spec fn NewJob.is_safe(self, limit: Limit, offset: Offset) -> Bool {
-  opaque
-  match limit {
-    :group(group) => never_collide(group.jobs + [@placed_at(offset)])
-    :pool(pool) => @fits_beside(pool.members, pool.capacity, offset)
-  }
-}
-
-pub spec fn NewJob.placed_at(self, offset: Offset) -> Timing {
-  Timing { period: @period, offset, duration: @duration }
-}
-
-pub spec fn NewJob.fits_beside(self, members: [Member], room: Int, offset: Offset) -> Bool {
-  opaque
-  every second: Second {
-    if @placed_at(offset).is_running(second.time) { load_at(members, second.time) <= room }
-  }
-}
-
-// The opposite of `is_safe`, as a congruence.
-pub spec fn NewJob.breaks(self, limit: Limit, offset: Int) -> Bool {
-  match limit {
-    :group(group) => @meets(group.jobs, offset)
-    :pool(pool) => @overloads(pool.members, pool.capacity, offset)
-  }
-}
-
-pub spec fn NewJob.overloads(self, members: [Member], room: Int, offset: Int) -> Bool {
-  opaque
-  any second: Second {
-    steady_load(members, second.time) > room and mod(second.time - offset, @period) < @duration
-  }
-}
-
-pub spec fn NewJob.meets(self, jobs: [Timing], offset: Int) -> Bool {
-  opaque
-  any second: Second {
-    all_cover(jobs, second.time) and mod(second.time - offset, @period) < @duration
-  }
-}
 
 // Offsets from `start` up to `end`, which are all safe or all ruled out.
 pub data Stretch { start: Offset, end: Offset, is_safe: Bool }

@@ -1,6 +1,6 @@
 // Chooses one of the safe offsets, with as much slack as there is on both sides of it.
 import ./modular { mod }
-import ./pattern { NewJob }
+import ./new_job { NewJob }
 import ./placement { SafeOffsets, is_safe }
 import ./schedule { Limit }
 import ./spans { Span }

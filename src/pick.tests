@@ -1,7 +1,7 @@
 import random
 import ./model { job }
 import ./modular
-import ./pattern { NewJob }
+import ./new_job { NewJob }
 import ./schedule { Group, Limit }
 
 // Picks from a cycle whose safe offsets are just these ranges, each from its first to its last.

@@ -4,8 +4,8 @@ import ./avoid { Avoid }
 import ./collision
 import ./joining { Join, is_joined }
 import ./loads
+import ./new_job { NewJob }
 import ./outcome { Outcome }
-import ./pattern { NewJob }
 import ./pick
 import ./placement { SafeOffsets }
 import ./reading { printed_lines }

@@ -3,8 +3,9 @@ import ./blame
 import ./folding
 import ./layers { Layer, all_leave, cycles_repeat, merge }
 import ./modular { mod }
+import ./new_job { NewJob }
 import ./obstacle { Obstacle, all_patterns }
-import ./pattern { NewJob, Pattern, Stretch, all_allow }
+import ./pattern { Pattern, Stretch, all_allow }
 import ./schedule { Limit }
 import ./timing { Offset, Period, Timing }
 

@@ -2,7 +2,8 @@
 import big { Integer }
 import ./loads { Capacity, Member, steady_load }
 import ./modular { mod, remainder }
-import ./pattern { NewJob, Stretch, add_stretch, follow_on }
+import ./new_job { NewJob }
+import ./pattern { Stretch, add_stretch, follow_on }
 import ./pool_sweep { Window }
 import ./spans { Span, add_arc, is_in, is_on_arc, lie_before, merged }
 import ./timing { Offset, Period, Second }

@@ -4,7 +4,7 @@ import ./blame
 import ./collision { no_collision_before }
 import ./loads { Pool, load_at, running_members }
 import ./modular { mod }
-import ./pattern { NewJob }
+import ./new_job { NewJob }
 import ./pick { has_slack, is_pick }
 import ./placement { is_safe }
 import ./schedule { Group, Limit }

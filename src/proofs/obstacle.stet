@@ -19,6 +19,6 @@ proof fn groups_stand_for_pool(
   prove every at, one in patterns {
     new.breaks(one.limit, offset) != collision.never_collide(groups[at] + [placed])
   } by {
-    pattern.safe_is_not_breaking(one.limit, new, offset)
+    new_job.safe_is_not_breaking(one.limit, new, offset)
   }
 }

@@ -28,46 +28,6 @@ pub spec fn repeats(limit: Limit, new: NewJob, cycle: Int) -> Bool {
   }
 }
 
-pub proof fn safe_is_not_breaking(limit: Limit, new: NewJob, offset: Offset) {
-  claim new.is_safe(limit, offset) != new.breaks(limit, offset)
-
-  match limit {
-    :group(group) => collision.colliding_is_overlapping(group.jobs + [new.placed_at(offset)])
-    :pool(pool) => fitting_is_not_overloading(pool.members, pool.capacity, new, offset)
-  }
-}
-
-// An overload comes round again after every job has started.
-proof fn fitting_is_not_overloading(members: [Member], room: Int, new: NewJob, offset: Offset) {
-  claim new.fits_beside(members, room, offset) != new.overloads(members, room, offset)
-
-  spec placed = new.placed_at(offset)
-  spec jobs = members.map(member => member.job) + [placed]
-  spec cycle = collision.product_of_periods(jobs)
-  collision.product_is_a_cycle(jobs)
-
-  prove every second: Second {
-    if placed.is_running(second.time) and load_at(members, second.time) > room {
-      new.overloads(members, room, offset)
-    }
-  } by {
-    loads.load_is_bounded(members, second.time)
-  }
-
-  prove every second: Second {
-    if placed.covers(second.time) and steady_load(members, second.time) > room {
-      not new.fits_beside(members, room, offset)
-    }
-  } by {
-    spec times = max(modular.max_modulus - second.time, 0)
-    spec later = Second { time: second.time + times * cycle }
-    loads.load_repeats(members, cycle, second.time, times)
-    loads.load_settles(members, later.time)
-    modular.add_multiple_of_multiple(second.time - offset, cycle, times, new.period)
-    timing.running_is_covering(placed, later.time)
-  }
-}
-
 proof fn overlap_rules_out(jobs: [Timing], new: NewJob, start: Int, time: Int, length: Int) {
   spec phase = mod(time - start, new.period)
 
