@@ -1,9 +1,10 @@
 // Finds the groups, and the pools' members, that are to blame when no offset is safe.
+import ./layers { Layers }
 import ./loads { Member, Pool }
 import ./new_job { NewJob }
 import ./obstacle { Obstacle, all_leave, all_patterns }
 import ./pattern { Pattern, all_allow }
-import ./placement { has_safe_offset, is_safe }
+import ./placement { is_safe }
 import ./schedule { Limit }
 import ./timing { Offset, Second }
 
@@ -70,7 +71,7 @@ fn first_few(groups: [Obstacle], others: [Pattern]) -> List<Obstacle> {
       all_allow(patterns, offset) == is_left(others, sorted[..count], offset)
     }
 
-    if not has_safe_offset(patterns) { return copy sorted[..count] }
+    if not Layers.of(patterns).has_safe_offset() { return copy sorted[..count] }
     patterns.extend(one.patterns)
   }
 
@@ -118,7 +119,7 @@ fn cut_one(edit suspects: List<Obstacle>, at: Int, others: [Pattern]) {
     all_allow(rest, offset) == is_left(others, remaining, offset)
   }
 
-  if not has_safe_offset(rest) { return }
+  if not Layers.of(rest).has_safe_offset() { return }
 
   part = without_spare_members(one, rest)
   suspects.insert(at, part)
@@ -146,7 +147,7 @@ fn without_spare_members(take suspect: Obstacle, others: [Pattern]) -> Obstacle 
     trial = Obstacle.of(:pool(smaller), suspect.new)
     proof loads.one_fewer_is_some(kept.members, at, pool.members)
     proof later_members_stay_needed(blamed, trial, at, others)
-    if not has_safe_offset(others + trial.patterns) {
+    if not Layers.of(others + trial.patterns).has_safe_offset() {
       blamed = trial
       kept = smaller
     }

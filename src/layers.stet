@@ -1,73 +1,142 @@
-// Merges patterns that have the same cycle. A pool may bring thousands of patterns but only a few
-// cycles, and a list may have millions of ranges, so each range is only looked up once per cycle.
+// Walks through the offsets that many patterns leave.
+import ./folding
 import ./modular { mod }
-import ./pattern { Pattern, Stretch, all_allow, follow_on }
-import ./pool_survey { stretches_around }
+import ./pattern { Pattern, all_allow }
 import ./spans { Span, is_in, lie_before }
-import ./timing { Offset, Period }
+import ./timing { Offset, Period, Timing }
 
-// The stretches cover one cycle, and then repeat.
-pub type Layer { pub readonly cycle: Period, stretches: List<Stretch> }
-  claim follow_on(@stretches, @cycle)
+// One pattern for each cycle, with the shortest first. A pool may bring thousands of patterns but
+// only a few cycles, and a list may have millions of ranges, so each range is only looked up once
+// per cycle.
+pub type Layers { pub readonly layers: List<Pattern> }
 
-pub spec fn Layer.leaves(self, offset: Int) -> Bool {
-  opaque
-  every stretch in @stretches {
-    if stretch.start <= mod(offset, @cycle) < stretch.end { stretch.is_safe }
-  }
-}
+pub spec fn Layers.allow(self, offset: Int) -> Bool { all_allow(@layers, offset) }
 
-pub spec fn all_leave(layers: [Layer], offset: Int) -> Bool {
-  every layer in layers { layer.leaves(offset) }
-}
-
-// Returns a layer for each of the patterns' cycles, with the shortest first.
-pub fn merge(patterns: [Pattern]) -> List<Layer> {
-  claim every offset: Offset { all_leave(result, offset) == all_allow(patterns, offset) }
+pub fn Layers.of(patterns: [Pattern]) -> Layers {
+  claim every offset: Offset { result.allow(offset) == all_allow(patterns, offset) }
 
   cycles = Set.of(patterns.map(one => one.cycle)).keys().sorted()
-  cycles.map(cycle => Layer.of(patterns, cycle))
+  Layers { layers: cycles.map(cycle => layer_of(patterns, cycle)) }
 }
 
-fn Layer.of(patterns: [Pattern], cycle: Period) -> Layer {
+// Merges the patterns that have this cycle.
+fn layer_of(patterns: [Pattern], cycle: Period) -> Pattern {
   claim every offset: Offset {
-    result.leaves(offset) == every one in patterns {
-      if one.cycle == cycle { not one.new.breaks(one.limit, offset) }
+    result.allows(offset) == every one in patterns {
+      if one.cycle == cycle { one.allows(offset) }
     }
-  } by {
-    pattern.some_stretch_has(result.stretches, cycle, mod(offset, cycle))
   }
 
   var ruled_out = List<Span>()
   for at, one in patterns {
     invariant lie_before(ruled_out, cycle) and every offset: Offset {
-      is_in(ruled_out, mod(offset, cycle)) == any seen in patterns[..at] {
-        seen.cycle == cycle and seen.new.breaks(seen.limit, offset)
+      is_in(ruled_out, mod(offset, cycle))
+        == any seen in patterns[..at] { seen.cycle == cycle and not seen.allows(offset) }
+    }
+
+    if one.cycle == cycle { ruled_out.extend(one.ruled_out) }
+  }
+
+  Pattern.of(ruled_out, cycle)
+}
+
+// Returns a time after which the safe offsets repeat.
+pub fn Layers.cycle(self) -> Period {
+  claim every offset: Offset { @allow(offset) == @allow(mod(offset, result)) }
+
+  common_cycle(@layers)
+}
+
+pub fn Layers.has_safe_offset(self) -> Bool {
+  claim result == any offset: Offset { @allow(offset) }
+
+  // If the short cycles leave nothing, that's best seen before they're repeated along a long one.
+  for count in 1..@layers.size {
+    if first_safe_offset(@layers[..count]) is none { return false }
+  }
+
+  first_safe_offset(@layers) is not none
+}
+
+// Returns the first span of safe offsets from `from` up to `end`.
+pub fn Layers.next_safe(self, from: Offset, end: Offset) -> Span? {
+  claim every offset in from..(result?.start else end) { not @allow(offset) }
+  claim if result is some(span) {
+    from <= span.start < span.end <= end
+      and (every offset in span.start..span.end { @allow(offset) })
+      and (span.end == end or not @allow(span.end))
+  }
+
+  start = skip_ruled_out(@layers, from, end)
+  if start >= end { return none }
+  Span { start, end: skip_safe(@layers, start, end) }
+}
+
+fn first_safe_offset(layers: [Pattern]) -> Offset? {
+  claim if result is some(first) {
+    all_allow(layers, first)
+  } else {
+    every offset: Offset { not all_allow(layers, offset) }
+  }
+
+  cycle = common_cycle(layers)
+  first = skip_ruled_out(layers, 0, cycle)
+  if first < cycle { first } else { none }
+}
+
+// Moves from `from` toward `end`, and stops at the first offset that's safe.
+fn skip_ruled_out(layers: [Pattern], from: Offset, end: Offset) -> Offset {
+  claim from <= result <= max(from, end)
+  claim every offset in from..result { not all_allow(layers, offset) }
+  claim result >= end or all_allow(layers, result)
+
+  var at = from
+  while at < end {
+    var until = at
+    for layer in layers {
+      if layer.next_ruled_out(at, end) is some(span) and span.start == at {
+        until = max(until, span.end)
       }
     }
 
-    if one.cycle == cycle { ruled_out.append(one.ruled_out()) }
+    if until == at { break }
+    at = until
   }
 
-  Layer { cycle, stretches: stretches_around(ruled_out, cycle) }
+  at
 }
 
-// Returns the stretch that begins at `start`, cut off at `end`.
-pub fn Layer.stretch_at(self, start: Offset, end: Offset) -> Stretch {
-  proved require start < end
-  claim result.start == start and start < result.end <= end
-  claim every offset in start..result.end { @leaves(offset) == result.is_safe }
+// Moves from `from` toward `end`, and stops at the first offset that's ruled out.
+fn skip_safe(layers: [Pattern], from: Offset, end: Offset) -> Offset {
+  proved require from < end
+  claim from <= result <= end
+  claim every offset in from..result { all_allow(layers, offset) }
+  claim result == end or not all_allow(layers, result)
 
-  phase = start % @cycle
-  found = @stretches[@stretches.partition_point(stretch => stretch.end <= phase)]
-  until = if @stretches.size == 1 { end } else { min(start + found.end - phase, end) }
-  Stretch { start, end: until, is_safe: found.is_safe }
+  var until = end
+  for layer in layers {
+    if layer.next_ruled_out(from, end) is some(span) { until = min(until, span.start) }
+  }
+
+  until
 }
 
-pub proof fn cycles_repeat(layers: [Layer], cycle: Int) {
+fn common_cycle(layers: [Pattern]) -> Period {
+  claim every offset: Offset {
+    all_allow(layers, offset) == all_allow(layers, mod(offset, result))
+  }
+
+  cycles = layers.map(layer => Timing { period: layer.cycle, offset: 0, duration: 1 })
+  cycle =
+    folding.common_cycle(cycles, 1).to_int() else panic("each cycle divides the new job's period")
+  proof cycles_repeat(layers, cycle)
+  cycle
+}
+
+proof fn cycles_repeat(layers: [Pattern], cycle: Int) {
   require cycle >= 1, every layer in layers { mod(cycle, layer.cycle) == 0 }
   claim every offset: Offset {
-    all_leave(layers, offset) == all_leave(layers, mod(offset, cycle))
+    all_allow(layers, offset) == all_allow(layers, mod(offset, cycle))
   } by {
     prove every layer in layers {
       mod(offset, layer.cycle) == mod(mod(offset, cycle), layer.cycle)

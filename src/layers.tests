@@ -1,10 +1,9 @@
+import ./group_survey { group_pattern }
 import ./model { SmallGroup, SmallJob, job }
 import ./new_job { NewJob }
-import ./schedule { Group }
-import ./timing { Timing }
 
-fn layers_of(groups: [List<Timing>], new: NewJob) -> List<Layer> {
-  merge(groups.map(jobs => Pattern.of(:group(Group { names: [], jobs }), new)))
+fn layers_of(groups: [List<Timing>], new: NewJob) -> Layers {
+  Layers.of(groups.map(jobs => group_pattern(jobs, new)))
 }
 
 type FewGroups = List<SmallGroup> where it.size <= 5
@@ -13,7 +12,7 @@ test "the layers leave just the offsets that the model does" (groups: FewGroups,
   timings = groups.map(group => model.timings(group))
   merged = layers_of(timings, NewJob { period: new.period, duration: new.duration })
   for offset in 0..2 * new.period {
-    expect merged.all(layer => layer.stretch_at(offset, offset + 1).is_safe)
+    expect (merged.next_safe(offset, offset + 1) is not none)
       == timings.all(jobs => model.is_safe(jobs, new.period, offset, new.duration))
   }
 }
@@ -21,6 +20,6 @@ test "the layers leave just the offsets that the model does" (groups: FewGroups,
 test "patterns with one cycle make one layer, even if they overlap or touch" {
   jobs = [job(3600, 0, 1), job(60, 10, 10), job(60, 5, 10), job(60, 20, 5)]
   merged = layers_of(jobs.map(one => [one]), NewJob { period: 3600, duration: 1 })
-  expect merged.map(layer => layer.cycle) == [60, 3600]
-  expect merged[0].stretch_at(65, 3600) == Stretch { start: 65, end: 85, is_safe: false }
+  expect merged.layers.map(layer => layer.cycle) == [60, 3600]
+  expect merged.layers[0].next_ruled_out(65, 3600) == Span { start: 65, end: 85 }
 }

@@ -30,14 +30,7 @@ pub spec fn NewJob.fits_beside(self, members: [Member], room: Int, offset: Offse
   }
 }
 
-// The opposite of `is_safe`, as a congruence.
-pub spec fn NewJob.breaks(self, limit: Limit, offset: Int) -> Bool {
-  match limit {
-    :group(group) => @meets(group.jobs, offset)
-    :pool(pool) => @overloads(pool.members, pool.capacity, offset)
-  }
-}
-
+// The opposite of `fits_beside`, as a congruence.
 pub spec fn NewJob.overloads(self, members: [Member], room: Int, offset: Int) -> Bool {
   opaque
   any second: Second {
@@ -45,6 +38,7 @@ pub spec fn NewJob.overloads(self, members: [Member], room: Int, offset: Int) ->
   }
 }
 
+// The new job runs while all of these do, as a congruence.
 pub spec fn NewJob.meets(self, jobs: [Timing], offset: Int) -> Bool {
   opaque
   any second: Second {

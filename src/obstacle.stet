@@ -1,12 +1,14 @@
 // Which offsets one group or pool leaves for a new job, by whichever search suits it.
 import ./collision
+import ./group_survey { group_pattern }
 import ./loads { Pool }
 import ./new_job { NewJob }
 import ./pattern { Pattern, all_allow }
 import ./pool_folding
 import ./pool_groups
+import ./pool_survey { pool_pattern }
 import ./pool_sweep
-import ./schedule { Group, Limit }
+import ./schedule { Limit }
 import ./timing { Offset, Timing }
 
 part proofs/obstacle
@@ -30,7 +32,7 @@ pub fn Obstacle.of(limit: Limit, new: NewJob) -> Obstacle {
   claim result.limit == limit and result.new == new
 
   patterns: List<Pattern> = match limit {
-    :group(_) => [Pattern.of(limit, new)]
+    :group(group) => [group_pattern(group.jobs, new)]
     :pool(pool) => pool_patterns(pool, new)
   }
 
@@ -44,7 +46,7 @@ fn pool_patterns(pool: Pool, new: NewJob) -> List<Pattern> {
 
   if not pool_sweep.has_short_cycle(pool_folding.fold(pool.members, new.period))
       and pool_groups.split(pool) is some(groups) {
-    patterns = groups.map(jobs => Pattern.of(:group(Group { names: [], jobs }), new))
+    patterns = groups.map(jobs => group_pattern(jobs, new))
     prove every offset: Offset {
       all_allow(patterns, offset) == new.fits_beside(pool.members, pool.capacity, offset)
     } by {
@@ -54,7 +56,7 @@ fn pool_patterns(pool: Pool, new: NewJob) -> List<Pattern> {
     return patterns
   }
 
-  [Pattern.of(:pool(pool), new)]
+  [pool_pattern(pool.members, pool.capacity, new)]
 }
 
 pub fn all_patterns(obstacles: [Obstacle]) -> List<Pattern> {

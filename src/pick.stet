@@ -37,7 +37,7 @@ fn widest_span(offsets: SafeOffsets) -> Span {
 
   opening = offsets.next(0) else panic("some offset is safe")
   carried_over = if opening.start == 0 { opening.end } else { 0 }
-  var best = Span { start: opening.start, end: opening.end }, from = opening.end
+  var best = opening, from = opening.end
   while offsets.next(from) is some(run) {
     invariant opening.end <= from <= offsets.cycle
     invariant from == offsets.cycle or not is_safe(offsets.new, offsets.limits, from)

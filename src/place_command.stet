@@ -98,7 +98,7 @@ fn print_offsets(offsets: SafeOffsets) {
 
   Console.print(report.offsets_heading(offsets.cycle))
   var from = 0
-  while offsets.next(from) is some(stretch) {
+  while offsets.next(from) is some(span) {
     invariant 0 <= from <= offsets.cycle
 
     // The lines after the heading list just the safe offsets below `from`.
@@ -107,7 +107,7 @@ fn print_offsets(offsets: SafeOffsets) {
         == (offset < from and placement.is_safe(offsets.new, offsets.limits, offset))
     }
 
-    Console.print(report.offsets(stretch))
-    from = stretch.end
+    Console.print(report.offsets(span))
+    from = span.end
   }
 }

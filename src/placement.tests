@@ -2,6 +2,7 @@ import random
 import ./loads { Pool }
 import ./model { SmallGroup, SmallJob, job, pool_of }
 import ./schedule { Group }
+import ./timing { Timing }
 
 fn group(label: Str, jobs: [Timing]) -> Limit { :group(Group { names: [label], jobs }) }
 

@@ -1,35 +1,62 @@
-// Sorts a new job's offsets into stretches, from one sweep through a pool's cycle.
+// Finds the offsets that one pool rules out for a new job, from a sweep through the pool's cycle.
 import big { Integer }
 import ./loads { Capacity, Member, steady_load }
 import ./modular { mod, remainder }
 import ./new_job { NewJob }
-import ./pattern { Stretch, add_stretch, follow_on }
+import ./pattern { Pattern }
+import ./pool_folding
 import ./pool_sweep { Window }
 import ./spans { Span, add_arc, is_in, is_on_arc, lie_before, merged }
 import ./timing { Offset, Period, Second }
 
 part proofs/pool_survey
 
+// `room` is the load that the members may have while the new job runs.
+pub fn pool_pattern(members: [Member], room: Capacity, new: NewJob) -> Pattern {
+  claim every offset: Offset {
+    result.allows(offset) == new.fits_beside(members, room, offset)
+  } by {
+    new_job.fitting_is_not_overloading(members, room, new, offset)
+  }
+
+  core = pool_folding.fold(members, new.period)
+  core_cycle = loads.common_cycle(core)
+  cycle = modular.gcd(core_cycle, new.period)
+  proof modular.gcd_divides(core_cycle.value(), new.period, cycle)
+  prove every offset: Offset {
+    new.overloads(members, room, offset)
+      == NewJob { ..new, period: cycle }.overloads(core, room, mod(offset, cycle))
+  } by {
+    folding_the_pool(core, members, room, new, offset)
+    folding_the_new_job_in_a_pool(core, room, core_cycle.value(), cycle, new, offset)
+  }
+
+  Pattern.of(offsets_that_overload(core, room, core_cycle, NewJob { ..new, period: cycle }), cycle)
+}
+
 // The members repeat after `cycle`, and so does the new job.
-pub fn survey(members: [Member], capacity: Capacity, cycle: Integer, new: NewJob) -> List<Stretch> {
+fn offsets_that_overload(
+  members: [Member],
+  room: Capacity,
+  cycle: Integer,
+  new: NewJob,
+) -> List<Span> {
   proved require cycle.value() > 0,
     loads.all_repeat_after(members, cycle.value()),
     mod(cycle.value(), new.period) == 0
-  claim follow_on(result, new.period) and every stretch in result {
-    every offset in stretch.start..stretch.end {
-      new.overloads(members, capacity, offset) != stretch.is_safe
-    }
+  claim lie_before(result, new.period) and every offset in 0..new.period {
+    is_in(result, offset) == new.overloads(members, room, offset)
   }
 
   var ruled_out = List<Span>(), merged_size = 0, now = Integer.from_int(0)
   while now.compare(cycle) < 0 and ruled_out != [Span { start: 0, end: new.period }] {
     // The offsets so far are just those that run into an overload before `now`.
-    invariant are_ruled_out_until(ruled_out, now.value(), members, capacity, new)
+    invariant are_ruled_out_until(ruled_out, now.value(), members, room, new)
 
-    window = pool_sweep.watch(members, capacity, now, cycle)
+    window = pool_sweep.watch(members, room, now, cycle)
     spec before = ruled_out
     rule_out_all(edit ruled_out, new, now, window.overloads)
-    proof window_rules_out(before, ruled_out, window, now.value(), members, capacity, new)
+    proof window_rules_out(before, ruled_out, window, now.value(), members, room, new)
     now = now.add_int(window.length)
 
     // A long cycle rules out the same offsets again and again, and they mustn't pile up.
@@ -40,12 +67,12 @@ pub fn survey(members: [Member], capacity: Capacity, cycle: Integer, new: NewJob
   }
 
   prove every offset in 0..new.period {
-    is_in(ruled_out, offset) == new.overloads(members, capacity, offset)
+    is_in(ruled_out, offset) == new.overloads(members, room, offset)
   } by {
-    one_cycle_is_enough(members, capacity, cycle.value(), new, offset)
+    one_cycle_is_enough(members, room, cycle.value(), new, offset)
   }
 
-  stretches_around(ruled_out, new.period)
+  ruled_out
 }
 
 // Adds the offsets at which the new job would run during an overload. Those count from `from`.
@@ -75,32 +102,4 @@ fn rule_out_all(edit offsets: List<Span>, new: NewJob, from: Integer, overloads:
 
     add_arc(edit offsets, start, width, new.period)
   }
-}
-
-pub fn stretches_around(ruled_out: [Span], period: Period) -> List<Stretch> {
-  proved require lie_before(ruled_out, period)
-  claim are_stretches_for(result, period, ruled_out)
-
-  sorted = ruled_out.sorted_by(span => span.start)
-  var stretches = List<Stretch>(), done = 0
-  for at, span in sorted {
-    invariant 0 <= done <= period and every earlier in sorted[..at] { earlier.end <= done }
-    invariant are_stretches_for(stretches, done, sorted)
-
-    if done < span.start {
-      add_stretch(edit stretches, Stretch { start: done, end: span.start, is_safe: true })
-      done = span.start
-    }
-
-    if done < span.end {
-      add_stretch(edit stretches, Stretch { start: done, end: span.end, is_safe: false })
-      done = span.end
-    }
-  }
-
-  if done < period {
-    add_stretch(edit stretches, Stretch { start: done, end: period, is_safe: true })
-  }
-
-  stretches
 }

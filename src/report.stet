@@ -2,10 +2,10 @@
 import big { Integer }
 import ./collision { Verdict }
 import ./loads { Pool }
-import ./pattern { Stretch }
 import ./reading
 import ./schedule { Group, Limit }
 import ./seconds
+import ./spans { Span }
 
 fn job_names(group: Group) -> Text { group.names.join(" + ") }
 
@@ -49,13 +49,13 @@ pub fn offsets_heading(cycle: Int) -> Text {
 }
 
 // Both ends of a printed range are safe.
-pub fn offsets(stretch: Stretch) -> Text {
-  proved require stretch.start < stretch.end
-  claim reading.listed_range(result) == (stretch.start, stretch.end - 1) by {
-    reading.range_reads_back(result, stretch.start, stretch.end - 1)
+pub fn offsets(span: Span) -> Text {
+  proved require span.start < span.end
+  claim reading.listed_range(result) == (span.start, span.end - 1) by {
+    reading.range_reads_back(result, span.start, span.end - 1)
   }
 
-  (first, last) = (stretch.start, stretch.end - 1)
+  (first, last) = (span.start, span.end - 1)
   if first == last { return "  {first} ({seconds.format(first)})" }
   "  {first} to {last} ({seconds.format(first)} to {seconds.format(last)})"
 }

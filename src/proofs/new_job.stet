@@ -1,16 +1,13 @@
 part of new_job
 
-pub proof fn safe_is_not_breaking(limit: Limit, new: NewJob, offset: Offset) {
-  claim new.is_safe(limit, offset) != new.breaks(limit, offset)
+pub proof fn colliding_is_meeting(jobs: [Timing], new: NewJob, offset: Offset) {
+  claim never_collide(jobs + [new.placed_at(offset)]) != new.meets(jobs, offset)
 
-  match limit {
-    :group(group) => collision.colliding_is_overlapping(group.jobs + [new.placed_at(offset)])
-    :pool(pool) => fitting_is_not_overloading(pool.members, pool.capacity, new, offset)
-  }
+  collision.colliding_is_overlapping(jobs + [new.placed_at(offset)])
 }
 
 // An overload comes round again after every job has started.
-proof fn fitting_is_not_overloading(members: [Member], room: Int, new: NewJob, offset: Offset) {
+pub proof fn fitting_is_not_overloading(members: [Member], room: Int, new: NewJob, offset: Offset) {
   claim new.fits_beside(members, room, offset) != new.overloads(members, room, offset)
 
   spec placed = new.placed_at(offset)

@@ -1,5 +1,7 @@
 part of pool_survey
 
+import ../folding
+
 // Started at this offset, the new job runs at some second from `start` up to `end`.
 spec fn runs_during(new: NewJob, offset: Int, start: Int, end: Int) -> Bool {
   opaque
@@ -11,23 +13,17 @@ spec fn are_ruled_out_until(
   spans: [Span],
   end: Int,
   members: [Member],
-  capacity: Int,
+  room: Int,
   new: NewJob,
 ) -> Bool {
   lie_before(spans, new.period) and every offset in 0..new.period {
     if is_in(spans, offset) {
-      new.overloads(members, capacity, offset)
+      new.overloads(members, room, offset)
     } else {
       every time in 0..end {
-        if mod(time - offset, new.period) < new.duration { steady_load(members, time) <= capacity }
+        if mod(time - offset, new.period) < new.duration { steady_load(members, time) <= room }
       }
     }
-  }
-}
-
-pub spec fn are_stretches_for(stretches: [Stretch], end: Int, ruled_out: [Span]) -> Bool {
-  follow_on(stretches, end) and every stretch in stretches {
-    every offset in stretch.start..stretch.end { is_in(ruled_out, offset) != stretch.is_safe }
   }
 }
 
@@ -60,36 +56,29 @@ proof fn window_rules_out(
   window: Window,
   now: Int,
   members: [Member],
-  capacity: Int,
+  room: Int,
   new: NewJob,
 ) {
-  require are_ruled_out_until(before, now, members, capacity, new),
-    window.is_right(members, capacity, now)
+  require are_ruled_out_until(before, now, members, room, new), window.is_right(members, room, now)
   require lie_before(after, new.period)
   require every offset in 0..new.period {
     is_in(after, offset)
       == (is_in(before, offset) or runs_during_any(new, offset, window.overloads, now))
   }
 
-  claim are_ruled_out_until(after, now + window.length, members, capacity, new)
+  claim are_ruled_out_until(after, now + window.length, members, room, new)
 }
 
 spec fn runs_during_any(new: NewJob, offset: Int, spans: [Span], from: Int) -> Bool {
   any span in spans { runs_during(new, offset, from + span.start, from + span.end) }
 }
 
-proof fn one_cycle_is_enough(
-  members: [Member],
-  capacity: Int,
-  cycle: Int,
-  new: NewJob,
-  offset: Int,
-) {
+proof fn one_cycle_is_enough(members: [Member], room: Int, cycle: Int, new: NewJob, offset: Int) {
   require cycle > 0, loads.all_repeat_after(members, cycle), mod(cycle, new.period) == 0
   claim if every time in 0..cycle {
-    if mod(time - offset, new.period) < new.duration { steady_load(members, time) <= capacity }
+    if mod(time - offset, new.period) < new.duration { steady_load(members, time) <= room }
   } {
-    not new.overloads(members, capacity, offset)
+    not new.overloads(members, room, offset)
   }
 
   prove every second: Second {
@@ -99,5 +88,49 @@ proof fn one_cycle_is_enough(
     spec (time, times) = (mod(second.time, cycle), modular.div(second.time, cycle))
     loads.load_repeats(members, cycle, time, times)
     modular.add_multiple_of_multiple(time - offset, cycle, times, new.period)
+  }
+}
+
+proof fn folding_the_pool(core: [Member], members: [Member], room: Int, new: NewJob, offset: Int) {
+  require pool_folding.is_fold_of(core, members, new.period)
+  claim new.overloads(core, room, offset) == new.overloads(members, room, offset)
+
+  unfold new.overloads(core, room, offset)
+  prove every second: Second {
+    mod(second.time - offset, new.period) == mod(mod(second.time, new.period) - offset, new.period)
+  } by {
+    modular.add_multiple(second.time - offset, -modular.div(second.time, new.period), new.period)
+  }
+}
+
+proof fn folding_the_new_job_in_a_pool(
+  core: [Member],
+  room: Int,
+  core_cycle: Int,
+  cycle: Period,
+  new: NewJob,
+  offset: Int,
+) {
+  require loads.all_repeat_after(core, core_cycle), modular.is_gcd(cycle, core_cycle, new.period)
+
+  spec folded = NewJob { ..new, period: cycle }
+  claim new.overloads(core, room, offset) == folded.overloads(core, room, mod(offset, cycle))
+
+  prove every second: Second {
+    mod(second.time - mod(offset, cycle), cycle) == mod(second.time - offset, cycle)
+      and mod(second.time - offset, cycle) <= mod(second.time - offset, new.period)
+  } by {
+    modular.add_multiple(second.time - offset, modular.div(offset, cycle), cycle)
+    modular.mod_by_divisor(second.time - offset, new.period, cycle)
+  }
+
+  prove every second: Second {
+    if steady_load(core, second.time) > room and mod(second.time - offset, cycle) < new.duration {
+      new.overloads(core, room, offset)
+    }
+  } by {
+    spec times = folding.cycles_to_align(second.time - offset, core_cycle, new.period, cycle)
+    folding.cycles_align(second.time - offset, core_cycle, new.period, cycle)
+    loads.load_repeats(core, core_cycle, second.time, times)
   }
 }
