@@ -18,12 +18,7 @@ pub fn common_cycle(jobs: [Timing], other_period: Modulus) -> Integer {
   claim all_repeat_after(jobs, result.value()) and mod(result.value(), other_period) == 0
 
   var cycle = Integer.from_int(other_period)
-  for at, job in jobs {
-    factor = job.period / modular.gcd(cycle, job.period)
-    proof multiple_of_cycle(jobs[..at], cycle.value(), factor)
-    cycle = cycle.mul_int(factor)
-  }
-
+  for job in jobs { cycle = modular.lcm(cycle, job.period) }
   cycle
 }
 

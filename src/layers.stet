@@ -1,9 +1,9 @@
 // Walks through the offsets that many patterns leave.
-import ./folding
+import big { Integer }
 import ./modular { mod }
 import ./pattern { Pattern, all_allow }
 import ./spans { Span, is_in, lie_before }
-import ./timing { Offset, Period, Timing }
+import ./timing { Offset, Period }
 
 // One pattern for each cycle, with the shortest first. A pool may bring thousands of patterns but
 // only a few cycles, and a list may have millions of ranges, so each range is only looked up once
@@ -126,9 +126,9 @@ fn common_cycle(layers: [Pattern]) -> Period {
     all_allow(layers, offset) == all_allow(layers, mod(offset, result))
   }
 
-  cycles = layers.map(layer => Timing { period: layer.cycle, offset: 0, duration: 1 })
-  cycle =
-    folding.common_cycle(cycles, 1).to_int() else panic("each cycle divides the new job's period")
+  var multiple = Integer.from_int(1)
+  for layer in layers { multiple = modular.lcm(multiple, layer.cycle) }
+  cycle = multiple.to_int() else panic("each cycle divides the new job's period")
   proof cycles_repeat(layers, cycle)
   cycle
 }

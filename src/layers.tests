@@ -1,6 +1,7 @@
 import ./group_survey { group_pattern }
 import ./model { SmallGroup, SmallJob, job }
 import ./new_job { NewJob }
+import ./timing { Timing }
 
 fn layers_of(groups: [List<Timing>], new: NewJob) -> Layers {
   Layers.of(groups.map(jobs => group_pattern(jobs, new)))

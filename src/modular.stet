@@ -42,6 +42,24 @@ pub fn gcd(n: Integer, modulus: Modulus) -> Modulus {
   shared
 }
 
+// Returns the least common multiple.
+pub fn lcm(n: Integer, modulus: Modulus) -> Integer {
+  proved require n.value() >= 1
+  claim result.value() >= 1 and mod(result.value(), modulus) == 0
+  claim every divisor: Modulus {
+    if mod(n.value(), divisor) == 0 { mod(result.value(), divisor) == 0 }
+  }
+
+  factor = modulus / gcd(n, modulus)
+  prove every divisor: Modulus {
+    if mod(n.value(), divisor) == 0 { mod(n.value() * factor, divisor) == 0 }
+  } by {
+    add_multiple_of_multiple(0, n.value(), factor, divisor)
+  }
+
+  n.mul_int(factor)
+}
+
 // Where a walk around a circle of `modulus` places stands after `count` strides from `start`.
 pub spec fn position(start: Int, stride: Int, modulus: Int, count: Int) -> Int {
   mod(start + count * stride, modulus)

@@ -21,3 +21,9 @@ test "a remainder is never negative" {
   expect remainder(Integer.from_int(-1), 7) == 6
   expect remainder(Integer.from_int(10).pow(30).add_int(4), 1000) == 4
 }
+
+test "the least common multiple counts a shared factor once" {
+  expect lcm(Integer.from_int(12), 18) == Integer.from_int(36)
+  expect lcm(Integer.from_int(max_modulus), max_modulus - 1)
+    == Integer.from_int(max_modulus).mul_int(max_modulus - 1)
+}

@@ -1,10 +1,5 @@
 part of folding
 
-pub proof fn multiple_of_cycle(jobs: [Timing], cycle: Int, times: Int) {
-  require all_repeat_after(jobs, cycle)
-  claim every job in jobs { mod(cycle * times, job.period) == 0 }
-}
-
 pub proof fn overlap_repeats(jobs: [Timing], cycle: Int, time: Int, times: Int) {
   require all_repeat_after(jobs, cycle), all_cover(jobs, time)
   claim all_cover(jobs, time + times * cycle)
