@@ -2,13 +2,14 @@
 import big { Integer }
 import cli
 import io
-import ./collision { Verdict }
+import ./collision
 import ./outcome { Outcome }
 import ./overload
 import ./reading { printed_lines }
 import ./report
 import ./schedule { Limit, Mistake, Schedule }
 import ./seconds
+import ./verdict { Verdict }
 
 part specs/check_command
 
@@ -38,10 +39,10 @@ fn print_verdicts(existing: Schedule, horizon: Int?) -> Outcome {
 
   var outcome = Outcome.clear
   for name, limit in existing.limits {
-    verdict = search(name, limit, horizon)
-    Console.print(report.verdict(name, limit, verdict))
+    found = search(name, limit, horizon)
+    Console.print(report.verdict_line(name, limit, found))
     _ = Stdout.flush()  // The next search may take long. Lost output is reported at exit.
-    if verdict is :collides(_, _) { outcome = :conflict }
+    if found is :conflict_at(_) { outcome = :conflict }
   }
 
   outcome
@@ -50,7 +51,7 @@ fn print_verdicts(existing: Schedule, horizon: Int?) -> Outcome {
 // Explains the wait, once, if the search turns out to be a long one.
 fn search(name: Str, limit: Limit, horizon: Int?) -> Verdict {
   claim limit.has_verdict(result, horizon)
-  claim (result is :collides(_, _)) != limit.is_clear(horizon)
+  claim (result is :conflict_at(_)) != limit.is_clear(horizon)
 
   began = Clock.monotonic()
   var has_explained = false

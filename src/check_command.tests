@@ -10,7 +10,7 @@ test "a slow search says once how far it's clear" with Clock = FakeClock { step:
     Limit.pool(model.pool_of(1, jobs.map(job => (job, 1)))),
   )
   Stderr.write.answer_next(:done)
-  expect search("keys", limit, none) is :collides(_, _)
+  expect search("keys", limit, none) is :conflict_at(_)
   expect Stderr.write.calls.size == 1
 
   note = Stderr.write.calls[0].args.bytes.utf8_lossy()

@@ -9,13 +9,9 @@ import ./sweep
 import ./timing {
   Run, Second, Timing, all_cover, all_running, is_clear_between, overlap_at, starting,
 }
+import ./verdict { Verdict }
 
 part proofs/collision
-
-pub type Verdict =
-  | clear_forever
-  | clear_until(Int)
-  | collides(time: Integer, length: Int?)  // There's no length if the jobs never stop.
 
 pub spec fn never_collide(jobs: [Timing]) -> Bool {
   every second: Second { not all_running(jobs, second.time) }
@@ -29,9 +25,9 @@ pub spec fn is_clear(jobs: [Timing], horizon: Int?) -> Bool {
   if horizon is some(end) { no_collision_before(jobs, end) } else { never_collide(jobs) }
 }
 
-pub spec fn Verdict.is_right(self, jobs: [Timing], horizon: Int?) -> Bool {
-  match self {
-    :collides(time, _) =>
+pub spec fn is_right(found: Verdict, jobs: [Timing], horizon: Int?) -> Bool {
+  match found {
+    :conflict_at(time) =>
       all_running(jobs, time.value()) and no_collision_before(jobs, time.value())
     :clear_until(end) => horizon == end and no_collision_before(jobs, end)
     :clear_forever => never_collide(jobs)
@@ -45,9 +41,9 @@ pub const near_future = 1000 * 365 * 86_400
 // With a horizon, the search may stop there. As it goes on, it tells `on_progress` how much time is
 // known to be clear.
 pub fn first_collision(jobs: [Timing], horizon: Int?, on_progress: fn(Integer)) -> Verdict {
-  claim result.is_right(jobs, horizon)
-  claim if result is :collides(time, _) and horizon is some(end) { time.value() < end }
-  claim (result is :collides(_, _)) != is_clear(jobs, horizon)
+  claim is_right(result, jobs, horizon)
+  claim if result is :conflict_at(time) and horizon is some(end) { time.value() < end }
+  claim (result is :conflict_at(_)) != is_clear(jobs, horizon)
 
   core = folding.fold(jobs, 1)
   if existence.are_plainly_apart(core, near_future, () => on_progress(Integer.from_int(0))) {
@@ -56,22 +52,16 @@ pub fn first_collision(jobs: [Timing], horizon: Int?, on_progress: fn(Integer)) 
 
   smaller = families.fold(core, 1) else {
     proof colliding_is_overlapping(jobs)
-    return if horizon is some(given) { :clear_until(given) } else { :clear_forever }
+    return Verdict.clear_within(horizon)
   }
 
   end = Integer.from_int(horizon else near_future)
   near = skip_to_collision(jobs, end, on_progress)
-  if near.compare(end) < 0 { return collision_at(jobs, near) }
+  if near.compare(end) < 0 { return :conflict_at(near) }
   if horizon is some(given) { return :clear_until(given) }
 
   if existence.any_overlap(smaller, () => on_progress(end)) is none { return :clear_forever }
-  collision_at(jobs, skip_to_collision(jobs, none, on_progress))
-}
-
-fn collision_at(jobs: [Timing], time: Integer) -> Verdict {
-  proved require all_running(jobs, time.value())
-
-  :collides(time, timing.overlap_length(jobs, time))
+  :conflict_at(skip_to_collision(jobs, none, on_progress))
 }
 
 // The sweep can look at about this many jobs while the sieve tries one progression.

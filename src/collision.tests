@@ -1,65 +1,74 @@
 import random
 import ./model { SmallGroup, job }
 
-fn verdict(jobs: [Timing], horizon: Int? = none) -> Verdict {
-  first_collision(jobs, horizon, _ => {})
+// A verdict, and for a conflict, how long it lasts.
+pub data Answer { found: Verdict, length: Int? = none }
+
+pub fn answer(jobs: [Timing], horizon: Int? = none) -> Answer {
+  found = first_collision(jobs, horizon, _ => {})
+  length = if found is :conflict_at(time) { timing.overlap_length(jobs, time) } else { none }
+  Answer { found, length }
 }
 
-fn at(time: Int, length: Int? = 1) -> Verdict { :collides(Integer.from_int(time), length) }
+pub fn at(time: Int, length: Int? = 1) -> Answer {
+  Answer { found: :conflict_at(Integer.from_int(time)), length }
+}
+
+fn verdict_of(jobs: [Timing], horizon: Int? = none) -> Verdict { answer(jobs, horizon).found }
 
 test "the first collision is the model's" (group: SmallGroup) {
   jobs = model.timings(group)
   expected = model.first_overlap(jobs).map(time => at(time, model.overlap_length(jobs, time)))
-  expect verdict(jobs) == (expected else :clear_forever)
+  expect answer(jobs) == (expected else Answer { found: :clear_forever })
 }
 
 test "a job that ends just as another starts doesn't collide with it" {
-  expect verdict([job(60, 0, 30), job(60, 30, 30)]) == :clear_forever
-  expect verdict([job(60, 0, 31), job(60, 30, 30)]) == at(30)
-  expect verdict([job(60, 0, 30), job(60, 30, 31)]) == at(60)
+  expect verdict_of([job(60, 0, 30), job(60, 30, 30)]) == :clear_forever
+  expect answer([job(60, 0, 31), job(60, 30, 30)]) == at(30)
+  expect answer([job(60, 0, 30), job(60, 30, 31)]) == at(60)
 }
 
 test "jobs with different periods may touch, in a larger group too" {
-  expect verdict([job(60, 0, 10), job(90, 10, 20)]) == :clear_forever
-  expect verdict([job(60, 0, 10), job(7, 0, 6), job(90, 10, 20)]) == :clear_forever
-  expect verdict([job(60, 0, 11), job(90, 10, 20)]) == at(10)
-  expect verdict([job(60, 0, 10), job(90, 10, 21)]) == at(120)
+  expect verdict_of([job(60, 0, 10), job(90, 10, 20)]) == :clear_forever
+  expect verdict_of([job(60, 0, 10), job(7, 0, 6), job(90, 10, 20)]) == :clear_forever
+  expect answer([job(60, 0, 11), job(90, 10, 20)]) == at(10)
+  expect answer([job(60, 0, 10), job(90, 10, 21)]) == at(120)
 }
 
 test "jobs that touch and then drift collide only once they share a second" {
-  expect verdict([job(60, 0, 10), job(59, 10, 5)]) == at(69)
+  expect answer([job(60, 0, 10), job(59, 10, 5)]) == at(69)
 }
 
 test "a job doesn't run before its offset" {
-  expect verdict([job(10, 0, 1), job(10, 995, 8)]) == at(1000)
-  expect verdict([job(5, 77, 9), job(1, 0, 1)]) == at(77, none)
+  expect answer([job(10, 0, 1), job(10, 995, 8)]) == at(1000)
+  expect answer([job(5, 77, 9), job(1, 0, 1)]) == at(77, none)
 }
 
 test "two jobs that drift a second a day meet after two centuries" {
-  expect verdict([job(86_400, 0, 1), job(86_401, 1, 1)]) == at(86_400 * 86_400)
+  expect answer([job(86_400, 0, 1), job(86_401, 1, 1)]) == at(86_400 * 86_400)
 }
 
 test "a collision may be too far away for 128 bits" {
   periods = [999_999_999_999_999_989, 1_000_000_000_000_000_000, 999_999_999_999_999_999]
   var product = Integer.from_int(1)
   for period in periods { product = product.mul_int(period) }
-  expect verdict(periods.map(period => job(period, period - 1, 1)))
-    == :collides(product.sub_int(1), 1)
+  expect answer(periods.map(period => job(period, period - 1, 1)))
+    == Answer { found: :conflict_at(product.sub_int(1)), length: 1 }
 }
 
 test "a group that only the whole search can clear" {
-  expect verdict([job(15, 1, 3), job(21, 16, 4), job(35, 32, 2)]) == :clear_forever
+  expect verdict_of([job(15, 1, 3), job(21, 16, 4), job(35, 32, 2)]) == :clear_forever
 }
 
 test "jobs that take turns are clear forever, however long their period is" {
   half = modular.max_modulus / 2
-  expect verdict([job(2 * half, 0, half), job(2 * half, half, half)]) == :clear_forever
+  expect verdict_of([job(2 * half, 0, half), job(2 * half, half, half)]) == :clear_forever
 }
 
 test "a horizon leaves out its own second" {
   jobs = [job(3, 2, 1), job(5, 3, 1), job(7, 2, 1)]
-  expect verdict(jobs, 23) == :clear_until(23)
-  expect verdict(jobs, 24) == at(23)
+  expect verdict_of(jobs, 23) == :clear_until(23)
+  expect answer(jobs, 24) == at(23)
 }
 
 test "progress moves forward, and never past the collision" {
@@ -127,7 +136,7 @@ test "a horizon bounds the work, however long the periods are" (seed: u64) {
   found = verdict_for_a_day(jobs)
   for time in 0..86_400 {
     if model.are_all_running(jobs, time) {
-      expect found is :collides(first, _) and first.to_int() == time
+      expect found is :conflict_at(first) and first.to_int() == time
       return
     }
   }

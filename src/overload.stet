@@ -1,17 +1,16 @@
 // Finds the first second at which a pool is overloaded, by whichever search suits the pool.
 import big { Integer }
-import ./collision { Verdict }
 import ./loads { Pool }
 import ./modular { max_modulus }
 import ./pool_folding
 import ./pool_groups
 import ./pool_sweep
 import ./timing { Second }
+import ./verdict { Verdict }
 
-// A verdict of `collides` is about an overload, and its length is the least that that lasts.
-pub spec fn is_right(verdict: Verdict, pool: Pool, horizon: Int?) -> Bool {
-  match verdict {
-    :collides(time, _) => pool.is_overloaded(time.value()) and pool.is_clear_before(time.value())
+pub spec fn is_right(found: Verdict, pool: Pool, horizon: Int?) -> Bool {
+  match found {
+    :conflict_at(time) => pool.is_overloaded(time.value()) and pool.is_clear_before(time.value())
     :clear_until(end) => horizon == end and pool.is_clear_before(end)
     :clear_forever => pool.is_clear_forever()
   }
@@ -21,31 +20,25 @@ pub spec fn is_right(verdict: Verdict, pool: Pool, horizon: Int?) -> Bool {
 // known to be clear.
 pub fn first_overload(pool: Pool, horizon: Int?, on_progress: fn(Integer)) -> Verdict {
   claim is_right(result, pool, horizon)
-  claim (result is :collides(_, _)) != pool.is_clear(horizon)
+  claim (result is :conflict_at(_)) != pool.is_clear(horizon)
 
   if is_plainly_clear(pool) { return :clear_forever }
   if not pool_sweep.has_short_cycle(pool.members) and pool_groups.split(pool) is some(groups) {
     // Setting up thousands of groups takes far longer than sweeping up to an early overload.
     swept = min(horizon else max_modulus, early_days(pool))
     if pool_sweep.first_overload(pool, swept, on_progress) is some(time) {
-      return overload_at(pool, time)
+      return :conflict_at(time)
     }
 
-    return match pool_groups.first_collision(groups, swept, horizon, on_progress) {
-      :at(time) => overload_at(pool, time)
-      :not_before(end) => :clear_until(end)
-      :never_at_all => :clear_forever
-    }
+    return pool_groups.first_collision(groups, swept, horizon, on_progress)
   }
 
   if pool_sweep.first_overload(pool, horizon, on_progress) is some(time) {
-    return overload_at(pool, time)
+    return :conflict_at(time)
   }
 
-  if horizon is some(end) { :clear_until(end) } else { :clear_forever }
+  Verdict.clear_within(horizon)
 }
-
-fn overload_at(pool: Pool, time: Integer) -> Verdict { :collides(time, pool.overload_length(time)) }
 
 // A test that settles most clear pools. It's only quick on a short cycle, so it skips any other.
 fn is_plainly_clear(pool: Pool) -> Bool {

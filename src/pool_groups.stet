@@ -1,13 +1,14 @@
 // The search that suits small pools with long cycles: split the pool into the groups of jobs that
 // overload it, and solve the congruences for each.
 import big { Integer }
-import ./collision { Verdict, near_future, never_collide, no_collision_before }
+import ./collision { near_future, never_collide, no_collision_before }
 import ./existence
 import ./families
 import ./folding
 import ./loads { Capacity, Member, Pool, load_at }
 import ./modular { max_modulus }
 import ./timing { Second, Timing, all_running }
+import ./verdict { Verdict }
 
 // A pool of 40 jobs can take 10^11 groups. Past these limits, it's left to the sweep.
 const max_groups = 10_000
@@ -49,8 +50,6 @@ fn groups_above(members: [Member], room: Int) -> List<List<Timing>>? {
   with_first.map(jobs => jobs + [first.job]) + without_first
 }
 
-pub type Finding = never_at_all | not_before(end: Int) | at(time: Integer)
-
 pub spec fn are_clear_before(groups: [List<Timing>], end: Int) -> Bool {
   every jobs in groups { no_collision_before(jobs, end) }
 }
@@ -62,29 +61,31 @@ pub fn first_collision(
   from: Int,
   horizon: Int?,
   on_progress: fn(Integer),
-) -> Finding {
+) -> Verdict {
   claim match result {
-    :at(time) => any_all_running(groups, time.value())
+    :conflict_at(time) => any_all_running(groups, time.value())
       and are_clear_before(groups, time.value())
       and 0 <= time.value()
       and if horizon is some(end) { time.value() < end }
-    :not_before(end) => horizon == end and are_clear_before(groups, end)
-    :never_at_all => every jobs in groups { never_collide(jobs) }
+    :clear_until(end) => horizon == end and are_clear_before(groups, end)
+    :clear_forever => every jobs in groups { never_collide(jobs) }
   }
 
   start = Integer.from_int(from)
   unsettled = without_clear(groups, :plainly, () => on_progress(start))
 
-  if unsettled.is_empty() { return :never_at_all }
+  if unsettled.is_empty() { return :clear_forever }
 
   suspects = without_clear(unsettled, :by_families, () => on_progress(start))
   end = Integer.from_int(horizon else max(near_future, from))
-  if search_between(suspects, start, end, on_progress) is some(time) { return :at(time) }
-  if horizon is some(given) { return :not_before(given) }
+  if search_between(suspects, start, end, on_progress) is some(time) { return :conflict_at(time) }
+  if horizon is some(given) { return :clear_until(given) }
 
   colliding = without_clear(suspects, :at_any_cost, () => on_progress(end))
-  if colliding.is_empty() { return :never_at_all }
-  :at(search_between(colliding, end, none, on_progress) else panic("only an end stops the search"))
+  if colliding.is_empty() { return :clear_forever }
+  :conflict_at(
+    search_between(colliding, end, none, on_progress) else panic("only an end stops the search")
+  )
 }
 
 // How hard to try to show that a group never collides.

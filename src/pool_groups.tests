@@ -25,7 +25,7 @@ test "two of twenty jobs at a time takes 1,140 groups, and twenty of forty too m
   expect split(pool_of(20, equal_members(40))) is none
 }
 
-fn finding(pool: Pool, horizon: Int? = none) -> Finding {
+fn verdict_of(pool: Pool, horizon: Int? = none) -> Verdict {
   first_collision(split(pool) else panic("it has few members"), 0, horizon, _ => {})
 }
 
@@ -33,12 +33,12 @@ test "the first collision among a pool's groups is the model's first overload" (
   var rng = random.new(seed)
   pool = model.random_pool(edit rng)
   time = model.first_overload(pool) else {
-    expect finding(pool) == :never_at_all
+    expect verdict_of(pool) == :clear_forever
     return
   }
 
-  expect finding(pool, each(none, time + 1)) == :at(Integer.from_int(time))
-  if time > 0 { expect finding(pool, time) == :not_before(time) }
+  expect verdict_of(pool, each(none, time + 1)) == :conflict_at(Integer.from_int(time))
+  if time > 0 { expect verdict_of(pool, time) == :clear_until(time) }
 }
 
 test "a group that's too hard to solve doesn't hold up one that collides sooner" {
@@ -46,10 +46,10 @@ test "a group that's too hard to solve doesn't hold up one that collides sooner"
   hard = primes.map(prime => job(prime, prime * prime % 1000, 20))
   drifting: List<Timing> = [job(86_400, 0, 1), job(86_401, 1, 1)]
   expect first_collision([hard, drifting], 0, none, _ => {})
-    == :at(Integer.from_int(86_400 * 86_400))
+    == :conflict_at(Integer.from_int(86_400 * 86_400))
 }
 
 test "groups that only the whole search can clear" {
   clear: List<Timing> = [job(15, 1, 3), job(21, 16, 4), job(35, 32, 2)]
-  expect first_collision([clear, clear], 0, none, _ => {}) == :never_at_all
+  expect first_collision([clear, clear], 0, none, _ => {}) == :clear_forever
 }

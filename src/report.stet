@@ -1,15 +1,17 @@
 // The wording of the answers.
 import big { Integer }
-import ./collision { Verdict }
 import ./loads { Pool }
 import ./reading
 import ./schedule { Group, Limit }
 import ./seconds
 import ./spans { Span }
+import ./timing
+import ./verdict { Verdict }
 
 fn job_names(group: Group) -> Text { group.names.join(" + ") }
 
-pub fn verdict(name: Str, limit: Limit, found: Verdict) -> Text {
+pub fn verdict_line(name: Str, limit: Limit, found: Verdict) -> Text {
+  proved require any horizon: Int? { limit.has_verdict(found, horizon) }
   claim every horizon: Int? {
     if limit.has_verdict(found, horizon) { reading.is_true_verdict(result, name, limit, horizon) }
   }
@@ -17,20 +19,24 @@ pub fn verdict(name: Str, limit: Limit, found: Verdict) -> Text {
   match found {
     :clear_forever => "{name}: clear forever"
     :clear_until(end) => "{name}: clear for the first {seconds.format(end)}"
-    :collides(time, length) => match limit {
-      :group(group) => collision_line(name, group, time, length)
-      :pool(pool) => overload_line(name, pool, time, length)
+    :conflict_at(time) => match limit {
+      :group(group) => collision_line(name, group, time)
+      :pool(pool) => overload_line(name, pool, time)
     }
   }
 }
 
-fn collision_line(name: Str, group: Group, time: Integer, length: Int?) -> Text {
+fn collision_line(name: Str, group: Group, time: Integer) -> Text {
+  proved require timing.all_running(group.jobs, time.value())
+
+  length = timing.overlap_length(group.jobs, time)
   lasting = if length is some(count) { "for {seconds.format(count)}" } else { "and never stop" }
   "{name}: {job_names(group)} collide at second {time} ({seconds.format_big(time)}), {lasting}"
 }
 
-fn overload_line(name: Str, pool: Pool, time: Integer, length: Int?) -> Text {
+fn overload_line(name: Str, pool: Pool, time: Integer) -> Text {
   running = loads.running_at(pool.members, time)
+  length = pool.overload_length(time)
   lasting = if length is some(count) { "for at least {seconds.format(count)}" } else { "forever" }
   "{name}: load {loads.total_load(running)} of {pool.capacity}"
     + " at second {time} ({seconds.format_big(time)}), {lasting},"

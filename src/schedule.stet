@@ -3,12 +3,13 @@
 //   job backup every 1d from 2h for 45m  # a comment
 //   group disk: backup compact
 //   pool db holds 10: backup 6, sync, report 4
-import ./collision { Verdict }
+import ./collision
 import ./loads { Load, Member, Pool }
 import ./overload
 import ./reading
 import ./seconds
 import ./timing { Timing }
+import ./verdict { Verdict }
 
 // Jobs that must never all run at once.
 pub data Group { names: List<Text>, jobs: List<Timing> }
@@ -40,10 +41,10 @@ pub spec fn Limit.is_clear(self, horizon: Int?) -> Bool {
   }
 }
 
-pub spec fn Limit.has_verdict(self, verdict: Verdict, horizon: Int?) -> Bool {
+pub spec fn Limit.has_verdict(self, found: Verdict, horizon: Int?) -> Bool {
   match self {
-    :group(group) => verdict.is_right(group.jobs, horizon)
-    :pool(pool) => overload.is_right(verdict, pool, horizon)
+    :group(group) => collision.is_right(found, group.jobs, horizon)
+    :pool(pool) => overload.is_right(found, pool, horizon)
   }
 }
 
