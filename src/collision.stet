@@ -1,5 +1,6 @@
 // Finds the first second at which all of a group's jobs are running.
 import big { Integer }
+import ./clearing { Suspect }
 import ./existence { never_overlap }
 import ./families
 import ./folding
@@ -45,22 +46,19 @@ pub fn first_collision(jobs: [Timing], horizon: Int?, on_progress: fn(Integer)) 
   claim if result is :conflict_at(time) and horizon is some(end) { time.value() < end }
   claim (result is :conflict_at(_)) != is_clear(jobs, horizon)
 
-  core = folding.fold(jobs, 1)
-  if existence.are_plainly_apart(core, near_future, () => on_progress(Integer.from_int(0))) {
+  var suspect = Suspect.of(jobs)
+  if suspect.is_found_clear(:plainly, () => on_progress(Integer.from_int(0))) {
     return :clear_forever
   }
 
-  smaller = families.fold(core, 1) else {
-    proof colliding_is_overlapping(jobs)
-    return Verdict.clear_within(horizon)
-  }
+  if suspect.is_found_clear(:by_families, () => {}) { return Verdict.clear_within(horizon) }
 
   end = Integer.from_int(horizon else near_future)
   near = skip_to_collision(jobs, end, on_progress)
   if near.compare(end) < 0 { return :conflict_at(near) }
   if horizon is some(given) { return :clear_until(given) }
 
-  if existence.any_overlap(smaller, () => on_progress(end)) is none { return :clear_forever }
+  if suspect.is_found_clear(:at_any_cost, () => on_progress(end)) { return :clear_forever }
   :conflict_at(skip_to_collision(jobs, none, on_progress))
 }
 

@@ -1,10 +1,8 @@
 // The search that suits small pools with long cycles: split the pool into the groups of jobs that
 // overload it, and solve the congruences for each.
 import big { Integer }
+import ./clearing { Effort, Suspect }
 import ./collision { near_future, never_collide, no_collision_before }
-import ./existence
-import ./families
-import ./folding
 import ./loads { Capacity, Member, Pool, load_at }
 import ./modular { max_modulus }
 import ./timing { Second, Timing, all_running }
@@ -72,47 +70,43 @@ pub fn first_collision(
   }
 
   start = Integer.from_int(from)
-  unsettled = without_clear(groups, :plainly, () => on_progress(start))
-
+  untested = groups.map(jobs => Suspect.of(jobs))
+  unsettled = without_clear(untested, :plainly, () => on_progress(start))
   if unsettled.is_empty() { return :clear_forever }
 
   suspects = without_clear(unsettled, :by_families, () => on_progress(start))
   end = Integer.from_int(horizon else max(near_future, from))
-  if search_between(suspects, start, end, on_progress) is some(time) { return :conflict_at(time) }
+  if search_between(jobs_of(suspects), start, end, on_progress) is some(time) {
+    return :conflict_at(time)
+  }
+
   if horizon is some(given) { return :clear_until(given) }
 
   colliding = without_clear(suspects, :at_any_cost, () => on_progress(end))
   if colliding.is_empty() { return :clear_forever }
-  :conflict_at(
-    search_between(colliding, end, none, on_progress) else panic("only an end stops the search")
-  )
+  time = search_between(jobs_of(colliding), end, none, on_progress)
+  :conflict_at(time else panic("only an end stops the search"))
 }
 
-// How hard to try to show that a group never collides.
-type Effort = plainly | by_families | at_any_cost
+fn jobs_of(suspects: [Suspect]) -> List<List<Timing>> { suspects.map(one => one.jobs) }
 
-fn without_clear(groups: [List<Timing>], effort: Effort, on_tick: fn()) -> List<List<Timing>> {
-  claim every jobs in result { groups.has(jobs) }
-  claim every jobs in groups { result.has(jobs) or never_collide(jobs) }
+fn without_clear(suspects: [Suspect], effort: Effort, on_tick: fn()) -> List<Suspect> {
+  claim every one in result {
+    any given in suspects { one.jobs == given.jobs }
+  }
 
-  var kept = List<List<Timing>>()
-  for jobs in groups {
+  claim every given in suspects {
+    never_collide(given.jobs) or any one in result { one.jobs == given.jobs }
+  }
+
+  var kept = List<Suspect>()
+  for given in suspects {
     on_tick()
-    if not is_found_clear(jobs, effort, on_tick) { kept.push(jobs) }
+    var one = copy given
+    if not one.is_found_clear(effort, on_tick) { kept.push(one) }
   }
 
   kept
-}
-
-fn is_found_clear(jobs: [Timing], effort: Effort, on_tick: fn()) -> Bool {
-  claim if result { never_collide(jobs) }
-
-  core = folding.fold(jobs, 1)
-  match effort {
-    :plainly => existence.are_plainly_apart(core, near_future, on_tick)
-    :by_families => families.fold(core, 1) is none
-    :at_any_cost => existence.any_overlap(families.fold(core, 1) else return true, on_tick) is none
-  }
 }
 
 // Every group is searched as far as the others before any goes further. Otherwise one whose
