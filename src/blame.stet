@@ -1,33 +1,34 @@
 // Finds the groups, and the pools' members, that are to blame when no offset is safe.
+import ./constraint { Constraint, JoinedPool }
 import ./layers { Layers }
-import ./loads { Member, Pool }
+import ./loads { Member }
 import ./new_job { NewJob }
 import ./obstacle { Obstacle, all_leave, all_patterns }
 import ./pattern { Pattern, all_allow }
 import ./placement { is_safe }
-import ./schedule { Limit }
 import ./timing { Offset, Second }
 
 part proofs/blame
 
-// The culprits are some of the limits, with the pools cut down to some of their members. They rule
-// out every offset, and it takes all of them, and each of those members.
-pub spec fn are_culprits(new: NewJob, limits: [Limit], culprits: [Limit]) -> Bool {
+// The culprits are some of the constraints, with the pools cut down to some of their members. They
+// rule out every offset, and it takes all of them, and each of those members.
+pub spec fn are_culprits(new: NewJob, constraints: [Constraint], culprits: [Constraint]) -> Bool {
   (every culprit in culprits {
-    any limit in limits { culprit.is_part_of(limit) }
+    any constraint in constraints { culprit.is_part_of(constraint) }
   })
     and (every offset: Offset { not is_safe(new, culprits, offset) })
     and every at, culprit in culprits {
       (any offset: Offset { is_safe(new, culprits.without(at), offset) })
-        and if culprit is :pool(pool) { needs_each_member(new, pool, culprits.without(at)) }
+        and if culprit is :pool(joined) { needs_each_member(new, joined, culprits.without(at)) }
     }
 }
 
-pub spec fn needs_each_member(new: NewJob, pool: Pool, others: [Limit]) -> Bool {
+pub spec fn needs_each_member(new: NewJob, joined: JoinedPool, others: [Constraint]) -> Bool {
+  pool = joined.pool
   every at in 0..pool.members.size {
     any offset: Offset {
       is_safe(new, others, offset)
-        and new.fits_beside(pool.members.without(at), pool.capacity, offset)
+        and new.fits_beside(pool.members.without(at), pool.capacity - joined.load, offset)
     }
   }
 }
@@ -35,15 +36,15 @@ pub spec fn needs_each_member(new: NewJob, pool: Pool, others: [Limit]) -> Bool 
 // Returns the groups that are to blame, and then the pools.
 pub fn find_culprits(
   new: ProofOnly<NewJob>,
-  limits: ProofOnly<List<Limit>>,
+  constraints: ProofOnly<List<Constraint>>,
   obstacles: [Obstacle],
-) -> List<Limit> {
-  proved require every one in obstacles { one.new == new and limits.has(one.limit) }
+) -> List<Constraint> {
+  proved require every one in obstacles { one.new == new and constraints.has(one.constraint) }
   proved require every offset: Offset { not all_leave(obstacles, offset) }
-  claim are_culprits(new, limits, result)
+  claim are_culprits(new, constraints, result)
 
-  groups = obstacles.filter(one => one.limit is :group(_))
-  pools = obstacles.filter(one => one.limit is :pool(_))
+  groups = obstacles.filter(one => one.constraint is :group(_))
+  pools = obstacles.filter(one => one.constraint is :pool(_))
 
   // Dropping a group only frees offsets, so it can't make one of the pools' members spare.
   of_groups = all_patterns(groups)
@@ -53,8 +54,8 @@ pub fn find_culprits(
 
   proof all_are_needed(blamed_groups, blamed_pools, of_groups, of_pools)
   blamed = blamed_groups + blamed_pools
-  culprits = blamed.map(one => one.limit)
-  proof needed_ones_are_culprits(blamed, new, limits, culprits)
+  culprits = blamed.map(one => one.constraint)
+  proof needed_ones_are_culprits(blamed, new, constraints, culprits)
   culprits
 }
 
@@ -131,21 +132,21 @@ fn without_spare_members(take suspect: Obstacle, others: [Pattern]) -> Obstacle 
   claim every offset: Offset { not (all_allow(others, offset) and result.allows(offset)) }
   claim is_part_of(result, suspect) and needs_members_from(result, others, 0)
 
-  :pool(pool) = suspect.limit else return suspect
-  var blamed = copy suspect, kept = copy pool
-  proof loads.all_are_some(pool.members)
-  for at in reverse 0..pool.members.size {
-    invariant at <= kept.members.size
-      and blamed.limit == :pool(kept)
+  :pool(joined) = suspect.constraint else return suspect
+  var blamed = copy suspect, kept = copy joined
+  proof loads.all_are_some(joined.pool.members)
+  for at in reverse 0..joined.pool.members.size {
+    invariant at <= kept.pool.members.size
+      and blamed.constraint == :pool(kept)
       and is_part_of(blamed, suspect)
 
     // Each member that has been kept so far is still needed.
     invariant needs_members_from(blamed, others, at)
 
     var smaller = copy kept
-    _ = smaller.members.remove(at)
+    _ = smaller.pool.members.remove(at)
     trial = Obstacle.of(:pool(smaller), suspect.new)
-    proof loads.one_fewer_is_some(kept.members, at, pool.members)
+    proof loads.one_fewer_is_some(kept.pool.members, at, joined.pool.members)
     proof later_members_stay_needed(blamed, trial, at, others)
     if not Layers.of(others + trial.patterns).has_safe_offset() {
       blamed = trial

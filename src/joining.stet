@@ -1,6 +1,7 @@
 // Turns each --join into the group or the pool that a new job becomes a member of.
-import ./loads { Load, Pool }
-import ./schedule { Limit, Mistake, Schedule }
+import ./constraint { Constraint, JoinedPool }
+import ./loads { Load }
+import ./schedule { Mistake, Schedule }
 
 // What follows --join.
 pub data Join { name: Text, load: Load? }
@@ -10,29 +11,29 @@ pub fn Join.parse(text: Str) -> Join {
   Join { name, load: digits.map(load => schedule.parse_load("--join {name}: the load", load)) }
 }
 
-pub fn join_all(existing: Schedule, texts: [Text]) -> List<Limit> {
+pub fn join_all(existing: Schedule, texts: [Text]) -> List<Constraint> {
   claim if succeeds {
     result.size == texts.size and every at, text in texts {
       is_joined(existing, text, result[at]) and result[at].is_drawn_from(existing.jobs)
     }
   }
 
-  var joined = List<Limit>()
+  var joined = List<Constraint>()
   for text in texts {
     join = Join.parse(text)
-    limit = join.limit(existing)
-    if limit is :pool(_)
-        and joined.any(earlier => earlier is :pool(pool) and pool.name == join.name) {
+    constraint = join.constraint(existing)
+    if constraint is :pool(_)
+        and joined.any(earlier => earlier is :pool(one) and one.pool.name == join.name) {
       fail Mistake { message: "the pool '{join.name}' is joined twice" }
     }
 
-    joined.push(limit)
+    joined.push(constraint)
   }
 
   joined
 }
 
-fn Join.limit(self, existing: Schedule) -> Limit {
+fn Join.constraint(self, existing: Schedule) -> Constraint {
   match existing.limit_named(@name) {
     :group(group) => {
       if @load is not none {
@@ -49,18 +50,15 @@ fn Join.limit(self, existing: Schedule) -> Limit {
         }
       }
 
-      :pool(Pool { ..pool, capacity: pool.capacity - load })
+      :pool(JoinedPool { pool, load })
     }
   }
 }
 
-// A group is joined as it is. In a pool, the new job's load comes off what the members may take.
-pub spec fn is_joined(existing: Schedule, text: Text, joined: Limit) -> Bool {
+// It's the schedule's group or pool of that name, and for a pool, with the load that was given.
+pub spec fn is_joined(existing: Schedule, text: Text, joined: Constraint) -> Bool {
   Join.parse(text) returns join and existing.limits.get(join.name) is some(named) and match named {
-    :group(_) => join.load is none and joined == named
-    :pool(pool) => joined is :pool(left)
-      and left.name == pool.name
-      and left.members == pool.members
-      and left.capacity + (join.load else 1) == pool.capacity
+    :group(group) => join.load is none and joined is :group(one) and one == group
+    :pool(pool) => joined is :pool(one) and one.pool == pool and one.load == (join.load else 1)
   }
 }

@@ -10,7 +10,7 @@ pub const max_load = 1_000_000_000
 
 pub type Load = Int where 1 <= it <= max_load
 
-// A schedule's pool holds at least 1, but a new job may leave nothing for the others.
+// A schedule's pool holds at least 1, but the searches also take the room that a new job leaves.
 pub type Capacity = Int where 0 <= it <= max_load
 
 pub data Member { name: Text, job: Timing, load: Load }
@@ -32,6 +32,11 @@ pub spec fn Pool.is_clear_forever(self) -> Bool {
 
 pub spec fn Pool.is_clear(self, horizon: Int?) -> Bool {
   if horizon is some(end) { @is_clear_before(end) } else { @is_clear_forever() }
+}
+
+// Each member's timing is the one that `jobs` has for its name.
+pub spec fn Pool.is_drawn_from(self, jobs: Map<Text, Timing>) -> Bool {
+  every member in @members { jobs.get(member.name) == member.job }
 }
 
 pub spec fn Pool.is_part_of(self, whole: Pool) -> Bool {

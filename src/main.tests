@@ -1,6 +1,7 @@
 // These tests run the real main on a simulated machine.
 import random
 import server/scenarios { CommandResult, run_command, write_file }
+import ./constraint { JoinedPool }
 import ./loads { Member, Pool }
 import ./model
 import ./new_job { NewJob }
@@ -950,16 +951,16 @@ test "place's whole output is the model's, for any mix of options" (seed: u64) w
   })
 }
 
-// A pool, and the new job's load in it.
-data Joined { pool: Pool, load: Int }
-
 // The new job's load is added to the pool's, a second at a time.
-fn Sample.offsets_in_pools(self, new: NewJob, groups: [List<Int>], pools: [Joined]) -> List<Int> {
+fn Sample.offsets_in_pools(
+  self,
+  new: NewJob,
+  groups: [List<Int>],
+  pools: [JoinedPool],
+) -> List<Int> {
   @safe_offsets(new, groups).filter(offset => {
     placed = model.job(new.period, offset, new.duration)
-    pools.all(
-      one => model.fits_beside(Pool { ..one.pool, capacity: one.pool.capacity - one.load }, placed)
-    )
+    pools.all(one => model.fits_in(one, placed))
   })
 }
 
@@ -969,7 +970,7 @@ fn expect_blame(
   sample: Sample,
   new: NewJob,
   avoided: [Int],
-  joined: [Joined],
+  joined: [JoinedPool],
 ) {
   lines = answer.stdout.lines()
   expect answer.exit_code == 1 and lines[0] == "No offset is safe. They're all ruled out by:"
@@ -977,11 +978,11 @@ fn expect_blame(
   groups = lines[1..].filter_map(
     line => avoided.first_where(at => line == "  j{at}").map(at => List.filled(1, at))
   )
-  var pools = List<Joined>()
+  var pools = List<JoinedPool>()
   for one in joined {
     names = lines.filter_map(line => line.strip_prefix("  {one.pool.name}: ")).first() else continue
     members = one.pool.members.filter(member => names.split_text(", ").has(member.name))
-    pools.push(Joined { ..one, pool: Pool { ..one.pool, members } })
+    pools.push(JoinedPool { ..one, pool: Pool { ..one.pool, members } })
   }
 
   expect lines[1 + groups.size..].map(line => "{line}") == pools.map(
@@ -1003,7 +1004,7 @@ fn expect_blame(
 }
 
 test "place's whole output is the model's, when pools are joined" (seed: u64) with scenarios {
-  var rng = random.new(seed), joined = List<Joined>(), input = ""
+  var rng = random.new(seed), joined = List<JoinedPool>(), input = ""
   sample = Sample(edit rng)
   new = NewJob { period: pick_period(edit rng), duration: 1 + rng.below(3) }
   var command = "place - --every {new.period} --for {new.duration}"
@@ -1012,7 +1013,7 @@ test "place's whole output is the model's, when pools are joined" (seed: u64) wi
     load = 1 + rng.below(pool.capacity)
     input = pool_line(pool) + input
     command.add(if load == 1 { " --join p{at}" } else { " --join p{at}:{load}" })
-    joined.push(Joined { pool, load })
+    joined.push(JoinedPool { pool, load })
   }
 
   count = rng.below(3)

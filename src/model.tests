@@ -1,5 +1,6 @@
 // A slow model of the spec, which watches the clock one second at a time.
 import random
+import ./constraint { JoinedPool }
 import ./loads { Member, Pool }
 import ./timing { Timing }
 
@@ -108,10 +109,17 @@ pub fn overload_length(pool: Pool, start: Int) -> Int? {
   none
 }
 
-// The pool's capacity is what the new job leaves for the members.
-pub fn fits_beside(pool: Pool, new: Timing) -> Bool {
+// Makes the pool just so much larger that a new job with this load leaves the room that it had.
+pub fn enlarged_for(new_load: Int, pool: Pool) -> JoinedPool {
+  JoinedPool { pool: Pool { ..pool, capacity: pool.capacity + new_load }, load: new_load }
+}
+
+pub fn fits_in(joined: JoinedPool, new: Timing) -> Bool {
+  pool = joined.pool
   for time in 0..settled(pool.members.map(member => member.job) + [new]) {
-    if are_all_running([new], time) and load(pool, time) > pool.capacity { return false }
+    if are_all_running([new], time) and load(pool, time) + joined.load > pool.capacity {
+      return false
+    }
   }
 
   true

@@ -1,8 +1,8 @@
 // The job that's being placed, and what it means for one of its offsets to be safe.
 import ./collision { never_collide }
+import ./constraint { Constraint }
 import ./loads { Member, load_at, steady_load }
 import ./modular { Modulus, mod }
-import ./schedule { Limit }
 import ./timing { Offset, Period, Second, Timing, all_cover }
 
 part proofs/new_job
@@ -10,12 +10,12 @@ part proofs/new_job
 pub data NewJob { period: Period, duration: Modulus }
 
 // Started at this offset, the new job never runs while all of a group's jobs do, or while a pool's
-// members take more than its capacity. That's what is left for them once the new job has its load.
-pub spec fn NewJob.is_safe(self, limit: Limit, offset: Offset) -> Bool {
+// members leave less than its load.
+pub spec fn NewJob.is_safe(self, constraint: Constraint, offset: Offset) -> Bool {
   opaque
-  match limit {
+  match constraint {
     :group(group) => never_collide(group.jobs + [@placed_at(offset)])
-    :pool(pool) => @fits_beside(pool.members, pool.capacity, offset)
+    :pool(joined) => @fits_beside(joined.pool.members, joined.pool.capacity - joined.load, offset)
   }
 }
 

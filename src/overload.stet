@@ -23,7 +23,8 @@ pub fn first_overload(pool: Pool, horizon: Int?, on_progress: fn(Integer)) -> Ve
   claim (result is :conflict_at(_)) != pool.is_clear(horizon)
 
   if is_plainly_clear(pool) { return :clear_forever }
-  if not pool_sweep.has_short_cycle(pool.members) and pool_groups.split(pool) is some(groups) {
+  if not pool_sweep.has_short_cycle(pool.members)
+      and pool_groups.split(pool.members, pool.capacity) is some(groups) {
     // Setting up thousands of groups takes far longer than sweeping up to an early overload.
     swept = min(horizon else max_modulus, early_days(pool))
     if pool_sweep.first_overload(pool, swept, on_progress) is some(time) {

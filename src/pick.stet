@@ -1,8 +1,8 @@
 // Chooses one of the safe offsets, with as much slack as there is on both sides of it.
+import ./constraint { Constraint }
 import ./modular { mod }
 import ./new_job { NewJob }
 import ./placement { SafeOffsets, is_safe }
-import ./schedule { Limit }
 import ./spans { Span }
 import ./timing { Offset, Period }
 
@@ -13,9 +13,9 @@ const minute = 60
 // Returns the middle of the widest range, rounded down to a whole minute if that keeps at least
 // half of its slack.
 pub fn best_offset(offsets: SafeOffsets) -> Offset {
-  claim is_pick(offsets.new, offsets.limits, result)
-  claim is_safe(offsets.new, offsets.limits, result)
-  claim has_slack(offsets.new, offsets.limits, result)
+  claim is_pick(offsets.new, offsets.constraints, result)
+  claim is_safe(offsets.new, offsets.constraints, result)
+  claim has_slack(offsets.new, offsets.constraints, result)
 
   widest = widest_span(offsets)
   if widest.width() == offsets.cycle { return 0 }  // Every offset is safe.
@@ -28,11 +28,11 @@ pub fn best_offset(offsets: SafeOffsets) -> Offset {
 // A span that reaches the end of the cycle carries on into the next one. There may be very many
 // spans, so only the best so far is kept.
 fn widest_span(offsets: SafeOffsets) -> Span {
-  claim as_range(result).is_safe(offsets.new, offsets.limits, offsets.cycle)
+  claim as_range(result).is_safe(offsets.new, offsets.constraints, offsets.cycle)
   claim (result.width() == offsets.cycle)
-    == every offset: Offset { is_safe(offsets.new, offsets.limits, offset) }
+    == every offset: Offset { is_safe(offsets.new, offsets.constraints, offset) }
   claim if result.width() < offsets.cycle {
-    as_range(result).is_best(offsets.new, offsets.limits, offsets.cycle)
+    as_range(result).is_best(offsets.new, offsets.constraints, offsets.cycle)
   }
 
   opening = offsets.next(0) else panic("some offset is safe")
@@ -40,15 +40,15 @@ fn widest_span(offsets: SafeOffsets) -> Span {
   var best = opening, from = opening.end
   while offsets.next(from) is some(run) {
     invariant opening.end <= from <= offsets.cycle
-    invariant from == offsets.cycle or not is_safe(offsets.new, offsets.limits, from)
-    invariant as_range(best).is_safe(offsets.new, offsets.limits, offsets.cycle)
+    invariant from == offsets.cycle or not is_safe(offsets.new, offsets.constraints, from)
+    invariant as_range(best).is_safe(offsets.new, offsets.constraints, offsets.cycle)
     invariant (best.width() == offsets.cycle) == (carried_over == offsets.cycle)
 
     // No range that starts before `from` is better.
     invariant every other: Range {
       if best.width() < offsets.cycle
           and other.first < from
-          and other.is_safe(offsets.new, offsets.limits, offsets.cycle) {
+          and other.is_safe(offsets.new, offsets.constraints, offsets.cycle) {
         as_range(best).is_as_good_as(other, offsets.cycle)
       }
     }

@@ -2,21 +2,21 @@ import random
 import ./model { job }
 import ./modular
 import ./new_job { NewJob }
-import ./schedule { Group, Limit }
+import ./schedule { Group }
 
 // Picks from a cycle whose safe offsets are just these ranges, each from its first to its last.
 fn pick_from(cycle: Int, ranges: [(Int, Int)]) -> Int {
-  var limits = List<Limit>(), from = 0
+  var constraints = List<Constraint>(), from = 0
   for (first, last) in ranges + [(cycle, cycle)] {
     if first > from {
-      limits.push(:group(Group { names: [], jobs: [job(cycle, from, first - from)] }))
+      constraints.push(:group(Group { names: ["j{from}"], jobs: [job(cycle, from, first - from)] }))
     }
 
     from = last + 1
   }
 
-  :possible(offsets) =
-    placement.place(NewJob { period: cycle, duration: 1 }, limits) else panic("the ranges are safe")
+  :possible(offsets) = placement.place(NewJob { period: cycle, duration: 1 }, constraints)
+    else panic("the ranges are safe")
   best_offset(offsets)
 }
 

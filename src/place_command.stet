@@ -2,6 +2,7 @@
 import cli
 import ./avoid { Avoid }
 import ./collision
+import ./constraint { Constraint }
 import ./joining { Join, is_joined }
 import ./loads
 import ./new_job { NewJob }
@@ -10,7 +11,7 @@ import ./pick
 import ./placement { SafeOffsets }
 import ./reading { printed_lines }
 import ./report
-import ./schedule { Limit, Mistake, Schedule }
+import ./schedule { Mistake, Schedule }
 import ./seconds
 import ./timing { Offset, Second, Timing }
 
@@ -42,16 +43,16 @@ pub fn answer(existing: Schedule, options: Place) -> Outcome {
     duration: schedule.parse_length("--for", options.duration),
   }
 
-  limits = limits_to_keep(existing, options)
-  proof avoided_jobs_are_kept_apart(existing, options, new, limits)
-  proof joined_pools_are_spared(existing, options, new, limits)
-  print_placement(new, limits, options.pick)
+  constraints = constraints_to_keep(existing, options)
+  proof avoided_jobs_are_kept_apart(existing, options, new, constraints)
+  proof joined_pools_are_spared(existing, options, new, constraints)
+  print_placement(new, constraints, options.pick)
 }
 
-fn limits_to_keep(existing: Schedule, options: Place) -> List<Limit> {
+fn constraints_to_keep(existing: Schedule, options: Place) -> List<Constraint> {
   claim if succeeds { result.size > 0 and options.asks_for(existing, result) }
   claim if succeeds {
-    every limit in result { limit.is_drawn_from(existing.jobs) }
+    every constraint in result { constraint.is_drawn_from(existing.jobs) }
   }
 
   if options.avoid.is_empty() and options.join.is_empty() {
@@ -59,17 +60,17 @@ fn limits_to_keep(existing: Schedule, options: Place) -> List<Limit> {
       fail Mistake { message: "the schedule has no jobs to avoid" }
     }
 
-    return existing.jobs.map((name, _) => Limit.group(existing.group_of([name])))
+    return existing.jobs.map((name, _) => Constraint.group(existing.group_of([name])))
   }
 
-  avoided = avoid.groups(existing, options.avoid).map(group => Limit.group(group))
+  avoided = avoid.groups(existing, options.avoid).map(group => Constraint.group(group))
   avoided + joining.join_all(existing, options.join)
 }
 
-fn print_placement(new: NewJob, limits: [Limit], should_pick: Bool) -> Outcome {
-  claim is_placement(printed_lines(), result, new, limits, should_pick)
+fn print_placement(new: NewJob, constraints: [Constraint], should_pick: Bool) -> Outcome {
+  claim is_placement(printed_lines(), result, new, constraints, should_pick)
 
-  match placement.place(new, limits) {
+  match placement.place(new, constraints) {
     :possible(offsets) => {
       if should_pick { print_pick(offsets) } else { print_offsets(offsets) }
       :clear
@@ -82,14 +83,14 @@ fn print_placement(new: NewJob, limits: [Limit], should_pick: Bool) -> Outcome {
 }
 
 fn print_pick(offsets: SafeOffsets) {
-  claim reading.picks_offset(printed_lines(), offsets.new, offsets.limits)
+  claim reading.picks_offset(printed_lines(), offsets.new, offsets.constraints)
 
   Console.print(report.start(pick.best_offset(offsets)))
 }
 
 // The list may be very long, so it's printed as it's found.
 fn print_offsets(offsets: SafeOffsets) {
-  claim reading.offers_safe_offsets(printed_lines(), offsets.new, offsets.limits)
+  claim reading.offers_safe_offsets(printed_lines(), offsets.new, offsets.constraints)
 
   if offsets.cycle == 1 {
     Console.print("Every offset is safe.")
@@ -104,7 +105,7 @@ fn print_offsets(offsets: SafeOffsets) {
     // The lines after the heading list just the safe offsets below `from`.
     invariant every offset: Offset {
       reading.lists(printed_lines()[1..], offset)
-        == (offset < from and placement.is_safe(offsets.new, offsets.limits, offset))
+        == (offset < from and placement.is_safe(offsets.new, offsets.constraints, offset))
     }
 
     Console.print(report.offsets(span))

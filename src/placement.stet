@@ -1,57 +1,60 @@
 // Finds the offsets that keep a new job clear of groups and pools, or those that leave it none.
 import ./blame
+import ./constraint { Constraint }
 import ./layers { Layers }
 import ./modular { mod }
 import ./new_job { NewJob }
 import ./obstacle { Obstacle, all_patterns }
-import ./schedule { Limit }
 import ./spans { Span }
 import ./timing { Offset, Period }
 
-pub spec fn is_safe(new: NewJob, limits: [Limit], offset: Offset) -> Bool {
-  every limit in limits { new.is_safe(limit, offset) }
+pub spec fn is_safe(new: NewJob, constraints: [Constraint], offset: Offset) -> Bool {
+  every constraint in constraints { new.is_safe(constraint, offset) }
 }
 
 pub type SafeOffsets {
   pub readonly new: NewJob,
-  pub readonly limits: List<Limit>,
+  pub readonly constraints: List<Constraint>,
   // The safe offsets repeat after this long.
   pub readonly cycle: Period,
   layers: Layers,
 }
-  claim every offset: Offset { is_safe(@new, @limits, offset) == @layers.allow(offset) }
+  claim every offset: Offset { is_safe(@new, @constraints, offset) == @layers.allow(offset) }
   claim every offset: Offset {
-    is_safe(@new, @limits, offset) == is_safe(@new, @limits, mod(offset, @cycle))
+    is_safe(@new, @constraints, offset) == is_safe(@new, @constraints, mod(offset, @cycle))
   }
-  claim any offset: Offset { is_safe(@new, @limits, offset) }
+  claim any offset: Offset { is_safe(@new, @constraints, offset) }
 
-pub type Placement = possible(SafeOffsets) | ruled_out_by(List<Limit>)
+pub type Placement = possible(SafeOffsets) | ruled_out_by(List<Constraint>)
 
-pub fn place(new: NewJob, limits: [Limit]) -> Placement {
+pub fn place(new: NewJob, constraints: [Constraint]) -> Placement {
   claim if result is :possible(offsets) {
     offsets.new == new
-      and offsets.limits == limits
-      and any offset: Offset { is_safe(new, limits, offset) }
+      and offsets.constraints == constraints
+      and any offset: Offset { is_safe(new, constraints, offset) }
   }
 
-  claim if result is :ruled_out_by(culprits) { blame.are_culprits(new, limits, culprits) }
+  claim if result is :ruled_out_by(culprits) { blame.are_culprits(new, constraints, culprits) }
 
-  obstacles = limits.map(limit => Obstacle.of(limit, new))
+  obstacles = constraints.map(constraint => Obstacle.of(constraint, new))
   layers = Layers.of(all_patterns(obstacles))
   if layers.has_safe_offset() {
-    return :possible(SafeOffsets { new, limits, cycle: layers.cycle(), layers })
+    return :possible(SafeOffsets { new, constraints, cycle: layers.cycle(), layers })
   }
 
-  :ruled_out_by(blame.find_culprits(proof_only(new), proof_only(limits), obstacles))
+  :ruled_out_by(blame.find_culprits(proof_only(new), proof_only(constraints), obstacles))
 }
 
 // Returns the first run of safe offsets from `from` on, or none if the cycle has no more.
 pub fn SafeOffsets.next(self, from: Offset) -> Span? {
-  claim every offset in from..(result?.start else @cycle) { not is_safe(@new, @limits, offset) }
+  claim every offset in from..(result?.start else @cycle) {
+    not is_safe(@new, @constraints, offset)
+  }
+
   claim if result is some(run) {
     from <= run.start < run.end <= @cycle
-      and (every offset in run.start..run.end { is_safe(@new, @limits, offset) })
-      and (run.end == @cycle or not is_safe(@new, @limits, run.end))
+      and (every offset in run.start..run.end { is_safe(@new, @constraints, offset) })
+      and (run.end == @cycle or not is_safe(@new, @constraints, run.end))
   }
 
   @layers.next_safe(from, @cycle)

@@ -4,7 +4,10 @@ import ./model { SmallGroup, SmallJob, job, pool_of }
 import ./schedule { Group }
 import ./timing { Timing }
 
-fn group(label: Str, jobs: [Timing]) -> Limit { :group(Group { names: [label], jobs }) }
+fn group(label: Str, jobs: [Timing]) -> Constraint { :group(Group { names: [label], jobs }) }
+
+// The pool's members may take its whole capacity, and the new job's load comes on top.
+fn beside(pool: Pool) -> Constraint { :pool(model.enlarged_for(2, pool)) }
 
 fn runs(offsets: SafeOffsets) -> List<(Int, Int)> {
   var found = List<(Int, Int)>(), from = 0
@@ -16,32 +19,32 @@ fn runs(offsets: SafeOffsets) -> List<(Int, Int)> {
   found
 }
 
-fn culprit_names(new: NewJob, limits: [Limit]) -> List<Text> {
-  :ruled_out_by(culprits) = place(new, limits) else return []
+fn culprit_names(new: NewJob, constraints: [Constraint]) -> List<Text> {
+  :ruled_out_by(culprits) = place(new, constraints) else return []
   culprits.flat_map(culprit => match culprit {
     :group(one) => one.names
-    :pool(pool) => pool.members.map(member => member.name)
+    :pool(joined) => joined.pool.members.map(member => member.name)
   })
 }
 
-fn model_offsets(new: NewJob, limits: [Limit]) -> List<Int> {
+fn model_offsets(new: NewJob, constraints: [Constraint]) -> List<Int> {
   List.filled_by(new.period, offset => offset).filter(offset => {
-    limits.all(limit => match limit {
+    constraints.all(constraint => match constraint {
       :group(one) => model.is_safe(one.jobs, new.period, offset, new.duration)
-      :pool(pool) => model.fits_beside(pool, job(new.period, offset, new.duration))
+      :pool(joined) => model.fits_in(joined, job(new.period, offset, new.duration))
     })
   })
 }
 
-fn expect_model(new: NewJob, limits: [Limit]) {
-  match place(new, limits) {
+fn expect_model(new: NewJob, constraints: [Constraint]) {
+  match place(new, constraints) {
     :possible(offsets) => {
       found = runs(offsets)
       listed = List.filled_by(new.period, offset => offset).filter(offset => {
         found.any(((start, end)) => start <= offset % offsets.cycle < end)
       })
 
-      expect not listed.is_empty() and listed == model_offsets(new, limits)
+      expect not listed.is_empty() and listed == model_offsets(new, constraints)
       expect new.period % offsets.cycle == 0
       for at in 1..found.size { expect found[at - 1].1 < found[at].0 }
     }
@@ -50,9 +53,10 @@ fn expect_model(new: NewJob, limits: [Limit]) {
       for at in 0..culprits.size {
         others = culprits[..at] + culprits[at + 1..]
         expect not model_offsets(new, others).is_empty()
-        :pool(pool) = culprits[at] else continue
-        for member in pool.members {
-          smaller = Pool { ..pool, members: pool.members.filter(other => other != member) }
+        :pool(joined) = culprits[at] else continue
+        for member in joined.pool.members {
+          var smaller = copy joined
+          smaller.pool.members.retain(other => other != member)
           expect not model_offsets(new, others + [:pool(smaller)]).is_empty()
         }
       }
@@ -69,7 +73,7 @@ test "placing agrees with the model" (small: SmallJob, groups: FewGroups) {
 
 // Unrelated periods nearly always rule everything out, so these share their factors.
 test "placing agrees with the model when periods are related" (seed: u64) {
-  var rng = random.new(seed), groups = List<Limit>()
+  var rng = random.new(seed), groups = List<Constraint>()
   periods = [4, 6, 8, 12, 18, 24, 36, 60]
   for _ in 0..=rng.below(5) {
     jobs = List.filled_by(
@@ -101,37 +105,37 @@ test "a bystander isn't named, and its long cycle isn't walked" {
 }
 
 test "placing agrees with the model for a mix of pools and groups" (seed: u64) {
-  var rng = random.new(seed), limits = List<Limit>()
+  var rng = random.new(seed), constraints = List<Constraint>()
   for _ in 0..=rng.below(3) {
-    limits.push(
+    constraints.push(
       if rng.below(3) == 0 {
         group("", [job(12 * (1 + rng.below(2)), rng.below(24), 1 + rng.below(6))])
       } else {
-        :pool(model.random_pool(edit rng))
+        beside(model.random_pool(edit rng))
       }
     )
   }
 
-  expect_model(NewJob { period: 12 * (1 + rng.below(2)), duration: 1 + rng.below(3) }, limits)
+  expect_model(NewJob { period: 12 * (1 + rng.below(2)), duration: 1 + rng.below(3) }, constraints)
 }
 
 test "a pool is cut down to the members that it takes" {
   members = [(job(60, 20, 20), 2), (job(60, 10, 2), 1), (job(60, 0, 25), 2), (job(60, 5, 30), 2)]
-  limits = [Limit.pool(pool_of(3, members)), group("d", [job(60, 50, 5)])]
-  expect culprit_names(NewJob { period: 60, duration: 16 }, limits) == ["d", "j0", "j2", "j3"]
+  constraints = [beside(pool_of(3, members)), group("d", [job(60, 50, 5)])]
+  expect culprit_names(NewJob { period: 60, duration: 16 }, constraints) == ["d", "j0", "j2", "j3"]
 }
 
 test "a pool's bystander isn't named, and its long cycle isn't walked" {
   longest = modular.max_modulus
   members = [(job(2, 0, 1), 1), (job(longest, 7, 1), 1), (job(2, 1, 1), 1)]
-  expect culprit_names(NewJob { period: longest, duration: 1 }, [:pool(pool_of(0, members))])
+  expect culprit_names(NewJob { period: longest, duration: 1 }, [beside(pool_of(0, members))])
     == ["j0", "j2"]
 }
 
 test "a small pool with a long cycle leaves what its groups do" {
   longest = modular.max_modulus
   members = [(job(2, 0, 1), 1), (job(longest, 0, 4), 2), (job(longest, 2, 6), 2)]
-  :possible(offsets) = place(NewJob { period: longest, duration: 1 }, [:pool(pool_of(3, members))])
+  :possible(offsets) = place(NewJob { period: longest, duration: 1 }, [beside(pool_of(3, members))])
     else panic("the pool is seldom full")
   expect runs(offsets) == [(0, 2), (4, longest)]
 }

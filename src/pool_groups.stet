@@ -3,7 +3,7 @@
 import big { Integer }
 import ./clearing { Effort, Suspect }
 import ./collision { near_future, never_collide, no_collision_before }
-import ./loads { Capacity, Member, Pool, load_at }
+import ./loads { Capacity, Member, load_at }
 import ./modular { max_modulus }
 import ./timing { Second, Timing, all_running }
 import ./verdict { Verdict }
@@ -23,16 +23,14 @@ pub spec fn any_all_running(groups: [List<Timing>], time: Int) -> Bool {
   any jobs in groups { all_running(jobs, time) }
 }
 
-// Returns the groups that say the same as the pool, or none if there are too many.
-pub fn split(pool: Pool) -> List<List<Timing>>? {
-  claim if result is some(groups) { are_groups_for(groups, pool.members, pool.capacity) }
+// Returns the groups that say the same as a pool of these members, or none if there are too many.
+pub fn split(members: [Member], capacity: Capacity) -> List<List<Timing>>? {
+  claim if result is some(groups) { are_groups_for(groups, members, capacity) }
 
-  if pool.members.size > max_members_to_split and loads.total_load(pool.members) > pool.capacity {
-    return none
-  }
+  if members.size > max_members_to_split and loads.total_load(members) > capacity { return none }
 
   // With the heaviest first, no group has a job to spare.
-  groups_above(pool.members.sorted_by(member => -member.load), pool.capacity)
+  groups_above(members.sorted_by(member => -member.load), capacity)
 }
 
 fn groups_above(members: [Member], room: Int) -> List<List<Timing>>? {

@@ -1,5 +1,8 @@
 import random
+import ./loads { Pool }
 import ./model { job, pool_of }
+
+fn groups_for(pool: Pool) -> List<List<Timing>>? { split(pool.members, pool.capacity) }
 
 fn equal_members(count: Int) -> List<(Timing, Int)> {
   List.filled_by(count, at => (job(100, at, 1), 1))
@@ -8,7 +11,7 @@ fn equal_members(count: Int) -> List<(Timing, Int)> {
 test "a pool is overloaded just when one of its groups collides" (seed: u64) {
   var rng = random.new(seed)
   pool = model.random_pool(edit rng)
-  groups = split(pool) else panic("it has few members")
+  groups = groups_for(pool) else panic("it has few members")
   for time in 0..400 {
     expect groups.any(jobs => model.are_all_running(jobs, time))
       == (model.load(pool, time) > pool.capacity)
@@ -17,16 +20,17 @@ test "a pool is overloaded just when one of its groups collides" (seed: u64) {
 
 test "no group has a job to spare" {
   (light, middling, heavy) = (job(1, 0, 1), job(2, 0, 1), job(3, 0, 1))
-  expect split(pool_of(4, [(light, 2), (middling, 3), (heavy, 5)])) == [[heavy], [light, middling]]
+  expect groups_for(pool_of(4, [(light, 2), (middling, 3), (heavy, 5)]))
+    == [[heavy], [light, middling]]
 }
 
 test "two of twenty jobs at a time takes 1,140 groups, and twenty of forty too many" {
-  expect split(pool_of(2, equal_members(20)))?.size == 1140
-  expect split(pool_of(20, equal_members(40))) is none
+  expect groups_for(pool_of(2, equal_members(20)))?.size == 1140
+  expect groups_for(pool_of(20, equal_members(40))) is none
 }
 
 fn verdict_of(pool: Pool, horizon: Int? = none) -> Verdict {
-  first_collision(split(pool) else panic("it has few members"), 0, horizon, _ => {})
+  first_collision(groups_for(pool) else panic("it has few members"), 0, horizon, _ => {})
 }
 
 test "the first collision among a pool's groups is the model's first overload" (seed: u64) {

@@ -17,7 +17,7 @@ test "an offset is safe beside a pool exactly when the model says so" (seed: u64
   expect new.period % found.cycle == 0
   for offset in 0..2 * new.period {
     expect is_allowed(found, offset)
-      == model.fits_beside(pool, job(new.period, offset, new.duration))
+      == model.fits_in(model.enlarged_for(1, pool), job(new.period, offset, new.duration))
   }
 }
 

@@ -2,6 +2,7 @@
 // and it shares nothing with the code that parses or writes them.
 import ./blame
 import ./collision { no_collision_before }
+import ./constraint { Constraint }
 import ./loads { Pool, load_at, running_members }
 import ./modular { mod }
 import ./new_job { NewJob }
@@ -95,15 +96,15 @@ pub spec fn states_cycle(line: [u8], cycle: Int) -> Bool {
 }
 
 // The lines offer every safe offset, and no other.
-pub spec fn offers_safe_offsets(lines: [Text], new: NewJob, limits: [Limit]) -> Bool {
+pub spec fn offers_safe_offsets(lines: [Text], new: NewJob, constraints: [Constraint]) -> Bool {
   if lines == ["Every offset is safe."] {
-    return every offset: Offset { is_safe(new, limits, offset) }
+    return every offset: Offset { is_safe(new, constraints, offset) }
   }
 
   lines.size > 1 and any cycle: Period {
     states_cycle(lines[0], cycle) and every offset: Offset {
-      is_safe(new, limits, offset) == is_safe(new, limits, mod(offset, cycle))
-        and lists(lines[1..], offset) == (offset < cycle and is_safe(new, limits, offset))
+      is_safe(new, constraints, offset) == is_safe(new, constraints, mod(offset, cycle))
+        and lists(lines[1..], offset) == (offset < cycle and is_safe(new, constraints, offset))
     }
   }
 }
@@ -114,32 +115,33 @@ pub spec fn states_start(line: [u8], offset: Int) -> Bool {
 }
 
 // There's one line, and the offset in it is the one to pick, is safe and has slack.
-pub spec fn picks_offset(lines: [Text], new: NewJob, limits: [Limit]) -> Bool {
+pub spec fn picks_offset(lines: [Text], new: NewJob, constraints: [Constraint]) -> Bool {
   lines.size == 1 and any offset: Offset {
     states_start(lines[0], offset)
-      and is_pick(new, limits, offset)
-      and is_safe(new, limits, offset)
-      and has_slack(new, limits, offset)
+      and is_pick(new, constraints, offset)
+      and is_safe(new, constraints, offset)
+      and has_slack(new, constraints, offset)
   }
 }
 
-pub spec fn culprit_line(culprit: Limit) -> [u8] {
+pub spec fn culprit_line(culprit: Constraint) -> [u8] {
   match culprit {
     :group(group) => group.names.join(" + ")
-    :pool(pool) => pool.name.bytes + ": " + pool.members.map(member => member.name).join(", ")
+    :pool(joined) =>
+      joined.pool.name.bytes + ": " + joined.pool.members.map(member => member.name).join(", ")
   }
 }
 
 // The answer names each culprit's jobs, on a line of their own.
-pub spec fn blames(answer: [u8], culprits: [Limit]) -> Bool {
+pub spec fn blames(answer: [u8], culprits: [Constraint]) -> Bool {
   opaque
   answer
     == "No offset is safe. They're all ruled out by:".bytes
       + culprits.flat_map(culprit => "\n  ".bytes + culprit_line(culprit))
 }
 
-pub spec fn names_culprits(lines: [Text], new: NewJob, limits: [Limit]) -> Bool {
-  lines.size == 1 and any culprits: List<Limit> {
-    blames(lines[0], culprits) and blame.are_culprits(new, limits, culprits)
+pub spec fn names_culprits(lines: [Text], new: NewJob, constraints: [Constraint]) -> Bool {
+  lines.size == 1 and any culprits: List<Constraint> {
+    blames(lines[0], culprits) and blame.are_culprits(new, constraints, culprits)
   }
 }

@@ -1,5 +1,6 @@
 // The wording of the answers.
 import big { Integer }
+import ./constraint { Constraint }
 import ./loads { Pool }
 import ./reading
 import ./schedule { Group, Limit }
@@ -72,7 +73,7 @@ pub fn start(offset: Int) -> Text {
   "Start at second {offset} ({seconds.format(offset)})."
 }
 
-pub fn ruled_out(culprits: [Limit]) -> Text {
+pub fn ruled_out(culprits: [Constraint]) -> Text {
   claim reading.blames(result, culprits)
 
   var answer = "No offset is safe. They're all ruled out by:"
@@ -80,9 +81,9 @@ pub fn ruled_out(culprits: [Limit]) -> Text {
   answer
 }
 
-fn culprit_names(culprit: Limit) -> Text {
+fn culprit_names(culprit: Constraint) -> Text {
   match culprit {
     :group(group) => job_names(group)
-    :pool(pool) => "{pool.name}: {pool.members.map(member => member.name).join(", ")}"
+    :pool(joined) => "{joined.pool.name}: {joined.pool.members.map(one => one.name).join(", ")}"
   }
 }

@@ -25,13 +25,8 @@ pub type Limit = group(Group) | pool(Pool)
 pub spec fn Limit.is_drawn_from(self, jobs: Map<Text, Timing>) -> Bool {
   match self {
     :group(group) => group.is_drawn_from(jobs)
-    :pool(pool) => every member in pool.members { jobs.get(member.name) == member.job }
+    :pool(pool) => pool.is_drawn_from(jobs)
   }
-}
-
-// It's the same group, or the same pool with some of its members left out.
-pub spec fn Limit.is_part_of(self, whole: Limit) -> Bool {
-  if self is :pool(part) and whole is :pool(pool) { part.is_part_of(pool) } else { self == whole }
 }
 
 pub spec fn Limit.is_clear(self, horizon: Int?) -> Bool {

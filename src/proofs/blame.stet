@@ -6,19 +6,19 @@ spec fn is_left(others: [Pattern], suspects: [Obstacle], offset: Offset) -> Bool
 }
 
 spec fn is_part_of(one: Obstacle, whole: Obstacle) -> Bool {
-  one.new == whole.new and one.limit.is_part_of(whole.limit)
+  one.new == whole.new and one.constraint.is_part_of(whole.constraint)
 }
 
 // The members that could be left off one by one. A group is only ever blamed whole.
 spec fn members_of(one: Obstacle) -> [Member] {
-  if one.limit is :pool(pool) { pool.members } else { [] }
+  if one.constraint is :pool(joined) { joined.pool.members } else { [] }
 }
 
 // It's a pool that would allow the offset without the member at this position.
 spec fn allows_without(one: Obstacle, at: Int, offset: Offset) -> Bool {
-  one.limit is :pool(pool)
-    and 0 <= at < pool.members.size
-    and one.new.fits_beside(pool.members.without(at), pool.capacity, offset)
+  one.constraint is :pool(joined)
+    and 0 <= at < joined.pool.members.size
+    and one.new.fits_beside(joined.pool.members.without(at), joined.room(), offset)
 }
 
 // Leaving it off, or any one of its members, would free an offset.
@@ -63,8 +63,8 @@ proof fn part_allows_more(part: Obstacle, whole: Obstacle) {
     if whole.allows(offset) { part.allows(offset) }
   }
 
-  if part.limit is :pool(fewer) and whole.limit is :pool(pool) {
-    fewer_members_fit(whole.new, fewer.members, pool.members, pool.capacity)
+  if part.constraint is :pool(fewer) and whole.constraint is :pool(joined) {
+    fewer_members_fit(whole.new, fewer.pool.members, joined.pool.members, joined.room())
   }
 }
 
@@ -79,9 +79,9 @@ proof fn later_members_stay_needed(
 
   require 0 <= dropped < members.size, needs_members_from(one, others, dropped + 1)
   require smaller.new == one.new, members_of(smaller) == members.without(dropped)
-  require one.limit is :pool(pool)
-    and smaller.limit is :pool(fewer)
-    and fewer.capacity == pool.capacity
+  require one.constraint is :pool(joined)
+    and smaller.constraint is :pool(fewer)
+    and fewer.room() == joined.room()
 
   claim needs_members_from(smaller, others, dropped)
 
@@ -168,34 +168,36 @@ proof fn all_are_needed(
   }
 }
 
-spec fn stand_for(obstacles: [Obstacle], new: NewJob, limits: [Limit]) -> Bool {
-  limits.size == obstacles.size
-    and every at, one in obstacles { one.new == new and one.limit == limits[at] }
+spec fn stand_for(obstacles: [Obstacle], new: NewJob, constraints: [Constraint]) -> Bool {
+  constraints.size == obstacles.size
+    and every at, one in obstacles { one.new == new and one.constraint == constraints[at] }
 }
 
-proof fn leave_the_same(obstacles: [Obstacle], new: NewJob, limits: [Limit]) {
-  require stand_for(obstacles, new, limits)
-  claim every offset: Offset { is_safe(new, limits, offset) == all_leave(obstacles, offset) }
+proof fn leave_the_same(obstacles: [Obstacle], new: NewJob, constraints: [Constraint]) {
+  require stand_for(obstacles, new, constraints)
+  claim every offset: Offset {
+    is_safe(new, constraints, offset) == all_leave(obstacles, offset)
+  }
 }
 
 proof fn needed_ones_are_culprits(
   blamed: [Obstacle],
   new: NewJob,
-  limits: [Limit],
-  culprits: [Limit],
+  constraints: [Constraint],
+  culprits: [Constraint],
 ) {
   require stand_for(blamed, new, culprits), are_needed_from([], blamed, 0)
   require every offset: Offset { not all_leave(blamed, offset) }
   require every culprit in culprits {
-    any limit in limits { culprit.is_part_of(limit) }
+    any constraint in constraints { culprit.is_part_of(constraint) }
   }
 
-  claim are_culprits(new, limits, culprits)
+  claim are_culprits(new, constraints, culprits)
 
   leave_the_same(blamed, new, culprits)
   prove every at, culprit in culprits {
     (any offset: Offset { is_safe(new, culprits.without(at), offset) })
-      and if culprit is :pool(pool) { needs_each_member(new, pool, culprits.without(at)) }
+      and if culprit is :pool(joined) { needs_each_member(new, joined, culprits.without(at)) }
   } by {
     unfold is_needed(blamed[at], [], blamed.without(at))
     leave_the_same(blamed.without(at), new, culprits.without(at))

@@ -3,15 +3,15 @@ part of obstacle
 proof fn groups_stand_for_pool(
   patterns: [Pattern],
   groups: [List<Timing>],
-  pool: Pool,
+  members: [Member],
+  room: Int,
   new: NewJob,
   offset: Offset,
 ) {
-  require pool_groups.are_groups_for(groups, pool.members, pool.capacity),
-    patterns.size == groups.size
+  require pool_groups.are_groups_for(groups, members, room), patterns.size == groups.size
   require every at, one in patterns {
     one.allows(offset) == collision.never_collide(groups[at] + [new.placed_at(offset)])
   }
 
-  claim all_allow(patterns, offset) == new.fits_beside(pool.members, pool.capacity, offset)
+  claim all_allow(patterns, offset) == new.fits_beside(members, room, offset)
 }

@@ -5,12 +5,12 @@ proof fn avoided_jobs_are_kept_apart(
   existing: Schedule,
   options: Place,
   new: NewJob,
-  limits: [Limit],
+  constraints: [Constraint],
 ) {
-  require options.asks_for(existing, limits)
-  require every limit in limits { limit.is_drawn_from(existing.jobs) }
+  require options.asks_for(existing, constraints)
+  require every constraint in constraints { constraint.is_drawn_from(existing.jobs) }
   claim every name, job in existing.jobs {
-    if options.avoids(name) { keeps_apart(new, job, limits) }
+    if options.avoids(name) { keeps_apart(new, job, constraints) }
   } by {
     spec avoided = options.avoid.flat_map(option => option.asked_names())
     prove if options.avoids(name) {
@@ -18,12 +18,17 @@ proof fn avoided_jobs_are_kept_apart(
     }
 
     prove if options.avoids(name) {
-      any limit in limits { limit is :group(group) and group.jobs == [job] }
+      any constraint in constraints { constraint is :group(group) and group.jobs == [job] }
     }
   }
 }
 
-proof fn joined_pools_are_spared(existing: Schedule, options: Place, new: NewJob, limits: [Limit]) {
-  require options.asks_for(existing, limits)
-  claim spares_joined_pools(existing, options, new, limits)
+proof fn joined_pools_are_spared(
+  existing: Schedule,
+  options: Place,
+  new: NewJob,
+  constraints: [Constraint],
+) {
+  require options.asks_for(existing, constraints)
+  claim spares_joined_pools(existing, options, new, constraints)
 }

@@ -6,9 +6,9 @@ spec data Range { first: Int, last: Int }
 
 spec fn as_range(span: Span) -> Range { Range { first: span.start, last: span.end - 1 } }
 
-spec fn Range.is_safe(self, new: NewJob, limits: [Limit], cycle: Period) -> Bool {
+spec fn Range.is_safe(self, new: NewJob, constraints: [Constraint], cycle: Period) -> Bool {
   0 <= @first < cycle and @first <= @last < @first + cycle and every offset in 0..cycle {
-    if @first <= offset <= @last or offset + cycle <= @last { is_safe(new, limits, offset) }
+    if @first <= offset <= @last or offset + cycle <= @last { is_safe(new, constraints, offset) }
   }
 }
 
@@ -31,9 +31,9 @@ spec fn Range.is_as_good_as(self, other: Range, cycle: Period) -> Bool {
     or (@last - @first == other.last - other.first and @halfway(cycle) <= other.halfway(cycle))
 }
 
-spec fn Range.is_best(self, new: NewJob, limits: [Limit], cycle: Period) -> Bool {
-  @is_safe(new, limits, cycle) and every other: Range {
-    if other.is_safe(new, limits, cycle) { @is_as_good_as(other, cycle) }
+spec fn Range.is_best(self, new: NewJob, constraints: [Constraint], cycle: Period) -> Bool {
+  @is_safe(new, constraints, cycle) and every other: Range {
+    if other.is_safe(new, constraints, cycle) { @is_as_good_as(other, cycle) }
   }
 }
 
@@ -44,31 +44,31 @@ spec fn Range.leaves_slack(self, offset: Offset, cycle: Period) -> Bool {
   offset < cycle and 2 * (at - @first) >= middle - @first and 2 * (@last - at) >= @last - middle
 }
 
-spec fn repeat_after(new: NewJob, limits: [Limit], cycle: Period) -> Bool {
+spec fn repeat_after(new: NewJob, constraints: [Constraint], cycle: Period) -> Bool {
   every offset: Offset {
-    is_safe(new, limits, offset) == is_safe(new, limits, mod(offset, cycle))
+    is_safe(new, constraints, offset) == is_safe(new, constraints, mod(offset, cycle))
   }
 }
 
 // However it was rounded, the offset lets the new job start a little early or late.
-pub spec fn has_slack(new: NewJob, limits: [Limit], picked: Offset) -> Bool {
+pub spec fn has_slack(new: NewJob, constraints: [Constraint], picked: Offset) -> Bool {
   opaque
 
-  (every offset: Offset { is_safe(new, limits, offset) }) or any cycle: Period {
-    repeat_after(new, limits, cycle) and any best: Range {
-      best.is_best(new, limits, cycle) and best.leaves_slack(picked, cycle)
+  (every offset: Offset { is_safe(new, constraints, offset) }) or any cycle: Period {
+    repeat_after(new, constraints, cycle) and any best: Range {
+      best.is_best(new, constraints, cycle) and best.leaves_slack(picked, cycle)
     }
   }
 }
 
 // This is the offset to suggest. Any cycle after which the safe offsets repeat gives the same one.
-pub spec fn is_pick(new: NewJob, limits: [Limit], picked: Offset) -> Bool {
+pub spec fn is_pick(new: NewJob, constraints: [Constraint], picked: Offset) -> Bool {
   opaque
 
-  if every offset: Offset { is_safe(new, limits, offset) } { return picked == 0 }
+  if every offset: Offset { is_safe(new, constraints, offset) } { return picked == 0 }
   any cycle: Period {
-    repeat_after(new, limits, cycle) and any best: Range {
-      best.is_best(new, limits, cycle) and picked == best.rounded_middle(cycle)
+    repeat_after(new, constraints, cycle) and any best: Range {
+      best.is_best(new, constraints, cycle) and picked == best.rounded_middle(cycle)
     }
   }
 }
