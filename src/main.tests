@@ -16,6 +16,13 @@ pub fn printed(exit_code: u8, lines: [Str]) -> CommandResult {
   CommandResult { exit_code, stdout: lines.join("\n") + "\n" }
 }
 
+pub const blame_heading = "No offset is safe. They're all ruled out by:"
+
+pub fn blamed(culprits: [Str]) -> CommandResult {
+  lines = culprits.map(culprit => "  {culprit}\n").join("")
+  CommandResult { exit_code: 1, stdout: "{blame_heading}\n{lines}" }
+}
+
 pub fn refused(message: Str) -> CommandResult {
   CommandResult { exit_code: 2, stderr: "collide: {message}\n" }
 }

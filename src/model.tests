@@ -23,15 +23,15 @@ pub fn are_all_running(jobs: [Timing], time: Int) -> Bool {
   jobs.all(one => time >= one.offset and (time - one.offset) % one.period < one.duration)
 }
 
-// Once every job has started, the schedule repeats, so watching one full cycle settles it.
-pub fn first_overlap(jobs: [Timing]) -> Int? {
-  var cycle = 1, last_start = 0
-  for one in jobs {
-    cycle = cycle / cycle.gcd(one.period) * one.period
-    last_start = max(last_start, one.offset)
-  }
+// By this time every job has started, and they've been through a full cycle since.
+fn settled(jobs: [Timing]) -> Int {
+  var cycle = 1
+  for one in jobs { cycle = cycle / cycle.gcd(one.period) * one.period }
+  cycle + (jobs.map(one => one.offset).max() else 0)
+}
 
-  for time in 0..last_start + cycle {
+pub fn first_overlap(jobs: [Timing]) -> Int? {
+  for time in 0..settled(jobs) {
     if are_all_running(jobs, time) { return time }
   }
 
@@ -82,13 +82,6 @@ pub fn running(pool: Pool, time: Int) -> List<Member> {
 }
 
 pub fn load(pool: Pool, time: Int) -> Int { running(pool, time).sum(member => member.load) }
-
-// By this time every job has started, and they've been through a full cycle since.
-fn settled(jobs: [Timing]) -> Int {
-  var cycle = 1
-  for one in jobs { cycle = cycle / cycle.gcd(one.period) * one.period }
-  cycle + (jobs.map(one => one.offset).max() else 0)
-}
 
 pub fn first_overload(pool: Pool) -> Int? {
   for time in 0..settled(pool.members.map(member => member.job)) {

@@ -1,6 +1,6 @@
 // Worked examples of `collide place`.
 import server/scenarios { run_command, write_file }
-import ./main { databases, printed, refused, with_tool }
+import ./main { blamed, databases, printed, refused, with_tool }
 
 // The list of offsets
 
@@ -33,8 +33,7 @@ test "the shortest cycles aren't taken to mean that every offset is safe" with s
     input = "job a every 2 from 1 for 1\n"
     expect run_command("place - --every 2 --for 1", input: input)
       == printed(0, ["Safe offsets in seconds, repeating every 2 (2s):", "  0 (0s)"])
-    expect run_command("place - --every 1 --for 1", input: input)
-      == printed(1, ["No offset is safe. They're all ruled out by:", "  a"])
+    expect run_command("place - --every 1 --for 1", input: input) == blamed(["a"])
   })
 }
 
@@ -43,8 +42,7 @@ test "the shortest cycles aren't taken to mean that every offset is safe" with s
 test "a list after --avoid means each job in it" with scenarios {
   with_tool(() => {
     request = "place ops.txt --every 1h --for 10m"
-    expect run_command("{request} --avoid backup,compact")
-      == printed(1, ["No offset is safe. They're all ruled out by:", "  compact"])
+    expect run_command("{request} --avoid backup,compact") == blamed(["compact"])
     expect run_command("{request} --avoid backup,sync") == printed(0, [
       "Safe offsets in seconds, repeating every 3600 (1h):",
       "  2790 to 3000 (46m30s to 50m)",
@@ -169,8 +167,7 @@ test "a new job joins a pool whose members drift" with scenarios {
 
 test "with no options, place avoids every job, however much the pools hold" with scenarios {
   with_tool(() => {
-    expect run_command("place - --every 1h --for 10m", input: databases)
-      == printed(1, ["No offset is safe. They're all ruled out by:", "  compact"])
+    expect run_command("place - --every 1h --for 10m", input: databases) == blamed(["compact"])
   })
 }
 
@@ -178,14 +175,13 @@ test "with no options, place avoids every job, however much the pools hold" with
 
 test "place names the jobs that rule out every offset" with scenarios {
   with_tool(() => {
-    heading = "No offset is safe. They're all ruled out by:"
-    expect run_command("place ops.txt --every 1h --for 10m") == printed(1, [heading, "  compact"])
+    expect run_command("place ops.txt --every 1h --for 10m") == blamed(["compact"])
     expect run_command("place ops.txt --every 1h1s --for 1 --join disk --join keys")
-      == printed(1, [heading, "  rotate + renew"])
+      == blamed(["rotate + renew"])
     expect run_command(
       "place - --every 4 --for 1",
       input: "job a every 2 from 0 for 1\njob b every 2 from 1 for 1\n",
-    ) == printed(1, [heading, "  a", "  b"])
+    ) == blamed(["a", "b"])
   })
 }
 
@@ -195,21 +191,20 @@ test "the jobs in a list after --avoid are blamed on a line each" with scenarios
   with_tool(() => {
     names = each("a,b", "a,b,a,b")
     expect run_command("place - --every 20 --for 6 --avoid {names}", input: staggered)
-      == printed(1, ["No offset is safe. They're all ruled out by:", "  a", "  b"])
+      == blamed(["a", "b"])
   })
 }
 
 test "--avoid-together is blamed on one line, in its turn" with scenarios {
   with_tool(() => {
-    heading = "No offset is safe. They're all ruled out by:"
     expect run_command("place - --every 20 --for 13 --avoid-together a,b", input: staggered)
-      == printed(1, [heading, "  a + b"])
+      == blamed(["a + b"])
 
     input = staggered + "job c every 20 from 12 for 12\n"
     expect run_command("place - --every 20 --for 1 --avoid-together a,b --avoid c", input: input)
-      == printed(1, [heading, "  a + b", "  c"])
+      == blamed(["a + b", "c"])
     expect run_command("place - --every 20 --for 1 --avoid c --avoid-together a,b", input: input)
-      == printed(1, [heading, "  c", "  a + b"])
+      == blamed(["c", "a + b"])
   })
 }
 
@@ -217,11 +212,8 @@ test "an --avoid and a --join may only rule everything out together" with scenar
   with_tool(() => {
     request = "place ops.txt --every 2h --for 59m"
     expect run_command("{request} {each("--avoid compact", "--join database")}").exit_code == 0
-    expect run_command("{request} --avoid compact --join disk --join database") == printed(1, [
-      "No offset is safe. They're all ruled out by:",
-      "  compact",
-      "  backup + sync + report",
-    ])
+    expect run_command("{request} --avoid compact --join disk --join database")
+      == blamed(["compact", "backup + sync + report"])
   })
 }
 
@@ -237,7 +229,7 @@ test "a pool is blamed after the others, with only the members that it takes" wi
 
       """
     expect run_command("place - --every 60 --for 16 --join cpu --avoid d", input: input)
-      == printed(1, ["No offset is safe. They're all ruled out by:", "  d", "  cpu: c, a, b"])
+      == blamed(["d", "cpu: c, a, b"])
   })
 }
 
@@ -246,11 +238,9 @@ test "pools are blamed in the order joined" with scenarios {
     input = "job a every 8 from 0 for 2\njob b every 4 from 2 for 2\njob c every 8 from 4 for 2\n"
       + "pool p holds 1: c, a\npool q holds 1: b\npool spare holds 1: b\n"
     request = "place - --every 8 --for 1"
-    heading = "No offset is safe. They're all ruled out by:"
     expect run_command("{request} --join p --join q --join spare", input: input)
-      == printed(1, [heading, "  p: c, a", "  q: b"])
-    expect run_command("{request} --join q --join p", input: input)
-      == printed(1, [heading, "  q: b", "  p: c, a"])
+      == blamed(["p: c, a", "q: b"])
+    expect run_command("{request} --join q --join p", input: input) == blamed(["q: b", "p: c, a"])
   })
 }
 
@@ -270,14 +260,8 @@ test "jobs and groups are blamed with the shortest cycle first, and then pools" 
 
       """
     options = "--join q --avoid slow --join p --join g --avoid fast"
-    expect run_command("place - --every 2m --for 1 {options}", input: input) == printed(1, [
-      "No offset is safe. They're all ruled out by:",
-      "  fast",
-      "  y + x",
-      "  slow",
-      "  q: v",
-      "  p: w, u",
-    ])
+    expect run_command("place - --every 2m --for 1 {options}", input: input)
+      == blamed(["fast", "y + x", "slow", "q: v", "p: w, u"])
   })
 }
 
@@ -349,8 +333,7 @@ test "--pick gives 0 if every offset is safe, and the blame if none is" with sce
     request = "place - --every 1h --for 10m"
     expect run_command("{request} --avoid-together backup,compact --pick", input: four_jobs)
       == printed(0, ["Start at second 0 (0s)."])
-    expect run_command("{request} --pick", input: four_jobs)
-      == printed(1, ["No offset is safe. They're all ruled out by:", "  compact"])
+    expect run_command("{request} --pick", input: four_jobs) == blamed(["compact"])
   })
 }
 

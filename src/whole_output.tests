@@ -4,11 +4,13 @@ import random
 import server/scenarios { CommandResult, run_command, write_file }
 import ./constraint { JoinedPool }
 import ./loads { Member, Pool }
-import ./main { printed, refused_as_cut, with_tool }
+import ./main { blame_heading, printed, refused_as_cut, with_tool }
 import ./model
 import ./new_job { NewJob }
 import ./seconds
 import ./timing { Timing }
+
+// Random schedules
 
 // Job 0 is named j0, and group 0 is named g0. A group lists the numbers of its jobs.
 data Sample { jobs: List<Timing>, groups: List<List<Int>> }
@@ -52,25 +54,24 @@ fn Sample.file(self, edit rng: random.Rng) -> Text {
   lines.join("\n") + "\n"
 }
 
-test "check's whole output is the model's" (seed: u64) with scenarios {
-  var rng = random.new(seed), expected = CommandResult { exit_code: 0 }
-  sample = Sample(edit rng)
-  for at, members in sample.groups {
-    jobs = sample.timings(members)
-    time = model.first_overlap(jobs) else {
-      expected.stdout.add("g{at}: clear forever\n")
-      continue
-    }
-
-    lasting = model.overlap_length(jobs, time).map(length => "for {length}s") else "and never stop"
-    moment = "second {time} ({seconds.format(time)})"
-    expected.stdout.add("g{at}: {names_of(members, " + ")} collide at {moment}, {lasting}\n")
-    expected.exit_code = 1
-  }
-
-  input = sample.file(edit rng)
-  with_tool(() => { expect run_command("check -", input: input) == expected })
+// The members are some of the sample's jobs, in any order.
+fn Sample.pick_pool(self, name: Str, edit rng: random.Rng) -> Pool {
+  var members =
+    List.filled_by(5, at => Member { name: "j{at}", job: @jobs[at], load: 1 + rng.below(3) })
+  rng.shuffle(edit members)
+  members.truncate(1 + rng.below(5))
+  Pool { name, capacity: 1 + rng.below(6), members }
 }
+
+fn pool_line(pool: Pool) -> Text {
+  members = pool.members.map(member => {
+    if member.load == 1 { member.name } else { "{member.name} {member.load}" }
+  })
+
+  "pool {pool.name} holds {pool.capacity}: {members.join(", ")}\n"
+}
+
+// Reading the schedule
 
 // A cut may fall in a word, a comment or a character, or between a CR and its LF.
 test "a schedule that's cut anywhere but between lines gets no answer" (seed: u64) with scenarios {
@@ -95,21 +96,26 @@ test "a schedule that's cut anywhere but between lines gets no answer" (seed: u6
   })
 }
 
-// The members are some of the sample's jobs, in any order.
-fn Sample.pick_pool(self, name: Str, edit rng: random.Rng) -> Pool {
-  var members =
-    List.filled_by(5, at => Member { name: "j{at}", job: @jobs[at], load: 1 + rng.below(3) })
-  rng.shuffle(edit members)
-  members.truncate(1 + rng.below(5))
-  Pool { name, capacity: 1 + rng.below(6), members }
-}
+// check
 
-fn pool_line(pool: Pool) -> Text {
-  members = pool.members.map(member => {
-    if member.load == 1 { member.name } else { "{member.name} {member.load}" }
-  })
+test "check's whole output is the model's" (seed: u64) with scenarios {
+  var rng = random.new(seed), expected = CommandResult { exit_code: 0 }
+  sample = Sample(edit rng)
+  for at, members in sample.groups {
+    jobs = sample.timings(members)
+    time = model.first_overlap(jobs) else {
+      expected.stdout.add("g{at}: clear forever\n")
+      continue
+    }
 
-  "pool {pool.name} holds {pool.capacity}: {members.join(", ")}\n"
+    lasting = model.overlap_length(jobs, time).map(length => "for {length}s") else "and never stop"
+    moment = "second {time} ({seconds.format(time)})"
+    expected.stdout.add("g{at}: {names_of(members, " + ")} collide at {moment}, {lasting}\n")
+    expected.exit_code = 1
+  }
+
+  input = sample.file(edit rng)
+  with_tool(() => { expect run_command("check -", input: input) == expected })
 }
 
 fn model_overload_line(pool: Pool, time: Int) -> Text {
@@ -142,9 +148,17 @@ test "check's whole output for pools is the model's" (seed: u64) with scenarios 
   with_tool(() => { expect run_command(command, input: input) == expected })
 }
 
-fn Sample.safe_offsets(self, new: NewJob, groups: [List<Int>]) -> List<Int> {
+// place
+
+// What `place` is asked to keep the new job clear of. A job that's avoided is a group of one.
+data Request { new: NewJob, groups: List<List<Int>>, pools: List<JoinedPool> }
+
+fn Sample.safe_offsets(self, request: Request) -> List<Int> {
+  new = request.new
   List.filled_by(new.period, offset => offset).filter(offset => {
-    groups.all(members => model.is_safe(@timings(members), new.period, offset, new.duration))
+    placed = model.job(new.period, offset, new.duration)
+    request.groups.all(group => model.is_safe(@timings(group), new.period, offset, new.duration))
+      and request.pools.all(joined => model.fits_in(joined, placed))
   })
 }
 
@@ -181,146 +195,119 @@ fn expect_pick(picked: CommandResult, listed: CommandResult, safe: [Int]) {
   expect picked == printed(0, ["Start at second {offset} ({seconds.format(offset)})."])
 }
 
-fn expect_culprits(answer: CommandResult, sample: Sample, new: NewJob, asked: [List<Int>]) {
+// Reads the lines that blame groups and then pools, which have to be some of those asked about.
+fn read_blame(answer: CommandResult, asked: Request) -> Request {
   lines = answer.stdout.lines()
-  expect answer.exit_code == 1 and lines[0] == "No offset is safe. They're all ruled out by:"
+  expect answer.exit_code == 1 and lines[0] == blame_heading
 
-  var culprits = List<List<Int>>()
+  var culprits = Request { new: asked.new, groups: [], pools: [] }
   for line in lines[1..] {
-    named = asked.first_where(members => line == "  {names_of(members, " + ")}")
-    culprits.push(named else panic("a culprit wasn't asked about"))
+    group = asked.groups.first_where(members => line == "  {names_of(members, " + ")}") else break
+    culprits.groups.push(group)
   }
 
-  expect sample.safe_offsets(new, culprits).is_empty()
-  for at in 0..culprits.size {
-    expect not sample.safe_offsets(new, culprits[..at] + culprits[at + 1..]).is_empty()
+  for one in asked.pools {
+    names = lines.filter_map(line => line.strip_prefix("  {one.pool.name}: ")).first() else continue
+    members = one.pool.members.filter(member => names.split_text(", ").has(member.name))
+    culprits.pools.push(JoinedPool { ..one, pool: Pool { ..one.pool, members } })
   }
+
+  expect lines[1 + culprits.groups.size..].map(line => "{line}") == culprits.pools.map(
+    one => "  {one.pool.name}: {one.pool.members.map(member => member.name).join(", ")}"
+  )
+  culprits
+}
+
+// The culprits leave no offset, but would without any one group, or any one member of a pool.
+fn expect_blame(answer: CommandResult, sample: Sample, asked: Request) {
+  culprits = read_blame(answer, asked)
+  expect sample.safe_offsets(culprits).is_empty()
+  for at in 0..culprits.groups.size {
+    var fewer = copy culprits
+    _ = fewer.groups.remove(at)
+    expect not sample.safe_offsets(fewer).is_empty()
+  }
+
+  for at, one in culprits.pools {
+    expect not one.pool.members.is_empty()
+    for index in 0..one.pool.members.size {
+      var fewer = copy culprits
+      _ = fewer.pools[at].pool.members.remove(index)
+      expect not sample.safe_offsets(fewer).is_empty()
+    }
+  }
+}
+
+// Runs `place` with these options, and then with --pick as well.
+fn expect_placement(options: Str, input: Str, sample: Sample, asked: Request) {
+  command = "place - --every {asked.new.period} --for {asked.new.duration}{options}"
+  safe = sample.safe_offsets(asked)
+  with_tool(() => {
+    answer = run_command(command, input: input)
+    if safe.is_empty() {
+      expect_blame(answer, sample, asked)
+    } else if safe.size == asked.new.period {
+      expect answer == printed(0, ["Every offset is safe."])
+    } else {
+      expect_offsets(answer, safe, asked.new.period)
+    }
+
+    expect_pick(run_command("{command} --pick", input: input), answer, safe)
+  })
 }
 
 test "place's whole output is the model's, for any mix of options" (seed: u64) with scenarios {
   var rng = random.new(seed), asked = List<List<Int>>()
   sample = Sample(edit rng)
   new = NewJob { period: pick_period(edit rng), duration: 1 + rng.below(3) }
-  var command = "place - --every {new.period} --for {new.duration}"
+  var options = ""
   for _ in 0..rng.below(5) {
     match rng.below(3) {
       0 => {
         avoided = pick_avoided(edit rng)
-        command.add(" --avoid {names_of(avoided, ",")}")
+        options.add(" --avoid {names_of(avoided, ",")}")
         for at in avoided { asked.push([at]) }
       }
       1 => {
         members = pick_members(edit rng)
-        command.add(" --avoid-together {names_of(members, ",")}")
+        options.add(" --avoid-together {names_of(members, ",")}")
         asked.push(members)
       }
       else => {
         at = rng.below(sample.groups.size)
-        command.add(" --join g{at}")
+        options.add(" --join g{at}")
         asked.push(sample.groups[at])
       }
     }
   }
 
   if asked.is_empty() { asked = List.filled_by(sample.jobs.size, at => [at]) }
-  safe = sample.safe_offsets(new, asked)
-  input = sample.file(edit rng)
-  with_tool(() => {
-    answer = run_command(command, input: input)
-    if safe.is_empty() {
-      expect_culprits(answer, sample, new, asked)
-    } else if safe.size == new.period {
-      expect answer == printed(0, ["Every offset is safe."])
-    } else {
-      expect_offsets(answer, safe, new.period)
-    }
-
-    expect_pick(run_command("{command} --pick", input: input), answer, safe)
+  expect_placement(options, sample.file(edit rng), sample, Request {
+    new,
+    groups: asked,
+    pools: [],
   })
-}
-
-// The new job's load is added to the pool's, a second at a time.
-fn Sample.offsets_in_pools(
-  self,
-  new: NewJob,
-  groups: [List<Int>],
-  pools: [JoinedPool],
-) -> List<Int> {
-  @safe_offsets(new, groups).filter(offset => {
-    placed = model.job(new.period, offset, new.duration)
-    pools.all(one => model.fits_in(one, placed))
-  })
-}
-
-// Reads the lines that blame jobs and then pools, and tries leaving off each line and each member.
-fn expect_blame(
-  answer: CommandResult,
-  sample: Sample,
-  new: NewJob,
-  avoided: [Int],
-  joined: [JoinedPool],
-) {
-  lines = answer.stdout.lines()
-  expect answer.exit_code == 1 and lines[0] == "No offset is safe. They're all ruled out by:"
-
-  groups = lines[1..].filter_map(
-    line => avoided.first_where(at => line == "  j{at}").map(at => List.filled(1, at))
-  )
-  var pools = List<JoinedPool>()
-  for one in joined {
-    names = lines.filter_map(line => line.strip_prefix("  {one.pool.name}: ")).first() else continue
-    members = one.pool.members.filter(member => names.split_text(", ").has(member.name))
-    pools.push(JoinedPool { ..one, pool: Pool { ..one.pool, members } })
-  }
-
-  expect lines[1 + groups.size..].map(line => "{line}") == pools.map(
-    one => "  {one.pool.name}: {one.pool.members.map(member => member.name).join(", ")}"
-  )
-  expect sample.offsets_in_pools(new, groups, pools).is_empty()
-  for at in 0..groups.size {
-    expect not sample.offsets_in_pools(new, groups[..at] + groups[at + 1..], pools).is_empty()
-  }
-
-  for at, one in pools {
-    expect not one.pool.members.is_empty()
-    for index in 0..one.pool.members.size {
-      var fewer = copy pools
-      _ = fewer[at].pool.members.remove(index)
-      expect not sample.offsets_in_pools(new, groups, fewer).is_empty()
-    }
-  }
 }
 
 test "place's whole output is the model's, when pools are joined" (seed: u64) with scenarios {
   var rng = random.new(seed), joined = List<JoinedPool>(), input = ""
   sample = Sample(edit rng)
   new = NewJob { period: pick_period(edit rng), duration: 1 + rng.below(3) }
-  var command = "place - --every {new.period} --for {new.duration}"
+  var options = ""
   for at in 0..=rng.below(3) {
     pool = sample.pick_pool("p{at}", edit rng)
     load = 1 + rng.below(pool.capacity)
     input = pool_line(pool) + input
-    command.add(if load == 1 { " --join p{at}" } else { " --join p{at}:{load}" })
+    options.add(if load == 1 { " --join p{at}" } else { " --join p{at}:{load}" })
     joined.push(JoinedPool { pool, load })
   }
 
   count = rng.below(3)
   avoided = List.filled_by(count, _ => rng.below(5))
-  for at in avoided { command.add(" --avoid j{at}") }
-  safe = sample.offsets_in_pools(new, avoided.map(at => List.filled(1, at)), joined)
+  for at in avoided { options.add(" --avoid j{at}") }
   input.add(sample.file(edit rng))
-  with_tool(() => {
-    answer = run_command(command, input: input)
-    if safe.is_empty() {
-      expect_blame(answer, sample, new, avoided, joined)
-    } else if safe.size == new.period {
-      expect answer == printed(0, ["Every offset is safe."])
-    } else {
-      expect_offsets(answer, safe, new.period)
-    }
-
-    expect_pick(run_command("{command} --pick", input: input), answer, safe)
-  })
+  groups = avoided.map(at => List.filled(1, at))
+  expect_placement(options, input, sample, Request { new, groups, pools: joined })
 }
 
 test "it makes no difference how --avoid's names are split up" (seed: u64) with scenarios {
