@@ -1,35 +1,12 @@
 #!/usr/bin/env python3
-"""Runs the built program, $PROGRAM, on small groups in which jobs share a drifting period.
-
-A job is (period, offset, duration).
-"""
+"""Runs the built program on small groups in which jobs share a drifting period."""
 import math
-import os
 import random
-import subprocess
 
-HOUR = 3600
-DAY = 86_400
-PATIENCE = 20  # Each answer is due in a few seconds. The rest is for a busy machine.
+from helpers import DAY, HOUR, run
+
 PLACE = ["place", "--every", "10h", "--for", "10m", "--join", "g"]
 rng = random.Random(5)
-
-
-def run(jobs, command, capacity=None, patience=PATIENCE):
-    """With a capacity, g is a pool and not a group."""
-    lines = [f"job j{i} every {p} from {o} for {d}" for i, (p, o, d) in enumerate(jobs)]
-    names = [f"j{i}" for i in range(len(jobs))]
-    if capacity:
-        lines.append(f"pool g holds {capacity}: " + ", ".join(names))
-    else:
-        lines.append("group g: " + " ".join(names))
-    return subprocess.run(
-        [os.environ["PROGRAM"], *command, "-"],
-        input="\n".join(lines) + "\n",
-        text=True,
-        capture_output=True,
-        timeout=patience,
-    ).stdout
 
 
 def pairs(periods, duration):
@@ -46,17 +23,18 @@ def test_placing():
     listed = "Safe offsets in seconds, repeating every 36000 (10h):\n"
     listed += "  3600 to 35400 (1h to 9h50m)\n"
     for jobs in [MEETING + THREE_PAIRS, MEETING + TWO_PAIRS]:
-        assert run(jobs, PLACE) == run(jobs, PLACE, len(jobs)) == listed, jobs
+        assert run(jobs, *PLACE) == run(jobs, *PLACE, capacity=len(jobs)) == (0, listed), jobs
 
 
 def test_checking():
     for jobs in [NEVER_MEETING + THREE_PAIRS, NEVER_MEETING + TWO_PAIRS]:
-        assert run(jobs, ["check"]) == run(jobs, ["check"], len(jobs) - 1) == "g: clear forever\n"
+        for capacity in [None, len(jobs) - 1]:
+            assert run(jobs, "check", capacity=capacity) == (0, "g: clear forever\n"), jobs
 
 
 def test_a_pool_that_is_overloaded_millions_of_years_away():
     """It takes two round jobs and all the pairs. This is the slowest answer, at about 4 seconds."""
-    answer = run(NEVER_MEETING + THREE_PAIRS, ["check"], 7, patience=60)
+    _, answer = run(NEVER_MEETING + THREE_PAIRS, "check", capacity=7, patience=60)
     assert answer.startswith("g: load 8 of 7 at second 210530482835399 "), answer
 
 
@@ -89,14 +67,15 @@ def test_drifting_jobs_that_meet_change_no_answer():
         extra = [job for period in drifting_periods(3) for job in meeting_jobs(period)]
         jobs = MEETING + extra
         rng.shuffle(jobs)
-        assert run(jobs, PLACE, rng.choice([None, len(jobs)])) == run(MEETING, PLACE), jobs
+        capacity = rng.choice([None, len(jobs)])
+        assert run(jobs, *PLACE, capacity=capacity) == run(MEETING, *PLACE), jobs
 
         jobs = NEVER_MEETING + extra
         rng.shuffle(jobs)
         capacity = rng.choice([None, len(jobs) - 1])
-        assert run(jobs, ["check"], capacity) == "g: clear forever\n", jobs
-        answer = run(jobs, ["check", "--within", "1000000000y"], capacity)
-        assert answer == "g: clear for the first 1000000000y\n", jobs
+        assert run(jobs, "check", capacity=capacity) == (0, "g: clear forever\n"), jobs
+        answer = run(jobs, "check", "--within", "1000000000y", capacity=capacity)
+        assert answer == (0, "g: clear for the first 1000000000y\n"), jobs
 
 
 def test_a_pair_collides_like_the_one_job_that_it_amounts_to():
@@ -105,8 +84,8 @@ def test_a_pair_collides_like_the_one_job_that_it_amounts_to():
         singles = [(p, p + rng.randrange(p), rng.randint(10, 30)) for p in drifting_periods(5)]
         jobs = [(p, o, p // 3) for p, o, _ in singles]
         jobs += [(p, o + d - p // 3, p // 3) for p, o, d in singles]
-        expected = run(singles, ["check"]).partition(" at ")[2]
-        assert expected and run(jobs, ["check"]).endswith(expected), jobs
+        expected = run(singles, "check")[1].partition(" at ")[2]
+        assert expected and run(jobs, "check")[1].endswith(expected), jobs
 
 
 test_placing()

@@ -1,29 +1,16 @@
 #!/usr/bin/env python3
-"""Runs the built program, $PROGRAM, on dozens of jobs and on the largest numbers it takes.
+"""Runs the built program on dozens of jobs and on the largest numbers it takes.
 
 The expected answers are worked out here, in other ways than the program's.
 """
-import itertools
 import math
-import os
 import random
 import re
-import subprocess
 
-DAY = 86_400
-WEEK = 7 * DAY
+from helpers import DAY, WEEK, conflict_second, first_overlap_of_coprime, listed_offsets, run
+
 PERIODS = [60, 300, 420, 900, 3600, 5400, 6 * 3600, DAY, WEEK]
 rng = random.Random(1)
-
-
-def run(jobs, command, *options):
-    """Each job is (period, offset, duration), and they're all in the group g."""
-    lines = [f"job j{i} every {p} from {o} for {d}" for i, (p, o, d) in enumerate(jobs)]
-    lines.append("group g: " + " ".join(f"j{i}" for i in range(len(jobs))))
-    arguments = [os.environ["PROGRAM"], command, "-", *map(str, options)]
-    schedule = "\n".join(lines) + "\n"
-    done = subprocess.run(arguments, input=schedule, text=True, capture_output=True)
-    return done.returncode, done.stdout
 
 
 def first_collision(jobs):
@@ -31,7 +18,7 @@ def first_collision(jobs):
     if (code, output) == (0, "g: clear forever\n"):
         return None
     assert code == 1, (code, jobs)
-    return int(re.search(r"at second (\d+)", output)[1])
+    return conflict_second(output)
 
 
 def coprime_periods(count, highest):
@@ -41,17 +28,6 @@ def coprime_periods(count, highest):
             periods.append(highest)
         highest -= 1
     return periods
-
-
-def solve_every_combination(jobs):
-    """The textbook remainder theorem, once for each choice of a second from every job's run."""
-    cycle = math.prod(p for p, _, _ in jobs)
-    terms = [
-        [(o + second) * (cycle // p) * pow(cycle // p, -1, p) for second in range(d)]
-        for p, o, d in jobs
-    ]
-    start = max(o for _, o, _ in jobs)
-    return start + min((sum(choice) - start) % cycle for choice in itertools.product(*terms))
 
 
 def running_seconds(period, offset, duration):
@@ -81,17 +57,13 @@ def safe_offsets(jobs, period, duration, *options):
         return []
     if output == "Every offset is safe.\n":
         return list(range(period))
-    cycle = int(re.search(r"repeating every (\d+)", output)[1])
-    listed = set()
-    for first, last in re.findall(r"^  (\d+)(?: to (\d+))? \(", output, re.M):
-        listed.update(range(int(first), int(last or first) + 1))
-    return [offset for offset in range(period) if offset % cycle in listed]
+    return listed_offsets(output, period)
 
 
 def test_distant_collisions():
     for count, highest, duration in [(36, 10**18, 1), (3, 10**18, 40), (12, 1000, 2), (4, DAY, 20)]:
         jobs = [(p, rng.randrange(p), duration) for p in coprime_periods(count, highest)]
-        assert first_collision(jobs) == solve_every_combination(jobs), jobs
+        assert first_collision(jobs) == first_overlap_of_coprime(jobs), jobs
 
 
 def test_weekly_schedules():

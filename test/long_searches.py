@@ -1,34 +1,24 @@
 #!/usr/bin/env python3
-"""Checks that the built program, $PROGRAM, doesn't leave its user waiting without a word."""
+"""Checks that the built program doesn't leave its user waiting without a word."""
 import math
-import os
 import random
 import select
 import subprocess
 from concurrent.futures import ThreadPoolExecutor
 
-PATIENCE = 20  # The note is due after 3 seconds. The rest is for a busy machine.
+from helpers import PATIENCE, command_line, schedule
 
 
 def expect_answer_or_note(jobs, capacity=None):
-    """Each job is (period, offset, duration), and with a capacity they're a pool, not a group.
-
-    The search is stopped once it has said something.
-    """
-    lines = [f"job j{i} every {p} from {o} for {d}" for i, (p, o, d) in enumerate(jobs)]
-    names = [f"j{i}" for i in range(len(jobs))]
-    if capacity:
-        lines.append(f"pool g holds {capacity}: " + ", ".join(names))
-    else:
-        lines.append("group g: " + " ".join(names))
+    """The note is due after 3 seconds. The search is stopped once it has said something."""
     with subprocess.Popen(
-        [os.environ["PROGRAM"], "check", "-"],
+        command_line("check"),
         stdin=subprocess.PIPE,
         stdout=subprocess.PIPE,
         stderr=subprocess.STDOUT,
         text=True,
     ) as search:
-        search.stdin.write("\n".join(lines) + "\n")
+        search.stdin.write(schedule(jobs, capacity))
         search.stdin.close()
         has_spoken = select.select([search.stdout], [], [], PATIENCE)[0]
         said = search.stdout.readline() if has_spoken else "nothing"

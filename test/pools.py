@@ -1,44 +1,36 @@
 #!/usr/bin/env python3
-"""Runs the built program, $PROGRAM, on pools of the sizes that it has to answer promptly.
+"""Runs the built program on pools of the sizes that it has to answer promptly.
 
 The expected answers are worked out here, in other ways than the program's. A member is
-(period, offset, duration, load), and the first is named j0.
+(period, offset, duration, load).
 """
 import itertools
 import math
-import os
 import random
-import re
-import subprocess
 
-DAY = 86_400
-WEEK = 7 * DAY
+from helpers import (
+    DAY,
+    WEEK,
+    blamed_jobs,
+    conflict_second,
+    first_overlap_of_coprime,
+    listed_offsets,
+    listed_ranges,
+    run,
+)
+
 PERIODS = [period for period in range(60, WEEK + 1) if WEEK % period == 0]
-PATIENCE = 20  # Each answer is due in a few seconds. The rest is for a busy machine.
 rng = random.Random(3)
 
 
-def run(members, capacity, command, *options):
-    lines = [f"job j{i} every {p} from {o} for {d}" for i, (p, o, d, _) in enumerate(members)]
-    loads = ", ".join(f"j{i} {member[3]}" for i, member in enumerate(members))
-    done = subprocess.run(
-        [os.environ["PROGRAM"], command, "-", *map(str, options)],
-        input="\n".join(lines) + f"\npool p holds {capacity}: {loads}\n",
-        text=True,
-        capture_output=True,
-        timeout=PATIENCE,
-    )
-    return done.returncode, done.stdout
-
-
 def first_overload(members, capacity):
-    code, output = run(members, capacity, "check")
-    if (code, output) == (0, "p: clear forever\n"):
+    code, output = run(members, "check", capacity=capacity)
+    if (code, output) == (0, "g: clear forever\n"):
         return None
-    time = int(re.search(r"at second (\d+)", output)[1])
+    time = conflict_second(output)
     running = [i for i, (p, o, d, _) in enumerate(members) if time >= o and (time - o) % p < d]
     load = sum(members[i][3] for i in running)
-    assert code == 1 and output.startswith(f"p: load {load} of {capacity} at "), output
+    assert code == 1 and output.startswith(f"g: load {load} of {capacity} at "), output
     assert output.endswith(", from " + " + ".join(f"j{i}" for i in running) + "\n"), output
     return time
 
@@ -67,23 +59,20 @@ def clear_offsets(loads, room, period, duration):
 
 def check_placing(members, room, period, duration):
     """Returns the members that were blamed, if any."""
-    options = ["--every", period, "--for", duration, "--join", "p:3"]
-    code, output = run(members, room + 3, "place", *options)
+    options = ["--every", period, "--for", duration, "--join", "g:3"]
+    code, output = run(members, "place", *options, capacity=room + 3)
     cycle, expected = clear_offsets(weekly_loads(members), room, period, duration)
     assert code == (0 if expected else 1), (code, members)
     if not expected:
-        blamed = [members[int(i)] for i in re.findall(r"j(\d+)", output)]
+        blamed = blamed_jobs(output, members)
         assert not clear_offsets(weekly_loads(blamed), room, period, duration)[1], members
         return blamed
     if len(expected) == cycle:
         assert output == "Every offset is safe.\n", members
         return []
-    repeat = int(re.search(r"repeating every (\d+)", output)[1])
-    listed = set()
-    for first, last in re.findall(r"^  (\d+)(?: to (\d+))? \(", output, re.M):
-        listed.update(range(int(first), int(last or first) + 1))
+    repeat, _ = listed_ranges(output)
     assert cycle % repeat == 0, members
-    assert [at for at in range(cycle) if at % repeat in listed] == expected, members
+    assert listed_offsets(output, cycle) == expected, members
     return []
 
 
@@ -129,19 +118,13 @@ def test_blaming_all_forty():
 
 
 def earliest_of_every_combination(members, capacity):
-    """The textbook remainder theorem, for each set of members and each second of their runs."""
-    times = []
-    for count in range(1, len(members) + 1):
-        for chosen in itertools.combinations(members, count):
-            if sum(member[3] for member in chosen) > capacity:
-                cycle = math.prod(member[0] for member in chosen)
-                terms = [
-                    [(o + second) * (cycle // p) * pow(cycle // p, -1, p) for second in range(d)]
-                    for p, o, d, _ in chosen
-                ]
-                start = max(member[1] for member in chosen)
-                times += [start + (sum(c) - start) % cycle for c in itertools.product(*terms)]
-    return min(times)
+    """Tries each set of members that's too heavy. Their periods have to share no factor."""
+    return min(
+        first_overlap_of_coprime(chosen)
+        for count in range(1, len(members) + 1)
+        for chosen in itertools.combinations(members, count)
+        if sum(member[3] for member in chosen) > capacity
+    )
 
 
 def test_distant_overloads():
