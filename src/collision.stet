@@ -175,10 +175,3 @@ pub proof fn clear_pairs_take_turns(first: Timing, next: Timing) {
     shared_second_is_a_collision(first, first_run, next, next_run)
   }
 }
-
-// Two jobs can even fill their period between them, with no gap either way.
-pub proof fn handing_over_is_no_collision(first: Timing, next: Timing) {
-  require next.period == first.period, first.duration + next.duration == first.period
-  require next.offset == first.offset + first.duration
-  claim never_collide([first, next])
-}

@@ -1,7 +1,7 @@
 // Decides whether jobs ever overlap, without asking when they first do.
 import big { Integer }
 import ./folding
-import ./modular { div, gcd, max_modulus, mod }
+import ./modular { div, gcd, max_modulus }
 import ./sieve { Search, Sieve }
 import ./sweep
 import ./timing { Period, Second, Timing, all_cover, is_clear_between }

@@ -1,10 +1,8 @@
 // `collide place`: lists or picks the offsets that keep a new job clear, or says why none does.
 import cli
 import ./avoid { Avoid }
-import ./collision
 import ./constraint { Constraint }
-import ./joining { Join, is_joined }
-import ./loads
+import ./joining
 import ./new_job { NewJob }
 import ./outcome { Outcome }
 import ./pick
@@ -12,8 +10,7 @@ import ./placement { SafeOffsets }
 import ./reading { printed_lines }
 import ./report
 import ./schedule { Mistake, Schedule }
-import ./seconds
-import ./timing { Offset, Second, Timing }
+import ./timing { Offset }
 
 part specs/place_command, proofs/place_command
 

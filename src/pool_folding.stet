@@ -3,7 +3,7 @@
 import ./folding
 import ./loads { Member, steady_load }
 import ./modular { Modulus, mod }
-import ./timing { Second, Timing }
+import ./timing { Second }
 
 part proofs/pool_folding
 

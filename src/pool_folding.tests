@@ -1,6 +1,7 @@
 import random
 import ./loads { Pool }
 import ./model { job, pool_of }
+import ./timing { Timing }
 
 fn folded_periods(jobs: [Timing], other_period: Int) -> List<Int> {
   fold(pool_of(1, jobs.map(one => (one, 1))).members, other_period).map(member => member.job.period)

@@ -1,5 +1,6 @@
 // Finds the offsets that one pool rules out for a new job, from a sweep through the pool's cycle.
 import big { Integer }
+import ./folding
 import ./loads { Capacity, Member, steady_load }
 import ./modular { mod, remainder }
 import ./new_job { NewJob }

@@ -2,7 +2,7 @@
 // and end. It doesn't matter to this one how many ways there are to overload the pool.
 import big { Integer }
 import ./loads { Capacity, Member, Pool, steady_load }
-import ./modular { Modulus, max_modulus, mod }
+import ./modular { max_modulus, mod }
 import ./spans { Span, add_span, is_in, lie_before }
 import ./timing { Offset, Second, Timing }
 

@@ -15,10 +15,6 @@ pub proof fn clear_before_zero(pool: Pool) {
   }
 }
 
-pub proof fn load_is_of_running_members(members: [Member], time: Int) {
-  claim load_at(members, time) == running_members(members, time).sum(member => member.load)
-}
-
 // Only the members that have started count, and they might as well have always been repeating.
 pub proof fn load_is_of_started_members(members: [Member], from: Int, time: Int) {
   require from <= time

@@ -1,7 +1,5 @@
 part of pool_survey
 
-import ../folding
-
 // Started at this offset, the new job runs at some second from `start` up to `end`.
 spec fn runs_during(new: NewJob, offset: Int, start: Int, end: Int) -> Bool {
   opaque

@@ -61,8 +61,3 @@ pub proof fn no_start_no_overlap(jobs: [Timing], from: Int, to: Int) {
   if last <= from { return }
   no_start_no_overlap(jobs, from, last)
 }
-
-pub proof fn start_is_overlap(jobs: [Timing], at: Int, time: Int) {
-  require all_cover(starting(jobs, at), time)
-  claim all_cover(jobs, time)
-}

@@ -1,5 +1,11 @@
 part of place_command
 
+import ../collision
+import ../joining { Join, is_joined }
+import ../loads
+import ../seconds
+import ../timing { Second, Timing }
+
 // What's printed is about the job and the constraints that the command line asked for.
 pub spec fn has_answered_place(existing: Schedule, options: Place, outcome: Outcome) -> Bool {
   any new: NewJob {
