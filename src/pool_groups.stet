@@ -74,21 +74,19 @@ pub fn first_collision(
 
   suspects = without_clear(unsettled, :by_families, () => on_progress(start))
   end = Integer.from_int(horizon else max(near_future, from))
-  if search_between(jobs_of(suspects), start, end, on_progress) is some(time) {
-    return :conflict_at(time)
-  }
+  if search_between(suspects, start, end, on_progress) is some(time) { return :conflict_at(time) }
 
   if horizon is some(given) { return :clear_until(given) }
 
   colliding = without_clear(suspects, :at_any_cost, () => on_progress(end))
   if colliding.is_empty() { return :clear_forever }
-  time = search_between(jobs_of(colliding), end, none, on_progress)
+  time = search_between(colliding, end, none, on_progress)
   :conflict_at(time else panic("only an end stops the search"))
 }
 
-fn jobs_of(suspects: [Suspect]) -> List<List<Timing>> { suspects.map(one => one.jobs) }
+spec fn jobs_of(suspects: [Suspect]) -> [List<Timing>] { suspects.map(one => one.jobs) }
 
-fn without_clear(suspects: [Suspect], effort: Effort, on_tick: fn()) -> List<Suspect> {
+fn without_clear(take suspects: List<Suspect>, effort: Effort, on_tick: fn()) -> List<Suspect> {
   claim every one in result {
     any given in suspects { one.jobs == given.jobs }
   }
@@ -98,9 +96,9 @@ fn without_clear(suspects: [Suspect], effort: Effort, on_tick: fn()) -> List<Sus
   }
 
   var kept = List<Suspect>()
-  for given in suspects {
+  for given in take suspects {
     on_tick()
-    var one = copy given
+    var one = given
     if not one.is_found_clear(effort, on_tick) { kept.push(one) }
   }
 
@@ -110,11 +108,12 @@ fn without_clear(suspects: [Suspect], effort: Effort, on_tick: fn()) -> List<Sus
 // Every group is searched as far as the others before any goes further. Otherwise one whose
 // collision is too far away to find could hold up another that collides soon.
 fn search_between(
-  groups: [List<Timing>],
+  suspects: [Suspect],
   from: Integer,
   end: Integer?,
   on_progress: fn(Integer),
 ) -> Integer? {
+  spec groups = jobs_of(suspects)
   claim if result is some(time) {
     any_all_running(groups, time.value())
       and are_clear_before(groups, time.value())
@@ -129,7 +128,7 @@ fn search_between(
     var limit = clear_until.add_int(1).mul_int(growth), has_collided = false
     if end is some(last) and last.compare(limit) < 0 { limit = last }
     spec reach = limit.value()
-    for at, jobs in groups {
+    for at, one in suspects {
       invariant are_clear_before(groups[..at], limit.value())
       invariant if has_collided {
         any_all_running(groups, limit.value()) and 0 <= limit.value() < reach
@@ -138,7 +137,7 @@ fn search_between(
       }
 
       on_progress(clear_until)
-      time = collision.skip_to_collision(jobs, copy limit, _ => on_progress(clear_until))
+      time = collision.skip_to_collision(one.jobs, copy limit, _ => on_progress(clear_until))
       if time.compare(limit) < 0 {
         limit = time
         has_collided = true
