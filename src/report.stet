@@ -1,5 +1,6 @@
 // The wording of the answers.
 import big { Integer }
+import ./collision
 import ./constraint { Constraint }
 import ./loads { Pool }
 import ./reading
@@ -29,6 +30,9 @@ pub fn verdict_line(name: Str, limit: Limit, found: Verdict) -> Text {
 
 fn collision_line(name: Str, group: Group, time: Integer) -> Text {
   proved require timing.all_running(group.jobs, time.value())
+  claim if collision.no_collision_before(group.jobs, time.value()) {
+    reading.is_first_collision(result, name.bytes + ": ", group, time.value())
+  }
 
   length = timing.overlap_length(group.jobs, time)
   lasting = if length is some(count) { "for {seconds.format(count)}" } else { "and never stop" }
@@ -36,6 +40,10 @@ fn collision_line(name: Str, group: Group, time: Integer) -> Text {
 }
 
 fn overload_line(name: Str, pool: Pool, time: Integer) -> Text {
+  claim if pool.is_overloaded(time.value()) and pool.is_clear_before(time.value()) {
+    reading.is_first_overload(result, name.bytes + ": ", pool, time.value())
+  }
+
   running = loads.running_at(pool.members, time)
   length = pool.overload_length(time)
   lasting = if length is some(count) { "for at least {seconds.format(count)}" } else { "forever" }

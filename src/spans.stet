@@ -71,6 +71,11 @@ pub fn merged(spans: [Span]) -> List<Span> {
   var fewer = List<Span>()
   for at, span in sorted {
     invariant every point: Offset { is_in(fewer, point) == is_in(sorted[..at], point) }
+    invariant if every given in sorted { given.start < given.end } {
+      are_in_order(fewer) and every kept in fewer {
+        kept.start < kept.end and every later in sorted[at..] { kept.start <= later.start }
+      }
+    }
 
     add_span(edit fewer, span)
   }
