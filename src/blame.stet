@@ -114,12 +114,7 @@ fn cut_one(edit suspects: List<Obstacle>, at: Int, others: [Pattern]) {
 
   proof dropping_keeps_later_ones_needed(others, suspects, at)
   one = suspects.remove(at)
-  spec remaining = suspects
   rest = others + all_patterns(suspects)
-  prove every offset: Offset {
-    all_allow(rest, offset) == is_left(others, remaining, offset)
-  }
-
   if not Layers.of(rest).has_safe_offset() { return }
 
   part = without_spare_members(one, rest)

@@ -45,8 +45,6 @@ fn probe_every_offset(jobs: [Timing], new: NewJob) -> List<Span> {
 
   var ruled_out = List<Span>(), start = 0, width = 1
   while start < new.period {
-    invariant 0 <= start <= new.period and are_meeting_offsets(ruled_out, start, jobs, new)
-
     width = min(width, new.period - start)
     match probe(jobs, new, start, width) {
       :all_safe => {

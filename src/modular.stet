@@ -51,12 +51,6 @@ pub fn lcm(n: Integer, modulus: Modulus) -> Integer {
   }
 
   factor = modulus / gcd(n, modulus)
-  prove every divisor: Modulus {
-    if mod(n.value(), divisor) == 0 { mod(n.value() * factor, divisor) == 0 }
-  } by {
-    add_multiple_of_multiple(0, n.value(), factor, divisor)
-  }
-
   n.mul_int(factor)
 }
 

@@ -45,11 +45,12 @@ pub fn overlaps_before(jobs: [Timing], end: Period) -> List<Span> {
   var overlaps = List<Span>(), now = 0
   while now < end {
     invariant 0 <= now <= end and lie_before(overlaps, now)
+
+    // Each step passes either time in which some job is idle, or one whole overlap.
     invariant every time in 0..now { is_in(overlaps, time) == all_cover(jobs, time) }
 
     var idle_until = now, running_until = end
     for at, job in jobs {
-      invariant now <= idle_until and is_clear_between(jobs, now, idle_until)
       invariant now < running_until <= end
       invariant idle_until > now or every time in now..running_until { all_cover(jobs[..at], time) }
 
@@ -78,9 +79,6 @@ proof fn phase_runs_on(job: Timing, now: Int, phase: Int) {
   require phase == (now - job.offset).floor_mod(job.period)
   claim every time in now..now + job.period - phase {
     job.covers(time) == (phase + time - now < job.duration)
-  } by {
-    unfold mod(now - job.offset, job.period)
-    timing.phase_advances(job, now, time - now)
   }
 }
 

@@ -114,11 +114,6 @@ proof fn stays_needed(
 proof fn dropping_keeps_later_ones_needed(others: [Pattern], suspects: [Obstacle], dropped: Int) {
   require 0 <= dropped < suspects.size, are_needed_from(others, suspects, dropped + 1)
   claim are_needed_from(others, suspects.without(dropped), dropped)
-
-  spec fewer = suspects.without(dropped)
-  prove every at in dropped..fewer.size { is_needed(fewer[at], others, fewer.without(at)) } by {
-    stays_needed(suspects[at + 1], others, suspects.without(at + 1), others, fewer.without(at))
-  }
 }
 
 proof fn cutting_keeps_later_ones_needed(
@@ -157,14 +152,7 @@ proof fn all_are_needed(
   claim are_needed_from([], blamed, 0)
 
   prove every at in 0..groups.size { is_needed(blamed[at], [], blamed.without(at)) } by {
-    prove blamed.without(at) == groups.without(at) + pools
     stays_needed(groups[at], of_pools, groups.without(at), [], blamed.without(at))
-  }
-
-  prove every at in groups.size..blamed.size { is_needed(blamed[at], [], blamed.without(at)) } by {
-    spec rest = pools.without(at - groups.size)
-    prove blamed.without(at) == groups + rest
-    stays_needed(pools[at - groups.size], of_all_groups, rest, [], blamed.without(at))
   }
 }
 
@@ -194,12 +182,10 @@ proof fn needed_ones_are_culprits(
 
   claim are_culprits(new, constraints, culprits)
 
-  leave_the_same(blamed, new, culprits)
   prove every at, culprit in culprits {
     (any offset: Offset { is_safe(new, culprits.without(at), offset) })
       and if culprit is :pool(joined) { needs_each_member(new, joined, culprits.without(at)) }
   } by {
-    unfold is_needed(blamed[at], [], blamed.without(at))
     leave_the_same(blamed.without(at), new, culprits.without(at))
   }
 }

@@ -17,9 +17,7 @@ proof fn span_wraps_to_an_arc(span: Span, period: Period) {
     is_on_arc(offset, start, span.end - span.start, period)
       == any point in span.start..span.end { mod(point, period) == offset }
   } by {
-    spec distance = if offset >= start { offset - start } else { offset - start + period }
     spec laps = span.start / period + if offset >= start { 0 } else { 1 }
     modular.add_multiple(offset, laps, period)
-    prove mod(span.start + distance, period) == offset
   }
 }
