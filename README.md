@@ -1,10 +1,46 @@
 # collide
 
-Finds when a group of repeating jobs first all run at once, or first overload a resource that they
-share, however far away that is, or shows that they never will. For a new job, it lists the start
+collide is a command for people who run many repeating jobs, some of which mustn't run together. It
+finds when a group of jobs will first all run at once, or first overload a resource that they share,
+however far away that is, or it shows that they never will. For a new job, it lists the start
 offsets that stay clear forever, or picks one of them, or names the jobs that leave none.
 
-`stet release -o out/collide` builds it. The examples take `out/` to be on your PATH.
+## A first example
+
+Build the program in this folder. That proves its claims and runs its tests, so it takes a few
+minutes the first time.
+
+    $ stet release -o out/collide
+
+A schedule lists the jobs, and the groups of them that must never all run at once:
+
+    $ cat examples/ops.txt
+    job backup   every 1d    from 2h   for 45m
+    job compact  every 6h    from 3h   for 1h
+    job sync     every 15m   from 0    for 90
+    job report   every 7d    from 26h  for 20m
+    job rotate   every 1d    from 0    for 1
+    job renew    every 1d1s  from 1    for 1
+
+    group disk: backup compact
+    group database: backup sync report
+    group keys: rotate renew
+
+`check` says when each group first collides:
+
+    $ out/collide check examples/ops.txt
+    disk: clear forever
+    database: backup + sync + report collide at second 93600 (1d2h), for 1m30s
+    keys: rotate + renew collide at second 7464960000 (236y260d), for 1s
+
+`place` finds room for a new job. This one runs for ten minutes every hour, and has to stay clear of
+`backup` and `sync`:
+
+    $ out/collide place examples/ops.txt --every 1h --for 10m --avoid backup,sync
+    Safe offsets in seconds, repeating every 3600 (1h):
+      2790 to 3000 (46m30s to 50m)
+
+So it can start at any time from 46m30s to 50m past the hour, and will never meet either of them.
 
 ## The schedule
 
@@ -33,12 +69,10 @@ several groups and pools, but no two groups or pools may have the same name.
 
 ## Checking the groups and pools
 
-    $ collide check examples/ops.txt
-    disk: clear forever
-    database: backup + sync + report collide at second 93600 (1d2h), for 1m30s
-    keys: rotate + renew collide at second 7464960000 (236y260d), for 1s
+`check` prints a line for each group and pool, in the file's order. A group's line gives the first
+second at which all its jobs are running, and how long that lasts.
 
-    $ collide check examples/pools.txt
+    $ out/collide check examples/pools.txt
     db: load 11 of 10 at second 93600 (1d2h), for at least 1m30s, from backup + sync + report
     disk: clear forever
     net: clear forever
@@ -51,15 +85,9 @@ With `--within 100y`, only collisions and overloads in the first hundred years c
 
 ## Placing a new job
 
-    $ collide place examples/ops.txt --every 1h --for 10m --avoid backup,sync
-    Safe offsets in seconds, repeating every 3600 (1h):
-      2790 to 3000 (46m30s to 50m)
-
-    $ collide place examples/ops.txt --every 1h --for 10m
-    No offset is safe. They're all ruled out by:
-      compact
-
-Both ends of a range are safe. These options can be repeated and mixed:
+`place` takes the new job's period after `--every` and its duration after `--for`. It lists the safe
+offsets as ranges, and both ends of a range are safe. These options say what the job has to stay
+clear of, and can be repeated and mixed:
 
 | Option | The new job must never run |
 |-|-|
@@ -78,7 +106,11 @@ When no offset is safe, a job from `--avoid` is blamed on a line of its own. The
 `--avoid-together`, or of a joined group, share a line, as in `backup + sync`. Pools come last, in
 the order joined, each with only the members that it takes:
 
-    $ collide place examples/pools.txt --every 1h --for 45m --join db
+    $ out/collide place examples/ops.txt --every 1h --for 10m
+    No offset is safe. They're all ruled out by:
+      compact
+
+    $ out/collide place examples/pools.txt --every 1h --for 45m --join db
     No offset is safe. They're all ruled out by:
       db: backup, report
 
@@ -90,7 +122,7 @@ mistake in the schedule or the command. It's 101 if the answer couldn't be writt
 With `--pick`, `place` prints one line in place of the heading and the list. It works with any of
 the options above, or with none.
 
-    $ collide place examples/ops.txt --every 1h --for 10m --avoid backup,sync --pick
+    $ out/collide place examples/ops.txt --every 1h --for 10m --avoid backup,sync --pick
     Start at second 2880 (48m).
 
 That's the middle of the widest range, so that the new job has slack on both sides, and it's usually
@@ -103,48 +135,38 @@ from the range's first offset. Otherwise it's printed to the second. So `110 to 
 `111 to 149` gives 130. A range that's four minutes wide always gets a whole minute.
 
 If every offset is safe, the line is `Start at second 0 (0s).` If none is, `--pick` changes nothing.
-It goes through the same ranges as the list does, and takes no longer.
 
 ## How long it takes
 
-Dozens of jobs with periods in round minutes, hours or days usually take a second or less. But the
-general problem is NP-hard, and the program never guesses or gives up. A group of eight or more jobs
-with unrelated periods, whose first overlap is millions of years away, may take longer than you can
-wait. So may three, if their periods are billions of years and their runs last decades. In such a
-search `check` soon says how much time it has found clear, and `--within` stops it where you stop
-caring.
+The program never guesses or gives up, so a hard schedule gets a late answer and not a wrong one.
 
-Jobs that share a drifting period, such as two that run every `1d1s`, take about as long as one such
-job would. So do jobs on multiples of that period, if they repeat together within 1,000 runs. For a
-small group of them, `place` answers in a fraction of a second, and so does `check` if it's clear.
-But two or more different drifting periods, in pairs or not, can put the first collision very far
-away. `check` takes a few seconds to find one that's ten million years off, and may take many
-minutes at billions of years. It can take longer still if jobs overlap at both ends of their runs,
-or their periods are multiples.
+**These are quick,** and usually take from a moment to a few seconds:
 
-`place` has no such note or limit. It takes time and memory in proportion to the number of separate
-overlaps that a group has within the new job's period, even if the answer is short. Placing a yearly
-job can take several seconds if the group has a job that runs every few seconds. It can take over a
-minute if the group has dozens of jobs that run most of the time, even with round periods.
+- Groups of dozens of jobs whose periods are round minutes, hours or days.
+- Small groups with a drifting period, such as `1d1s`, even if they won't collide for centuries.
+- Pools of forty jobs whose periods divide a week and are at least a minute, whatever they hold.
+- Pools with other periods that have at most 15 members, or at most this many with a load of 1 each.
+  For `place`, take the new job's load off what the pool holds.
 
-Going through the ranges takes about a second for each million, with or without `--pick`, however
-many jobs or groups have a say in them.
+  | The pool holds | 1 | 2 | 3 | 4 | 5 |
+  |-|-|-|-|-|-|
+  | Its members | 100 | 40 | 23 | 18 | 16 |
 
-Three kinds of pool are quick, with either command:
+**These may take minutes, or longer than you can wait:**
 
-- Forty jobs whose periods divide a week, none under a minute, take a few seconds at most, whatever
-  the capacity. Most such pools take a tenth of a second.
-- A handful of jobs take about as long as the groups that the pool stands for would, even if the
-  first overload is centuries away. So does a pool such as "two of these twenty at a time".
-- Twenty jobs, with four each on `1m`, `5m`, `1d`, `30d` and `1y`, take a few seconds at any
-  capacity, even for a yearly new job. That's with runs of a day at most. Longer ones make more
-  overlaps, so "three of twenty" can take half a minute if the yearly members run for a month.
+- A larger pool whose jobs take years to repeat together. The change is sudden: with two drifting
+  jobs in it, "two of 40" takes 0.04 seconds, and "two of 41" takes minutes. Forty jobs with periods
+  up to `30d` and `1y` can take half a minute, and many minutes if `31d` is among them too.
+- A group or a pool with several unrelated or drifting periods, whose first collision is millions of
+  years away.
+- Placing a rare job, such as a yearly one, beside jobs that overlap millions of times in its
+  period. They do if one runs every few seconds, or many run most of the time. `--pick` is no
+  quicker than the list.
 
-Harder pools may be slow, but never get a guess. If a pool stands for more than 10,000 groups, or
-has more than 100 members, it's followed through every start and end until its jobs repeat together.
-For forty jobs with periods from a minute up to a month and a year, that can take half a minute, and
-with unrelated periods longer than you can wait. `check` has the same note and `--within` as for a
-group. To blame a pool, `place` does its work again for each member.
+**If `check` is slow,** it says after three seconds how much time it has found clear. Run it again
+with `--within` and the time that you care about, such as `--within 1y`. `place` has no such note or
+limit. With either command, it helps to give jobs periods that divide a week, or to ask about fewer
+of them.
 
 ## What's proved
 
@@ -192,14 +214,16 @@ For `place`:
 For both:
 
 - The names in a group or a pool stand for the schedule's jobs of those names.
-- No group collides at the second at which one of its jobs stops running. Two jobs whose runs at most
-  touch keep any group that they're both in clear, whatever their periods. If two jobs' runs
+- No group collides at the second at which one of its jobs stops running. Two jobs whose runs at
+  most touch keep any group that they're both in clear, whatever their periods. If two jobs' runs
   ever share a second, a group of just those two collides.
 - A schedule whose last line has no line end gets no answer.
 - Nor does one with a `#` inside a word, outside a comment.
 - If the schedule, a time or a name is refused, no answer is printed, and the exit code is 2.
 
 ## What's only tested
+
+No proof covers these, so they rest on the tests:
 
 - Reading the schedule, the command line and times such as `1h30m`. That includes taking in every
   line of the file, reading capacities and loads, accepting every valid request, and refusing bad
@@ -223,20 +247,30 @@ whose jobs share drifting periods.
 
 ## What's checked as it runs
 
-- Overflow and indexes. A slip there stops the program.
-- That no file is changed, since the limits in package.stet only allow reading.
+An overflow or a bad index would stop the program, and not give a wrong answer. No file can be
+changed, since the limits in package.stet only allow reading.
 
 ## The code
 
-src/timing.stet says what "running" means. src/collision.stet finds a first overlap, by turns of
-src/sweep.stet and src/sieve.stet. src/folding.stet and src/existence.stet decide whether there's
-one at all, and src/pattern.stet and src/placement.stet use that to place a job. src/layers.stet
-merges the patterns, and src/pick.stet chooses one of the safe offsets. src/report.stet words the
-answers, and src/reading.stet says what they mean to a reader, for the claims in src/main.stet.
-src/families.stet does for jobs that share a period what src/folding.stet does for one. Lemmas are
-in src/proofs/.
+The code is in src/. To follow a command, start at main.stet, which reads the command line and the
+file, and go on to check_command.stet or place_command.stet.
 
-src/loads.stet says what "overloaded" means. src/overload.stet finds a first overload, either by
-following the load in src/pool_sweep.stet, or by splitting the pool into groups in
-src/pool_groups.stet. src/pool_folding.stet shortens a pool's cycle, src/pool_survey.stet turns a
-sweep into offsets, and src/pool_placement.stet picks the members to blame.
+| Job | Modules |
+|-|-|
+| Reading the input | `schedule` reads the file and `seconds` reads times. `avoid` and `joining` turn the options of `place` into the groups and pools of `constraint`. |
+| Saying what the words mean | `timing` defines "running", `loads` "overloaded" and `new_job` "safe". `reading` says what the printed lines mean to a reader. |
+| Checking a group | `collision` finds the first one, by turns of `sweep` and `sieve`. `clearing` shows that there's none, with `existence`, once `folding` and `families` have shrunk the group. |
+| Checking a pool | `overload` finds the first one, by following the load in `pool_sweep`, or by splitting the pool in `pool_groups`. `pool_folding` shortens its cycle. |
+| Placing a job | `placement` makes an `obstacle` of each group or pool. That holds each `pattern` of ruled-out offsets that `group_survey` or `pool_survey` finds. `layers` walks through what's left, `pick` chooses one offset, and `blame` names the culprits if there's none. |
+| Answering | `verdict` is what a check found, `report` words the answers, and `outcome` gives the exit code. |
+| Arithmetic | `modular` works with remainders, and `spans` with runs of offsets. |
+
+src/specs/ says what the two commands and `--pick` have to give, and src/proofs/ has the lemmas.
+
+A module's tests are beside it, and the commands' tests are worked examples. src/whole_output.tests
+compares both commands with the model in src/model.tests. The scripts in test/ run the built
+program, and share test/helpers.py. To check a change, run `stet prove --thorough` and then
+`stet test --thorough --scripts`.
+
+The spec functions, the model and the answers that the scripts work out may look like copies of the
+code. They're what checks it, so keep them independent of it.
